@@ -1,0 +1,83 @@
+// Handles one connection: it asks for a name, and then passes lines in and bulletins out.
+import net
+import shared_state
+import tasks
+import server/listener
+import ./room { Shared }
+
+const max_line_size = 256
+const max_name_size = 12
+
+pub const options: listener.Options = listener.Options {
+  max_connections: 100,
+  idle_timeout: 15m,
+  shutdown_timeout: 4s,
+  files_per_connection: 0,
+  memory_per_connection: 256 << 10,
+  limits: tasks.Limits { cpu: :per_slice(10s), memory: 4 << 20 },
+}
+
+const greeting = """
+  RACE UP THE SLEEPING LEG
+  Somebody has been sitting on their leg, and you are a tingle in its toes.
+  What's your name?
+
+  """
+
+// However the connection ends, even in a panic, its Member is dropped, which frees the name.
+unique type Member { name: Text } cleanup leave(name)
+
+fn leave(name: Str) { shared_state.change(Shared, (state, _) => state.leave(name)) }
+
+// Everyone sees a name, so it mustn't be able to pass for a bulletin or to steer a terminal.
+fn parse_name(line: [u8]) -> Text? {
+  name = (try line.utf8()).trim()
+  if not (1 <= name.size <= max_name_size) { return none }
+  if name.bytes.all(byte => byte.is_letter() or byte.is_digit()) { name } else { none }
+}
+
+fn admit(edit connection: listener.Connection) -> Member {
+  connection.send(greeting)
+  loop {
+    connection.mark_idle()
+    name = parse_name(connection.read_line(max_line_size)) else {
+      connection.send("A name is 1 to {max_name_size} letters (a to z) or digits. Try another.\n")
+      continue
+    }
+
+    if shared_state.change(Shared, (state, tx) => state.join(edit tx, name)) {
+      return Member { name }
+    }
+
+    connection.send("That name is taken. Try another.\n")
+  }
+}
+
+pub fn handle_connection(edit connection: listener.Connection) {
+  member = admit(edit connection)
+  loop {
+    outbox = shared_state.change(Shared, (state, _) => state.take_outbox(member.name))
+    connection.send(outbox.text)
+    if outbox.is_last { return }
+
+    connection.mark_idle()
+    _ = connection.read_line_or(
+      max_line_size,
+      room.output_for(member.name),
+      () => shared_state.read(Shared, state => state.has_output(member.name)),
+    )
+  }
+}
+
+// The listener calls this whenever a connection ends, unless handle_connection returned normally.
+pub fn send_goodbye(socket: net.Conn, reason: listener.EndReason) {
+  goodbye = match reason {
+    :full => "This leg can't hold another tingle. Try again soon.\n"
+    :draining => "The owner is going home. Goodbye.\n"
+    :idle => "You have faded away. Goodbye.\n"
+    :too_long => "That line was far too long. Goodbye.\n"
+    :stopped(_) | :closed | :aborted => return
+  }
+
+  _ = Net.write(socket, goodbye)
+}
