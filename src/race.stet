@@ -1,6 +1,7 @@
 // The rules of one race. A Race holds only what every player may know, so the orders for the coming
 // beat are kept outside it, and arrive all together in `play_beat`.
-import ./leg { Patch, Side, Way, hip, toes }
+import ./hand
+import ./leg { Patch, Side, Way, heel, hip, toes }
 
 pub const reach = 2  // How many steps away a tingle can prickle.
 
@@ -12,14 +13,28 @@ pub data Tingle {
   woken: Size = 0,  // How many patches it has woken, which settles a dead heat.
 }
 
+pub data Slap { at: Patch, victims: List<Text> }
+
+// The beats from one slap to the next. There has to be one for prickling and one for dodging.
+pub type Tempo = Int where it >= 2
+
 pub type Race {
+  pub readonly tempo: Tempo,
   pub readonly tingles: List<Tingle> = [],
   pub readonly awake: Set<Patch>,
   pub readonly beats_played: Size = 0,
+  pub readonly prickles: List<Patch> = [],  // Those since the hand last took aim.
+  pub readonly warning: Patch? = none,  // Where the hand will land at the end of the coming beat.
+  last_side: Side,
 }
+  // The toes are never slapped, so dropping to the heel is never a way up.
+  claim every prickle in @prickles { prickle.level >= heel.level }
+  claim if @warning is some(patch) { patch.level >= heel.level }
 
-pub fn Race.new() -> Race {
-  Race { awake: Set.of(Side.all.map(side => Patch { level: toes, side })) }
+// The hand starts out resting on `hand_side`.
+pub fn Race.new(tempo: Tempo, hand_side: Side) -> Race {
+  awake = Set.of(Side.all.map(side => Patch { level: toes, side }))
+  Race { tempo, awake, last_side: hand_side }
 }
 
 pub fn Race.tingle(self, name: Str) -> Tingle? { @tingles.first_where(each => each.name == name) }
@@ -60,18 +75,75 @@ fn Race.after_order(self, tingle: Tingle, order: Order?) -> Tingle {
   after
 }
 
-// Resolves everyone's orders together. A tingle with no order, or an impossible one, stays put.
-pub fn Race.play_beat(edit self, orders: Map<Text, Order>) {
-  claim @tingles.size == (old @tingles).size
-  claim every i, before in old @tingles {
-    @tingles[i].name == before.name
-      and @tingles[i].at == destination(old @awake, before.at, orders.get(before.name))
+// Where the hand would aim if these prickles were added to those so far.
+pub fn Race.drift(self, extra: [Patch] = []) -> Patch? { hand.aim(@prickles + extra, @last_side) }
+
+// How many more beats end before the hand takes aim. It's 1 if the coming beat is the last.
+pub fn Race.beats_to_warning(self) -> Int { @tempo - (@beats_played + 1) % @tempo }
+
+// Resolves everyone's orders together, and then the hand acts. A tingle with no order, or an
+// impossible one, stays put.
+pub fn Race.play_beat(edit self, orders: Map<Text, Order>) -> Slap? {
+  spec before = old self
+  spec fresh = before.tingles.filter_map(tingle => prickle_of(tingle.at, orders.get(tingle.name)))
+
+  // Each tingle goes where its own order takes it, unless that is where the warning said.
+  claim @tingles.size == before.tingles.size
+  claim every i, tingle in before.tingles {
+    goal = destination(before.awake, tingle.at, orders.get(tingle.name))
+    @tingles[i].name == tingle.name
+      and @tingles[i].at == if before.warning == goal { heel } else { goal }
   }
 
+  // Nobody climbs more than a level, and nobody loses height without a warning.
+  claim every i, tingle in before.tingles {
+    @tingles[i].at.level <= tingle.at.level + 1
+      and (@tingles[i].at.level >= tingle.at.level or before.warning is not none)
+  }
+
+  // The slap lands where the warning said, and nothing else goes numb.
+  claim result?.at == before.warning
+  claim every patch: Patch {
+    @awake.has(patch) == (before.warning != patch and (before.awake.has(patch) or fresh.has(patch)))
+  }
+
+  // Every prickle counts toward one warning, which comes on the beat before each slap is due.
+  claim @beats_played == before.beats_played + 1 and @tempo == before.tempo
+  claim if (@beats_played + 1) % @tempo == 0 {
+    @prickles.is_empty() and match @warning {
+      some(target) => hand.is_average(target, before.prickles + fresh)
+      none => (before.prickles + fresh).is_empty()
+    }
+  } else {
+    @warning is none and @prickles == before.prickles + fresh
+  }
+
+  is_time_to_aim = @beats_to_warning() == 1
   prickled = @tingles.filter_map(tingle => @prickled_by(tingle, orders.get(tingle.name)))
   @tingles = @tingles.map(tingle => @after_order(tingle, orders.get(tingle.name)))
   @awake.extend(prickled)
+  @prickles.extend(prickled)
   @beats_played += 1
+
+  slap = @land_slap()
+  if is_time_to_aim { @take_aim() }
+  slap
+}
+
+fn Race.land_slap(edit self) -> Slap? {
+  at = try @warning.take()
+  victims = @tingles.filter(tingle => tingle.at == at).map(tingle => tingle.name)
+  @tingles =
+    @tingles.map(tingle => if tingle.at == at { Tingle { ..tingle, at: heel } } else { tingle })
+  @awake.swap_remove(at)
+  Slap { at, victims }
+}
+
+fn Race.take_aim(edit self) {
+  target = hand.aim(@prickles, @last_side) else return
+  @warning = target
+  @last_side = target.side
+  @prickles.clear()
 }
 
 // A tingle goes the way that it asked to if the flesh there is awake, and otherwise stays.
@@ -80,6 +152,15 @@ spec fn destination(awake: Set<Patch>, from: Patch, order: Order?) -> Patch {
     next
   } else {
     from
+  }
+}
+
+// A prickle counts if it's within two steps, and above the toes.
+spec fn prickle_of(from: Patch, order: Order?) -> Patch? {
+  if order is some(:prickle(target)) and from.steps_to(target) <= 2 and target.level > 0 {
+    target
+  } else {
+    none
   }
 }
 

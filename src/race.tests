@@ -4,13 +4,13 @@ fn at(level: Level, side: Side) -> Patch { Patch { level, side } }
 
 // A race in which Mina and Bo stand on these patches, which are awake.
 fn race_at(mina: Patch, bo: Patch) -> Race {
-  var race = Race.new()
+  var race = Race.new(4, :back)
   race.tingles = [Tingle { name: "Mina", at: mina }, Tingle { name: "Bo", at: bo }]
   race.awake.extend([mina, bo])
   race
 }
 
-fn Race.play(edit self, mina: Order? = none, bo: Order? = none) {
+fn Race.play(edit self, mina: Order? = none, bo: Order? = none) -> Slap? {
   var orders = Map<Text, Order>()
   if mina is some(order) { orders["Mina"] = order }
   if bo is some(order) { orders["Bo"] = order }
@@ -20,23 +20,23 @@ fn Race.play(edit self, mina: Order? = none, bo: Order? = none) {
 fn Race.places(self) -> List<Patch> { @tingles.map(tingle => tingle.at) }
 
 test "the first four tingles get a toe each" {
-  var race = Race.new()
+  var race = Race.new(4, :back)
   for name in ["a", "b", "c", "d"] { race.enter(name) }
   expect race.places() == Side.all.map(side => at(0, side))
 }
 
 test "a prickle opens a path for everyone, from the next beat" {
   var race = race_at(at(3, :back), at(3, :back))
-  race.play(mina: :prickle(at(4, :back)), bo: :move(:up))
+  _ = race.play(mina: :prickle(at(4, :back)), bo: :move(:up))
   expect race.places() == [at(3, :back), at(3, :back)]
-  race.play(bo: :move(:up))
+  _ = race.play(bo: :move(:up))
   expect race.places() == [at(3, :back), at(4, :back)]
 }
 
 test "a prickle reaches two steps, and not the toes" {
   target = each(leg.all_patches())
   var race = race_at(at(2, :back), at(2, :back))
-  race.play(mina: :prickle(target))
+  _ = race.play(mina: :prickle(target))
 
   near = [
     "arch", "heel", "edge of foot", "inside of ankle", "front of ankle", "outside of ankle",
@@ -49,9 +49,9 @@ test "a prickle reaches two steps, and not the toes" {
 
 test "the first to the hip wins, however little it woke" {
   var race = race_at(at(8, :back), at(8, :back))
-  race.play(mina: :prickle(at(9, :back)))
+  _ = race.play(mina: :prickle(at(9, :back)))
   expect race.winners().is_empty()
-  race.play(bo: :move(:up))
+  _ = race.play(bo: :move(:up))
   expect race.winners().map(winner => winner.name) == ["Bo"]
 }
 
@@ -59,8 +59,50 @@ test "a dead heat goes to whoever woke the most, or else is shared" {
   does_bo_help = each(false, true)
   var race = race_at(at(8, :back), at(8, :back))
   prickle = Order.prickle(at(9, :back))
-  race.play(mina: prickle, bo: if does_bo_help { prickle } else { none })
-  race.play(mina: :move(:up), bo: :move(:up))
+  _ = race.play(mina: prickle, bo: if does_bo_help { prickle } else { none })
+  _ = race.play(mina: :move(:up), bo: :move(:up))
   expect race.winners().map(winner => winner.name).join(" ")
     == if does_bo_help { "Mina Bo" } else { "Mina" }
+}
+
+// Mina and Bo are at the back of the knee, and have just been warned that the hand is aimed there.
+// The flesh above them is awake.
+fn warned_race() -> Race {
+  var race = race_at(at(5, :back), at(5, :back))
+  expect race.play(mina: :prickle(at(6, :back))) is none
+  expect race.play(bo: :prickle(at(4, :back))) is none
+  expect race.drift() == at(5, :back) and race.warning is none
+  expect race.play() is none
+  expect race.warning == at(5, :back)
+  race
+}
+
+test "a warning leaves time for one move, and whoever stays drops to the heel" {
+  var race = warned_race()
+  expect race.play(mina: :move(:up)) == Slap { at: at(5, :back), victims: ["Bo"] }
+  expect race.places() == [at(6, :back), heel]
+  expect not race.awake.has(at(5, :back))
+  expect race.play() is none
+}
+
+test "a prickle after the warning counts toward the next slap, and saves nothing from this one" {
+  var race = warned_race()
+  slap = race.play(mina: :prickle(at(7, :back)), bo: :prickle(at(5, :back)))
+  expect slap == Slap { at: at(5, :back), victims: ["Mina", "Bo"] }
+  expect not race.awake.has(at(5, :back))
+  expect race.drift() == at(6, :back)
+}
+
+test "stepping under the hand is as bad as staying there, even at the hip" {
+  var race = race_at(at(8, :back), at(2, :front))
+  _ = race.play()
+  _ = race.play()
+  _ = race.play(mina: :prickle(at(9, :back)))
+  expect race.play(mina: :move(:up)) == Slap { at: at(9, :back), victims: ["Mina"] }
+  expect race.winners().is_empty()
+}
+
+test "the owner leaves a quiet leg alone" {
+  var race = race_at(heel, heel)
+  for _ in 0..12 { expect race.play() is none and race.warning is none }
 }
