@@ -1,0 +1,70 @@
+// What a player can type.
+import ./leg { Level, Patch, Way }
+
+// A prickle can also point down, where a move can't go.
+pub type Direction = along(Way) | down
+
+pub type Command =
+  | go(Direction)
+  | prickle(List<Direction>)  // The route from the tingle to the patch.
+  | stay
+  | help
+  | quit
+
+pub const help = """
+  Type one order each beat. The last one counts, and all resolve together.
+    up, left, right (u l r)   move onto woken flesh. Left and right go round.
+    prickle up (p u, pu, p)   wake a patch: up, down, left, right or here,
+                              or two steps away, as in "p up left"
+    stay, help, quit
+  Every few beats a hand slaps the AVERAGE of the prickles, after one beat's
+  warning. Under it, you drop to the heel. You can't step down, so keep a way
+  out. First to the hip wins. In a dead heat, most patches (woken) wins.
+  """
+
+fn parse_direction(word: Str) -> Direction? {
+  match word {
+    "u" | "up" => :along(:up)
+    "l" | "left" => :along(:left)
+    "r" | "right" => :along(:right)
+    "d" | "down" => :down
+    else => none
+  }
+}
+
+fn parse_prickle(words: [Str]) -> Command? {
+  match words {
+    [] => :prickle([:along(:up)])
+    ["here"] => :prickle([])
+    [word] => :prickle([try parse_direction(word)])
+    [first, second] => :prickle([try parse_direction(first), try parse_direction(second)])
+    else => none
+  }
+}
+
+pub fn parse(line: [u8]) -> Command? {
+  text = (try line.utf8()).lower_ascii()
+  words = text.words().list()
+  match words {
+    ["p" | "prickle", ..] => parse_prickle(words[1..])
+    ["pu" | "pl" | "pr" | "pd"] => parse_prickle([words[0][1..]])
+    ["s" | "stay" | "wait"] => :stay
+    ["h" | "help" | "?"] => :help
+    ["quit"] => :quit
+    [word] => :go(try parse_direction(word))
+    else => none
+  }
+}
+
+// Returns none if the route leaves the leg.
+pub fn follow(from: Patch, route: [Direction]) -> Patch? {
+  var at = from
+  for direction in route {
+    at = match direction {
+      :along(way) => try at.toward(way)
+      :down => Patch { level: try Level.of(at.level - 1), side: at.side }
+    }
+  }
+
+  at
+}

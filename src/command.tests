@@ -1,0 +1,23 @@
+import ./leg { heel }
+
+expect parse("  UP ") == :go(:along(:up))
+expect parse("r") == :go(:along(:right))
+expect parse("down") == :go(:down)
+expect parse("prickle here") == :prickle([])
+expect parse("p down left") == :prickle([:down, :along(:left)])
+expect parse("wait") == :stay
+
+test "there are several ways to prickle upward" {
+  expect parse(each("p", "pu", "p u", "prickle", "Prickle Up")) == :prickle([:along(:up)])
+}
+
+test "anything else is refused" {
+  expect parse(each("", "upp", "up up", "p u u u", "p up sideways", "quit now")) is none
+  expect parse([0xff, 0xfe]) is none
+}
+
+test "no line upsets the parser" (line: List<u8>) { _ = parse(line) }
+
+expect follow(heel, [:along(:up), :along(:right)])?.name() == "inside of ankle"
+expect follow(heel, [:down])?.name() == "little toe"
+expect follow(heel, [:down, :down]) is none
