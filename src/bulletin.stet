@@ -1,0 +1,81 @@
+// The words of each beat's bulletin. They have to be read in a moment, so even with a crowd they
+// name only a few tingles.
+import ./leg { Patch, Way, hip }
+import ./race { Race, Slap, Tingle }
+
+const max_names = 3
+
+// Lists names as in "Mina, Bo and Fizz".
+pub fn list_names(names: [Text]) -> Text {
+  if names.size > max_names + 1 {
+    return "{names[..max_names].join(", ")} and {names.size - max_names} others"
+  }
+
+  if names.size <= 1 { return names.join("") }
+  "{names[..names.size - 1].join(", ")} and {names[names.size - 1]}"
+}
+
+// The names, and then whichever verb agrees with them.
+pub fn subject(names: [Text], singular: Str, plural: Str) -> Text {
+  "{list_names(names)} {if names.size == 1 { singular } else { plural }}"
+}
+
+fn who_is_at(race: Race, patch: Patch) -> Text {
+  names = race.tingles.filter(tingle => tingle.at == patch).map(tingle => tingle.name)
+  if names.is_empty() { "" } else { " {subject(names, "is", "are")} at {patch.name()}." }
+}
+
+pub fn slap_line(slap: Slap) -> Text {
+  harm = if slap.victims.is_empty() {
+    "Missed!"
+  } else {
+    "{subject(slap.victims, "drops", "drop")} to the heel."
+  }
+
+  "SLAP on {slap.at.name()}! It goes numb. {harm}"
+}
+
+pub fn hand_line(race: Race) -> Text {
+  if race.warning is some(patch) {
+    return "HAND RAISED over {patch.name()}!{who_is_at(race, patch)}"
+  }
+
+  patch = race.drift() else return "Hand at rest."
+  "Hand drifting toward {patch.name()}.{who_is_at(race, patch)}"
+}
+
+fn position(tingle: Tingle) -> Text { "({tingle.woken}) {tingle.at.name()}" }
+
+// Says where the leading rivals are, and then where this tingle is and what it can do.
+pub fn outlook(race: Race, you: Tingle) -> List<Text> {
+  rivals = race.tingles
+    .filter(tingle => tingle.name != you.name)
+    .sorted_by(tingle => (-tingle.at.level, -tingle.woken))
+  leaders = rivals.first_items(max_names).map(rival => "{rival.name} {position(rival)}.")
+  own = "You {position(you)}. {choices(race, you.at)}"
+  if leaders.is_empty() { [own] } else { [leaders.join(" "), own] }
+}
+
+fn choices(race: Race, at: Patch) -> Text {
+  open = Way.all.filter(way => race.step(at, way) is some(next) and next != race.warning)
+  ways = open.map(way => "{way.name}").join(", ")
+  if race.warning == at {
+    return if open.is_empty() { "NO WAY OUT. Brace yourself." } else { "MOVE! Way out: {ways}." }
+  }
+
+  paths = if open.is_empty() { "No way open." } else { "Open: {ways}." }
+  if race.warning is none { return "{paths} Slap in {race.beats_to_warning() + 1}." }
+  danger =
+    Way.all.first_where(way => at.toward(way) == race.warning) else return "{paths} Slap now."
+  "{paths} DON'T go {danger.name}!"
+}
+
+// Says who won, and why if it was a dead heat.
+pub fn finish_line(race: Race) -> Text {
+  winners = race.winners()
+  names = winners.map(winner => winner.name)
+  arrivals = race.tingles.filter(tingle => tingle.at.level == hip).map(tingle => tingle.name)
+  if arrivals.size == 1 { return "{list_names(names)} reaches the hip and WINS!" }
+  "{list_names(arrivals)} reach the hip together!\n"
+    + "{subject(names, "WINS", "WIN")}, with {winners[0].woken.with_noun("patch", "patches")} woken."
+}
