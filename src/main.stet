@@ -1,4 +1,4 @@
-// sleeping-leg --listen HOST:PORT
+// sleeping-leg --listen HOST:PORT [--beat 2.5s]
 //
 // Race Up the Sleeping Leg: a game for anyone with a line-by-line TCP client.
 
@@ -9,14 +9,17 @@ import server/listener
 import ./room { Shared }
 import ./talk
 
+type Beat = Duration where 10ms <= it <= 1m, "has to be from 10ms to 1m"
+
 data Options is cli.Cli {
   listen: net.Address,  // where players connect
+  beat: Beat = 2.5s,    // the time that players have for each order
 }
 
 // The exit code is 2 for a bad option, and 1 for any other failure.
 fn main() {
-  Options { listen: address } = cli.read<Options>("sleeping-leg")
-  with Shared = room.new() {
+  Options { listen: address, beat } = cli.read<Options>("sleeping-leg")
+  with Shared = room.new(Random.below(Int.max_value())) {
     has_listened = listener.serve(
       address.host,
       address.port,
@@ -24,6 +27,7 @@ fn main() {
       port => Console.line("listening on {address.line_with_port(port)}"),
       connection => talk.handle_connection(edit connection),
       talk.send_goodbye,
+      background: () => room.keep_the_beat(beat),
     )
     if not has_listened { tasks.quit(1) }
   }

@@ -1,6 +1,6 @@
 // These tests run the real main on a simulated network and clock.
 import tasks
-import server/scenarios { checkpoint, close, send_sigterm, wait, write_bytes }
+import server/scenarios { checkpoint, close, send_sigterm, wait, write_bytes, write_bytes_until }
 
 with scenarios
 
@@ -61,5 +61,81 @@ test "a shutdown says goodbye, and doesn't wait for anyone" {
     expect since.exit_codes() == [0]
     expect checkpoint().at - since.at < 1000
     expect receive("a").ends_with("The owner is going home. Goodbye.\n")
+  })
+}
+
+// Sends text, and returns all that arrives until `ending` has.
+fn send_until(connection: Str, text: Str, ending: Str) -> Text {
+  reply = write_bytes_until(connection, text, 5m, so_far => so_far.bytes().contains(ending))
+  expect reply.bytes().contains(ending)
+  reply.bytes().utf8_lossy()
+}
+
+// Connects these players, each on a connection of their name, and waits for the race to start.
+fn start_race(names: [Str]) {
+  for name in names { _ = send(name, "{name}\n") }
+  for name in names { _ = send_until(name, "", "You (0)") }
+}
+
+test "a player prickles a path and then climbs it, one order a beat" {
+  with_server(() => {
+    start_race(["Mina"])
+    expect send("Mina", "\nprickle up\n").starts_with("> Prickling ")
+    expect send("Mina", "up\n") == "That way is numb. First: prickle up\n"
+    expect send_until("Mina", "", "You (1)").contains(" toe. Open: up, left, right. Slap in 3.")
+
+    bulletin = send_until("Mina", "u\n".repeat(50), "You (1)")
+    expect bulletin.contains("-- beat 2 --")
+    place = bulletin.cut_text("You (1) ").1?.cut('.').0 else panic("no position")
+    expect ["arch", "instep", "edge of foot", "heel"].has(place)
+  })
+}
+
+test "a typo costs nothing, and quit ends the connection" {
+  with_server(() => {
+    start_race(["Mina"])
+    expect send("Mina", "jump\n").starts_with("Eh?")
+    expect send("Mina", "help\n").starts_with("Type one order each beat.")
+    reply = write_bytes("Mina", "quit\n", 1s)
+    expect reply.bytes() == "You fizzle out. Goodbye.\n"
+    expect reply.is_closed()
+  })
+}
+
+test "players who order at once are each obeyed, and hear nothing of each other's orders" {
+  with_server(() => {
+    names: [Str] = ["Mina", "Bo", "Cy", "Di"]
+    start_race(names)
+    replies = simulate(only: [], () => tasks.map(names, name => send(name, "p u\n")))
+    expect replies.sorted()
+      == ["arch", "edge of foot", "heel", "instep"].map(p => "> Prickling {p}.\n")
+    for name in names { expect send_until(name, "", "You (").contains("You (1)") }
+  })
+}
+
+test "a slap comes a whole beat after its warning" {
+  with_server(() => {
+    start_race(["Mina"])
+    warning = send_until("Mina", "p\n", "HAND RAISED over ")
+    warned_at = checkpoint().at
+    place = warning.cut_text("HAND RAISED over ").1?.cut('!').0 else panic("no place")
+    expect send_until("Mina", "", "SLAP").contains("SLAP on {place}!")
+    expect 2500 <= checkpoint().at - warned_at <= 2510
+  })
+}
+
+test "a player who stops reading holds nobody up" {
+  with_server(() => {
+    start_race(["Mina", "Bo"])
+    _ = write_bytes("Bo", "help\n".repeat(1000), 0s)
+    started_at = checkpoint().at
+    _ = send_until("Mina", "", "-- beat 10 --")
+    expect checkpoint().at - started_at <= 25_100
+  })
+}
+
+test "a beat that nobody could play to is refused" {
+  scenarios.run(main, autostart: false, () => {
+    expect scenarios.run_command("--listen 127.0.0.1:8090 --beat {each("0s", "2m")}").exit_code == 2
   })
 }

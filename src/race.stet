@@ -37,7 +37,9 @@ pub fn Race.new(tempo: Tempo, hand_side: Side) -> Race {
   Race { tempo, awake, last_side: hand_side }
 }
 
-pub fn Race.tingle(self, name: Str) -> Tingle? { @tingles.first_where(each => each.name == name) }
+pub fn Race.entrant(self, name: Str) -> read Tingle {
+  @tingles.first_where(tingle => tingle.name == name) else panic("no such tingle is racing")
+}
 
 // A newcomer starts in the least crowded toe.
 pub fn Race.enter(edit self, name: Str) {

@@ -2,6 +2,8 @@
 // writes to their socket, so a slow reader delays nobody else.
 import shared_state { SharedState, Table, Tx, Visitor }
 import tasks
+import ./command { Command }
+import ./party { Party }
 
 const max_outbox_size = 64 << 10  // A player who falls further behind than this is disconnected.
 const output_added = tasks.Notify.new()
@@ -10,11 +12,13 @@ const output_added = tasks.Notify.new()
 pub data Outbox { text: Text = "", is_last: Bool = false }
 
 pub shared port Shared = SharedState<Room>
-pub type Room { outboxes: Table<Text, Outbox> = Table() }
+pub type Room { party: Party, outboxes: Table<Text, Outbox> = Table() }
 
 fn Room.visit_tables(edit self, edit visitor: Visitor) { @outboxes.visit(edit visitor) }
 
-pub fn new() -> SharedState<Room> { shared_state.new(Room {}, Room.visit_tables) }
+pub fn new(seed: Int) -> SharedState<Room> {
+  shared_state.new(Room { party: Party.new(seed) }, Room.visit_tables)
+}
 
 // This is woken whenever the player's outbox grows.
 pub fn output_for(name: Str) -> tasks.Notify { output_added.derive_from_text(name) }
@@ -30,13 +34,50 @@ fn Room.tell(edit self, edit tx: Tx, name: Str, text: Str) {
 
 // Returns false if the name is taken.
 pub fn Room.join(edit self, edit tx: Tx, name: Str) -> Bool {
-  if @outboxes.keys().any(other => other.equals_no_case_ascii(name)) { return false }
+  if not @party.is_name_free(name) { return false }
   @outboxes.put(name, Outbox {})
-  @tell(edit tx, name, "Welcome, {name}.")
+  news = @party.join(name)
+  @tell(edit tx, name, "Welcome, {name}.\n{command.help}\n{news}")
   true
 }
 
-pub fn Room.leave(edit self, name: Str) { @outboxes.remove(name) }
+pub fn Room.leave(edit self, name: Str) {
+  @party.leave(name)
+  @outboxes.remove(name)
+}
+
+// Only the player who typed a line hears of it. A line that wasn't understood is none.
+pub fn Room.obey(edit self, edit tx: Tx, name: Str, typed: Command?) {
+  reply = match typed {
+    some(:go(direction)) => @party.go(name, direction)
+    some(:prickle(route)) => @party.prickle(name, route)
+    some(:stay) => @party.stay(name)
+    some(:help) => command.help
+    some(:quit) => "You fizzle out. Goodbye."
+    none => "Eh? Try: up, left, right, prickle up, help."
+  } catch refusal {
+    refusal.message
+  }
+
+  @tell(edit tx, name, reply)
+  if typed == :quit { @outboxes.at_to_edit(name).is_last = true }
+}
+
+fn Room.end_beat(edit self, edit tx: Tx) {
+  news = @party.end_beat().join("\n")
+  for name in copy @party.people {
+    @tell(edit tx, name, news)
+    for line in @party.outlook(name) { @tell(edit tx, name, line) }
+  }
+}
+
+// Each sleep starts after the last bulletin, and doesn't try to make up for lost time, so a warning
+// leaves a whole beat even if the server has been held up.
+pub fn keep_the_beat(beat: Duration) {
+  while tasks.sleep(beat) is :woke {
+    shared_state.change(Shared, (room, tx) => room.end_beat(edit tx))
+  }
+}
 
 pub fn Room.has_output(self, name: Str) -> Bool { not @outboxes.at(name).text.is_empty() }
 

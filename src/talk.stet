@@ -3,6 +3,7 @@ import net
 import shared_state
 import tasks
 import server/listener
+import ./command
 import ./room { Shared }
 
 const max_line_size = 256
@@ -61,11 +62,15 @@ pub fn handle_connection(edit connection: listener.Connection) {
     if outbox.is_last { return }
 
     connection.mark_idle()
-    _ = connection.read_line_or(
+    line = connection.read_line_or(
       max_line_size,
       room.output_for(member.name),
       () => shared_state.read(Shared, state => state.has_output(member.name)),
-    )
+    ) else continue
+    if line.trim().is_empty() { continue }
+
+    typed = command.parse(line)
+    shared_state.change(Shared, (state, tx) => state.obey(edit tx, member.name, typed))
   }
 }
 
