@@ -63,7 +63,11 @@ fn choices(race: Race, at: Patch) -> Text {
     return if open.is_empty() { "NO WAY OUT. Brace yourself." } else { "MOVE! Way out: {ways}." }
   }
 
-  paths = if open.is_empty() { "No way open." } else { "Open: {ways}." }
+  var paths = if open.is_empty() { "No way open." } else { "Open: {ways}." }
+  if at.toward(:up) is some(above) and race.obstacle_at(above) is some(obstacle) {
+    paths = "Above: {obstacle.name}. {paths}"
+  }
+
   if race.warning is none { return "{paths} Slap in {race.beats_to_warning() + 1}." }
   danger =
     Way.all.first_where(way => at.toward(way) == race.warning) else return "{paths} Slap now."

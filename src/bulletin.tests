@@ -1,5 +1,5 @@
 import ./leg { heel }
-import ./race { Order }
+import ./race { Obstacle, Order }
 
 expect list_names(["Mina"]) == "Mina"
 expect list_names(["Mina", "Bo"]) == "Mina and Bo"
@@ -56,4 +56,11 @@ test "a warning says whether there's a way out" {
 test "a way that leads under the hand isn't offered" {
   race = race_after([(:prickle(arch), :prickle(arch))], tempo: 2)
   expect advice_for_mina(race) == "You (1) big toe. Open: left, right. DON'T go up!"
+}
+
+test "an obstacle overhead is named" {
+  var race = Race.new(4, :back, [Obstacle { at: arch, name: "a pebble" }])
+  race.enter("Mina")
+  expect outlook(race, race.tingles[0])
+    == ["You (0) big toe. Above: a pebble. Open: left, right. Slap in 4."]
 }

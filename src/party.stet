@@ -3,7 +3,8 @@
 import random
 import ./bulletin
 import ./command { Direction }
-import ./leg { Side }
+import ./leg { Patch, Side, hip }
+import ./occasion
 import ./race { Order, Race }
 
 const gathering_beats = 5
@@ -14,6 +15,7 @@ pub type Party {
   pub readonly people: List<Text> = [],
   phase: Phase = :gathering(gathering_beats),
   orders: Map<Text, Order> = Map(),  // For the coming beat. They're secret until it ends.
+  races_run: Size = 0,
   rng: random.Rng,
 }
 
@@ -37,7 +39,9 @@ pub fn Party.leave(edit self, name: Str) {
   @people.retain(other => other != name)
   @orders.swap_remove(name)
   if edit @phase is :racing(race) { race.withdraw(name) }
-  if @people.is_empty() { @phase = :gathering(gathering_beats) }
+
+  // The next person to arrive starts afresh, at the wedding.
+  if @people.is_empty() { self = Party { rng: @rng } }
 }
 
 // Why an order wasn't taken. The player's earlier order for this beat, if any, still stands.
@@ -52,7 +56,9 @@ fn Party.current_race(self) -> read Race {
 pub fn Party.go(edit self, name: Str, direction: Direction) -> Text {
   race = @current_race()
   :along(way) = direction else fail Refusal { message: "Tingles can't go down. That takes a slap." }
-  next = race.step(race.entrant(name).at, way)
+  from = race.entrant(name).at
+  if from.toward(way) is some(patch) { refuse_obstacle(race, patch) }
+  next = race.step(from, way)
     else fail Refusal { message: "That way is numb. First: prickle {way.name}" }
   @orders[name] = :move(way)
   "> Moving to {next.name()}."
@@ -61,12 +67,17 @@ pub fn Party.go(edit self, name: Str, direction: Direction) -> Text {
 pub fn Party.prickle(edit self, name: Str, route: [Direction]) -> Text {
   race = @current_race()
   from = race.entrant(name).at
-  if command.follow(from, route) is some(target) and race.can_prickle(from, target) {
-    @orders[name] = :prickle(target)
-    return "> Prickling {target.name()}."
-  }
+  off_the_leg = Refusal { message: "You can only prickle from the foot to the hip." }
+  target = command.follow(from, route) else fail off_the_leg
+  refuse_obstacle(race, target)
+  if not race.can_prickle(from, target) { fail off_the_leg }
+  @orders[name] = :prickle(target)
+  "> Prickling {target.name()}."
+}
 
-  fail Refusal { message: "You can only prickle from the foot to the hip." }
+fn refuse_obstacle(race: Race, patch: Patch) {
+  obstacle = race.obstacle_at(patch) else return
+  fail Refusal { message: "The {patch.name()} is blocked by {obstacle.name}. Go round." }
 }
 
 pub fn Party.stay(edit self, name: Str) -> Text {
@@ -88,11 +99,13 @@ pub fn Party.end_beat(edit self) -> List<Text> {
 }
 
 fn Party.start_race(edit self) -> List<Text> {
-  var race = Race.new(4, Side.all[@rng.below(Side.all.size)]), names = copy @people
+  setting = occasion.for_race(@races_run)
+  hand_side = Side.all[@rng.below(Side.all.size)]
+  var race = Race.new(setting.tempo, hand_side, setting.obstacles), names = copy @people
   @rng.shuffle(edit names)
   for name in names { race.enter(name) }
   @phase = :racing(race)
-  ["", "GO!"]
+  setting.introduction()
 }
 
 fn Party.play_beat(edit self) -> List<Text> {
@@ -104,7 +117,8 @@ fn Party.play_beat(edit self) -> List<Text> {
   if race.winners().is_empty() { return lines + [bulletin.hand_line(race)] }
 
   lines.push(bulletin.finish_line(race))
-  lines.push("The owner leaps up mid-toast!")
+  lines.push(occasion.for_race(@races_run).ending)
+  @races_run += 1
   @phase = :gathering(gathering_beats)
   lines
 }

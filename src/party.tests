@@ -25,7 +25,7 @@ test "the last order of a beat counts, and is used once" {
   _ = party.prickle("Mina", [up])
   _ = party.end_beat()
   _ = party.go("Mina", up)
-  _ = party.prickle("Mina", [up, up])
+  _ = party.prickle("Mina", [up])
   _ = party.end_beat()
   expect party.level_of("Mina") == 0
   expect party.orders.is_empty()
@@ -59,4 +59,44 @@ test "the race is dropped when the last person leaves" {
   party.leave("Mina")
   _ = party.join("Bo")
   expect party.end_beat() == ["Race in 5..."]
+}
+
+fn Party.place_of(self, name: Str) -> Patch { @current_race().entrant(name).at }
+
+// Mina goes up if she can and left if she can't, and never steps under the hand. Returns the news.
+fn Party.climb(edit self) -> Text {
+  race = copy @current_race()
+  at = race.entrant("Mina").at
+  above = at.toward(:up) else panic("the race is over")
+  way: Way = if race.obstacle_at(above) is none { :up } else { :left }
+  if at.toward(way) == race.warning { return @end_beat().join("\n") }
+
+  direction = Direction.along(way)
+  _ = @go("Mina", direction) catch _ {
+    @prickle("Mina", [direction]) catch _ { "" }
+  }
+
+  @end_beat().join("\n")
+}
+
+test "an obstacle is named when it gets in the way" {
+  var party = racing_party(["Mina"])
+  while party.place_of("Mina").side != :inside {
+    _ = party.go("Mina", :along(:left))
+    _ = party.end_beat()
+  }
+
+  blocked = Refusal { message: "The inside of ankle is blocked by a shoelace knot. Go round." }
+  expect (party.prickle("Mina", [up, up]) catch refusal { refusal.message }) == blocked.message
+}
+
+test "a win ends the occasion, and the next one follows" {
+  var party = racing_party(["Mina"]), news = ""
+  for _ in 0..500 {
+    if party.phase is :racing(_) { news = party.climb() }
+  }
+
+  expect news.contains("Mina reaches the hip and WINS!\nThe owner leaps up mid-toast")
+  for _ in 0..gathering_beats { _ = party.end_beat() }
+  expect party.end_beat().has("THE TEA CEREMONY")
 }

@@ -13,6 +13,9 @@ pub data Tingle {
   woken: Size = 0,  // How many patches it has woken, which settles a dead heat.
 }
 
+// Something in the way. The flesh under it never wakes.
+pub data Obstacle { at: Patch, name: Text }
+
 pub data Slap { at: Patch, victims: List<Text> }
 
 // The beats from one slap to the next. There has to be one for prickling and one for dodging.
@@ -20,6 +23,7 @@ pub type Tempo = Int where it >= 2
 
 pub type Race {
   pub readonly tempo: Tempo,
+  pub readonly obstacles: List<Obstacle>,
   pub readonly tingles: List<Tingle> = [],
   pub readonly awake: Set<Patch>,
   pub readonly beats_played: Size = 0,
@@ -32,9 +36,9 @@ pub type Race {
   claim if @warning is some(patch) { patch.level >= heel.level }
 
 // The hand starts out resting on `hand_side`.
-pub fn Race.new(tempo: Tempo, hand_side: Side) -> Race {
+pub fn Race.new(tempo: Tempo, hand_side: Side, obstacles: [Obstacle] = []) -> Race {
   awake = Set.of(Side.all.map(side => Patch { level: toes, side }))
-  Race { tempo, awake, last_side: hand_side }
+  Race { tempo, obstacles: copy obstacles, awake, last_side: hand_side }
 }
 
 pub fn Race.entrant(self, name: Str) -> read Tingle {
@@ -60,8 +64,12 @@ pub fn Race.step(self, from: Patch, way: Way) -> Patch? {
   if @awake.has(next) { next } else { none }
 }
 
+pub fn Race.obstacle_at(self, patch: Patch) -> read Obstacle? {
+  @obstacles.first_where(obstacle => obstacle.at == patch)
+}
+
 pub fn Race.can_prickle(self, from: Patch, target: Patch) -> Bool {
-  target.level > toes and from.steps_to(target) <= reach
+  target.level > toes and from.steps_to(target) <= reach and @obstacle_at(target) is none
 }
 
 fn Race.prickled_by(self, tingle: Tingle, order: Order?) -> Patch? {
@@ -87,7 +95,9 @@ pub fn Race.beats_to_warning(self) -> Int { @tempo - (@beats_played + 1) % @temp
 // impossible one, stays put.
 pub fn Race.play_beat(edit self, orders: Map<Text, Order>) -> Slap? {
   spec before = old self
-  spec fresh = before.tingles.filter_map(tingle => prickle_of(tingle.at, orders.get(tingle.name)))
+  spec fresh = before.tingles.filter_map(
+    tingle => prickle_of(before.obstacles, tingle.at, orders.get(tingle.name))
+  )
 
   // Each tingle goes where its own order takes it, unless that is where the warning said.
   claim @tingles.size == before.tingles.size
@@ -157,9 +167,12 @@ spec fn destination(awake: Set<Patch>, from: Patch, order: Order?) -> Patch {
   }
 }
 
-// A prickle counts if it's within two steps, and above the toes.
-spec fn prickle_of(from: Patch, order: Order?) -> Patch? {
-  if order is some(:prickle(target)) and from.steps_to(target) <= 2 and target.level > 0 {
+// A prickle counts if it's within two steps, above the toes, and not on an obstacle.
+spec fn prickle_of(obstacles: [Obstacle], from: Patch, order: Order?) -> Patch? {
+  if order is some(:prickle(target))
+      and from.steps_to(target) <= 2
+      and target.level > 0
+      and obstacles.all(obstacle => obstacle.at != target) {
     target
   } else {
     none

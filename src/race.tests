@@ -106,3 +106,11 @@ test "the owner leaves a quiet leg alone" {
   var race = race_at(heel, heel)
   for _ in 0..12 { expect race.play() is none and race.warning is none }
 }
+
+test "the flesh under an obstacle can't be prickled" {
+  var race = race_at(at(4, :front), heel)
+  race.obstacles = [Obstacle { at: at(5, :front), name: "the kneecap" }]
+  _ = race.play(mina: :prickle(at(5, :front)))
+  expect race.step(at(4, :front), :up) is none
+  expect race.drift() is none
+}
