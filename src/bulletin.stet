@@ -1,7 +1,7 @@
 // The words of each beat's bulletin. They have to be read in a moment, so even with a crowd they
 // name only a few tingles.
 import ./leg { Patch, Way, hip }
-import ./race { Race, Slap, Tingle }
+import ./race { Plan, Race, Slap, Tingle }
 
 const max_names = 3
 
@@ -33,6 +33,17 @@ pub fn slap_line(slap: Slap) -> Text {
   }
 
   "SLAP on {slap.at.name()}! It goes numb. {harm}"
+}
+
+// Says who had it in for whom, in one line or none. It goes by the order of the tingles, so that
+// it doesn't show who typed first.
+pub fn gossip(race: Race, plans: Map<Text, Plan>) -> List<Text> {
+  tugs = race.tingles.filter_map(tingle => {
+    victim = try plans.get(tingle.name)?.victim
+    "{tingle.name} aims at {victim}."
+  })
+
+  if tugs.is_empty() { [] } else { [tugs.first_items(max_names).join(" ")] }
 }
 
 pub fn hand_line(race: Race) -> Text {

@@ -7,6 +7,7 @@ pub type Direction = along(Way) | down
 pub type Command =
   | go(Direction)
   | prickle(List<Direction>)  // The route from the tingle to the patch.
+  | tug(Text)  // Prickle whatever drags the hand toward the tingle of this name, in lower case.
   | stay
   | help
   | quit
@@ -16,6 +17,7 @@ pub const help = """
     up, left, right (u l r)   move onto woken flesh. Left and right go round.
     prickle up (p u, pu, p)   wake a patch: up, down, left, right or here,
                               or two steps away, as in "p up left"
+    prickle Mina (p mi)       prickle so as to drag the hand toward Mina
     stay, help, quit
   Every few beats a hand slaps the AVERAGE of the prickles, after one beat's
   warning. Under it, you drop to the heel. You can't step down, so keep a way
@@ -36,7 +38,11 @@ fn parse_prickle(words: [Str]) -> Command? {
   match words {
     [] => :prickle([:along(:up)])
     ["here"] => :prickle([])
-    [word] => :prickle([try parse_direction(word)])
+    [word] => if parse_direction(word) is some(direction) {
+      :prickle([direction])
+    } else {
+      :tug(word)
+    }
     [first, second] => :prickle([try parse_direction(first), try parse_direction(second)])
     else => none
   }
@@ -54,6 +60,12 @@ pub fn parse(line: [u8]) -> Command? {
     [word] => :go(try parse_direction(word))
     else => none
   }
+}
+
+// Nobody may have a name that "prickle NAME" would take for a place, or a bulletin for its reader.
+pub fn is_reserved(name: Str) -> Bool {
+  word = name.lower_ascii()
+  word == "you" or parse_prickle([word]) is not some(:tug(_))
 }
 
 // Returns none if the route leaves the leg.

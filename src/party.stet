@@ -5,7 +5,8 @@ import ./bulletin
 import ./command { Direction }
 import ./leg { Patch, Side, hip }
 import ./occasion
-import ./race { Order, Race }
+import ./race { Plan, Race }
+import ./tug
 
 const gathering_beats = 5
 
@@ -14,7 +15,7 @@ type Phase = gathering(beats_left: Int) | racing(Race)
 pub type Party {
   pub readonly people: List<Text> = [],
   phase: Phase = :gathering(gathering_beats),
-  orders: Map<Text, Order> = Map(),  // For the coming beat. They're secret until it ends.
+  plans: Map<Text, Plan> = Map(),  // For the coming beat. They're secret until it ends.
   races_run: Size = 0,
   rng: random.Rng,
 }
@@ -22,7 +23,7 @@ pub type Party {
 pub fn Party.new(seed: Int) -> Party { Party { rng: random.new(seed) } }
 
 pub fn Party.is_name_free(self, name: Str) -> Bool {
-  not @people.any(other => other.equals_no_case_ascii(name))
+  not command.is_reserved(name) and not @people.any(other => other.equals_no_case_ascii(name))
 }
 
 // Returns what to tell the newcomer.
@@ -37,7 +38,7 @@ pub fn Party.join(edit self, name: Str) -> Text {
 
 pub fn Party.leave(edit self, name: Str) {
   @people.retain(other => other != name)
-  @orders.swap_remove(name)
+  @plans.swap_remove(name)
   if edit @phase is :racing(race) { race.withdraw(name) }
 
   // The next person to arrive starts afresh, at the wedding.
@@ -60,7 +61,7 @@ pub fn Party.go(edit self, name: Str, direction: Direction) -> Text {
   if from.toward(way) is some(patch) { refuse_obstacle(race, patch) }
   next = race.step(from, way)
     else fail Refusal { message: "That way is numb. First: prickle {way.name}" }
-  @orders[name] = :move(way)
+  @plans[name] = Plan { order: :move(way) }
   "> Moving to {next.name()}."
 }
 
@@ -71,8 +72,21 @@ pub fn Party.prickle(edit self, name: Str, route: [Direction]) -> Text {
   target = command.follow(from, route) else fail off_the_leg
   refuse_obstacle(race, target)
   if not race.can_prickle(from, target) { fail off_the_leg }
-  @orders[name] = :prickle(target)
+  @plans[name] = Plan { order: :prickle(target) }
   "> Prickling {target.name()}."
+}
+
+// `typed` is a name, or the start of just one rival's.
+pub fn Party.tug(edit self, name: Str, typed: Str) -> Text {
+  race = @current_race()
+  rivals =
+    race.tingles.filter(rival => rival.name != name and rival.name.lower_ascii().starts_with(typed))
+  victim = rivals.first_where(rival => rivals.size == 1 or rival.name.size == typed.size)
+    else fail Refusal { message: "Prickle where? Give a direction, or one rival's name." }
+  target = tug.best_prickle(race, race.entrant(name).at, victim.at)
+  reply = "> Prickling {target.name()}, to drag the hand toward {victim.name}."
+  @plans[name] = Plan { order: :prickle(target), victim: victim.name }
+  reply
 }
 
 fn refuse_obstacle(race: Race, patch: Patch) {
@@ -81,7 +95,7 @@ fn refuse_obstacle(race: Race, patch: Patch) {
 }
 
 pub fn Party.stay(edit self, name: Str) -> Text {
-  @orders.swap_remove(name)
+  @plans.swap_remove(name)
   "> Staying put."
 }
 
@@ -110,11 +124,13 @@ fn Party.start_race(edit self) -> List<Text> {
 
 fn Party.play_beat(edit self) -> List<Text> {
   :racing(race) = edit @phase else panic("no race is on")
-  slap = race.play_beat(replace(edit @orders, Map()))
+  plans = replace(edit @plans, Map())
+  gossip = bulletin.gossip(race, plans)
+  slap = race.play_beat(Map.of_pairs(plans.map((name, plan) => (name, plan.order))))
 
   var lines: List<Text> = ["", "-- beat {race.beats_played} --"]
   if slap is some(landed) { lines.push(bulletin.slap_line(landed)) }
-  if race.winners().is_empty() { return lines + [bulletin.hand_line(race)] }
+  if race.winners().is_empty() { return lines + gossip + [bulletin.hand_line(race)] }
 
   lines.push(bulletin.finish_line(race))
   lines.push(occasion.for_race(@races_run).ending)

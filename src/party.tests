@@ -28,7 +28,7 @@ test "the last order of a beat counts, and is used once" {
   _ = party.prickle("Mina", [up])
   _ = party.end_beat()
   expect party.level_of("Mina") == 0
-  expect party.orders.is_empty()
+  expect party.plans.is_empty()
 }
 
 test "a refused order leaves the one before it standing" {
@@ -38,9 +38,9 @@ test "a refused order leaves the one before it standing" {
   expect party.go("Mina", :down) fails Refusal { .. }
   expect party.prickle("Mina", [:down]) fails Refusal { .. }
   expect party.prickle("Mina", []) fails Refusal { .. }
-  expect party.orders.has("Mina")
+  expect party.plans.has("Mina")
   _ = party.stay("Mina")
-  expect party.orders.is_empty()
+  expect party.plans.is_empty()
 }
 
 test "a latecomer starts in the toes, and doesn't inherit a namesake's order" {
@@ -50,7 +50,7 @@ test "a latecomer starts in the toes, and doesn't inherit a namesake's order" {
   _ = party.go("Bo", up)
   party.leave("Bo")
   _ = party.join("Bo")
-  expect party.orders.is_empty()
+  expect party.plans.is_empty()
   expect party.level_of("Bo") == 0
 }
 
@@ -99,4 +99,17 @@ test "a win ends the occasion, and the next one follows" {
   expect news.contains("Mina reaches the hip and WINS!\nThe owner leaps up mid-toast")
   for _ in 0..gathering_beats { _ = party.end_beat() }
   expect party.end_beat().has("THE TEA CEREMONY")
+}
+
+test "a tug is kept secret until the beat ends, and then everyone hears of it" {
+  var party = racing_party(["Mina", "Bo"])
+  expect party.tug("Bo", "mi").ends_with(", to drag the hand toward Mina.")
+  expect not party.outlook("Mina").join("").contains("aims")
+  expect party.end_beat().has("Bo aims at Mina.")
+}
+
+test "a tug needs to pick out one rival" {
+  var party = racing_party(["Mina", "Min", "Bo"])
+  expect party.tug("Bo", "min").ends_with("toward Min.")
+  expect party.tug("Bo", each("mi", "bo", "zed")) fails Refusal { .. }
 }

@@ -7,6 +7,9 @@ pub const reach = 2  // How many steps away a tingle can prickle.
 
 pub type Order = move(Way) | prickle(Patch)
 
+// An order, and whom it's meant to drag the hand toward, which everyone hears after the beat.
+pub data Plan { order: Order, victim: Text? = none }
+
 pub data Tingle {
   name: Text,
   at: Patch,

@@ -51,6 +51,7 @@ pub fn Room.obey(edit self, edit tx: Tx, name: Str, typed: Command?) {
   reply = match typed {
     some(:go(direction)) => @party.go(name, direction)
     some(:prickle(route)) => @party.prickle(name, route)
+    some(:tug(victim)) => @party.tug(name, victim)
     some(:stay) => @party.stay(name)
     some(:help) => command.help
     some(:quit) => "You fizzle out. Goodbye."

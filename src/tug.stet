@@ -1,0 +1,20 @@
+// Works out where to prickle to drag the hand onto someone, since a beat is too short for sums.
+import ./leg { Patch }
+import ./race { Race }
+
+// The patch within reach that brings the hand nearest to `victim`, going by the prickles of earlier
+// beats. Other things being equal it's one that is awake already, so that it opens no path.
+pub fn best_prickle(race: Race, from: Patch, victim: Patch) -> Patch {
+  claim race.can_prickle(from, result)
+
+  leg.all_patches()
+      .filter(patch => race.can_prickle(from, patch))
+      .min_by(
+        patch => (miss(race, patch, victim), patch.steps_to(victim), not race.awake.has(patch))
+      )
+    else panic("no occasion walls a tingle in")
+}
+
+fn miss(race: Race, prickle: Patch, victim: Patch) -> Int {
+  (race.drift([prickle]) else panic("one prickle is enough to aim at")).steps_to(victim)
+}

@@ -1,0 +1,27 @@
+import ./leg { Level, Side }
+import ./occasion
+import ./race { Order }
+
+fn at(level: Level, side: Side) -> Patch { Patch { level, side } }
+
+test "the first prickle goes on the victim, or as near as it can reach" {
+  race = Race.new(4, :back)
+  expect best_prickle(race, at(4, :back), at(5, :inside)) == at(5, :inside)
+  expect best_prickle(race, at(1, :back), at(8, :back)) == at(3, :back)
+}
+
+test "a later prickle overshoots, to pull the average onto the victim" {
+  var race = Race.new(4, :back)
+  race.enter("Mina")
+  _ = race.play_beat(Map.of_pairs([("Mina", Order.prickle(at(1, :inside)))]))
+  prickle = best_prickle(race, at(3, :inside), at(3, :inside))
+  expect prickle == at(4, :inside)
+  expect race.drift([prickle]) == at(3, :inside)
+}
+
+test "there's something to prickle from anywhere, at every occasion" {
+  race = Race.new(4, :back, occasion.for_race(each(0..occasion.all.size)).obstacles)
+  for from in leg.all_patches() {
+    expect race.can_prickle(from, best_prickle(race, from, leg.heel))
+  }
+}
