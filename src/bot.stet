@@ -1,0 +1,106 @@
+// The computer tingles. They're given only the Race, so they know no more than the players do.
+import random
+import ./leg { Patch, Way, hip }
+import ./race { Plan, Race }
+import ./tug
+
+// Each number is a chance, in percent:
+// - spite: of aiming at a rival, when one prickle could put the hand on them
+// - caution: of opening a way out before stepping into a dead end
+// - daze: of losing a beat
+// - fright: of freezing at a warning, when the hand is overhead
+pub table Bot | title: Str | spite: Int | caution: Int | daze: Int | fright: Int {
+  pins        | "Pins"     | 25         | 5            | 10        | 45
+  needles     | "Needles"  | 95         | 20           | 4         | 25
+  fizz        | "Fizz"     | 50         | 60           | 12        | 25
+}
+
+// Returns none to stay put.
+pub fn Bot.plan(self, race: Race, edit rng: random.Rng) -> Plan? {
+  from = race.entrant(@title).at
+  if rng.below(100) < if race.warning == from { @fright } else { @daze } { return none }
+
+  routes = Routes.new(race)
+  if race.warning == from and routes.best_exit(from) is some(way) {
+    return Plan { order: :move(way) }
+  }
+
+  is_last_chance = race.beats_to_warning() == 1
+  if is_last_chance and rng.below(100) < @spite and ambush(race, from) is some(plan) { return plan }
+
+  way = try routes.best_way(from, edit rng)
+  next = try from.toward(way)
+  if race.warning == next { return prickle_beyond(routes, next, edit rng) }
+  if not race.awake.has(next) { return Plan { order: :prickle(next) } }
+
+  is_dead_end = next.level < hip and race.step(next, :up) is none
+  if is_dead_end
+      and rng.below(100) < @caution
+      and prickle_beyond(routes, next, edit rng) is some(plan) {
+    return plan
+  }
+
+  Plan { order: :move(way) }
+}
+
+// A prickle that would put the hand on a rival who is level or ahead, and not on this tingle.
+fn ambush(race: Race, from: Patch) -> Plan? {
+  rivals = race.tingles.filter(rival => rival.at != from and rival.at.level >= from.level)
+  for rival in rivals.sorted_by(rival => -rival.at.level) {
+    target = tug.best_prickle(race, from, rival.at)
+    if race.drift([target]) == rival.at {
+      return Plan { order: :prickle(target), victim: rival.name }
+    }
+  }
+
+  none
+}
+
+// Wakes the patch after the next one, unless it's awake already.
+fn prickle_beyond(routes: Routes, next: Patch, edit rng: random.Rng) -> Plan? {
+  beyond = try next.toward(try routes.best_way(next, edit rng))
+  if routes.race.awake.has(beyond) { none } else { Plan { order: :prickle(beyond) } }
+}
+
+// How many beats it takes to get from each patch to the hip. Obstacles are left out.
+type Routes { race: read Race, beats: Map<Patch, Int> }
+
+fn Routes.new(race: Race) -> Routes {
+  var routes = Routes { race, beats: Map() }
+  patches = leg.all_patches().filter(patch => race.obstacle_at(patch) is none)
+  for level in reverse 0..=hip {
+    // A route goes at most three steps round a level before it climbs, and each pass finds one
+    // more.
+    for _ in 0..4 {
+      for patch in patches.filter(patch => patch.level == level) {
+        best = if level == hip {
+          0
+        } else {
+          Way.all.filter_map(way => routes.via(patch, way)).min()
+        }
+
+        if best is some(beats) { routes.beats[patch] = beats }
+      }
+    }
+  }
+
+  routes
+}
+
+// A step takes one beat, and another to prickle first. Under the hand, there's also a wait.
+fn Routes.via(self, from: Patch, way: Way) -> Int? {
+  next = try from.toward(way)
+  beats = if @race.warning == next { 3 } else if @race.awake.has(next) { 1 } else { 2 }
+  beats + try @beats.get(next)
+}
+
+fn Routes.best_way(self, from: Patch, edit rng: random.Rng) -> Way? {
+  fewest = try Way.all.filter_map(way => @via(from, way)).min()
+  rng.choice(Way.all.filter(way => @via(from, way) == fewest))
+}
+
+fn Routes.best_exit(self, from: Patch) -> Way? {
+  Way.all
+    .filter(way => @race.step(from, way) is not none)
+    .min_by(way => @via(from, way) else panic("no occasion walls a tingle in"))
+}
