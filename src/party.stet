@@ -1,6 +1,7 @@
 // One race after another, for whoever is connected. The party collects orders during a beat, and
 // says what to tell everyone when the beat ends. It knows nothing of sockets or clocks.
 import random
+import ./bot { Bot }
 import ./bulletin
 import ./command { Direction }
 import ./leg { Patch, Side, hip }
@@ -9,6 +10,7 @@ import ./race { Plan, Race }
 import ./tug
 
 const gathering_beats = 5
+const places = 4  // Computer tingles bring a smaller field up to this.
 
 type Phase = gathering(beats_left: Int) | racing(Race)
 
@@ -23,7 +25,9 @@ pub type Party {
 pub fn Party.new(seed: Int) -> Party { Party { rng: random.new(seed) } }
 
 pub fn Party.is_name_free(self, name: Str) -> Bool {
-  not command.is_reserved(name) and not @people.any(other => other.equals_no_case_ascii(name))
+  not command.is_reserved(name)
+    and not Bot.all.any(bot => bot.title.equals_no_case_ascii(name))
+    and not @people.any(other => other.equals_no_case_ascii(name))
 }
 
 // Returns what to tell the newcomer.
@@ -33,16 +37,34 @@ pub fn Party.join(edit self, name: Str) -> Text {
   @people.push(name)
   :racing(race) = edit @phase else return "The race starts in a moment."
   race.enter(name)
+  fill_places(edit race)
   "The race is on! Catch up along the others' paths."
 }
 
 pub fn Party.leave(edit self, name: Str) {
   @people.retain(other => other != name)
   @plans.swap_remove(name)
-  if edit @phase is :racing(race) { race.withdraw(name) }
+  if @people.is_empty() {
+    self = Party { rng: @rng }  // The next person to arrive starts afresh, at the wedding.
+  } else if edit @phase is :racing(race) {
+    race.withdraw(name)
+    fill_places(edit race)
+  }
+}
 
-  // The next person to arrive starts afresh, at the wedding.
-  if @people.is_empty() { self = Party { rng: @rng } }
+fn bots_in(race: Race) -> List<Bot> {
+  Bot.all.filter(bot => race.tingles.any(tingle => tingle.name == bot.title))
+}
+
+// Adds computer tingles to empty places, or has the hindmost make way for a newcomer.
+fn fill_places(edit race: Race) {
+  for bot in Bot.all {
+    if race.tingles.size < places and not bots_in(race).has(bot) { race.enter(bot.title) }
+  }
+
+  if race.tingles.size <= places { return }
+  hindmost = bots_in(race).min_by(bot => race.entrant(bot.title).at.level) else return
+  race.withdraw(hindmost.title)
 }
 
 // Why an order wasn't taken. The player's earlier order for this beat, if any, still stands.
@@ -116,6 +138,7 @@ fn Party.start_race(edit self) -> List<Text> {
   setting = occasion.for_race(@races_run)
   hand_side = Side.all[@rng.below(Side.all.size)]
   var race = Race.new(setting.tempo, hand_side, setting.obstacles), names = copy @people
+  for bot in @rng.sample(Bot.all, max(places - names.size, 0)) { names.push(bot.title) }
   @rng.shuffle(edit names)
   for name in names { race.enter(name) }
   @phase = :racing(race)
@@ -124,7 +147,11 @@ fn Party.start_race(edit self) -> List<Text> {
 
 fn Party.play_beat(edit self) -> List<Text> {
   :racing(race) = edit @phase else panic("no race is on")
-  plans = replace(edit @plans, Map())
+  var plans = replace(edit @plans, Map())
+  for bot in bots_in(race) {
+    if bot.plan(race, edit @rng) is some(plan) { plans[bot.title] = plan }
+  }
+
   gossip = bulletin.gossip(race, plans)
   slap = race.play_beat(Map.of_pairs(plans.map((name, plan) => (name, plan.order))))
 

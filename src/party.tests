@@ -63,22 +63,6 @@ test "the race is dropped when the last person leaves" {
 
 fn Party.place_of(self, name: Str) -> Patch { @current_race().entrant(name).at }
 
-// Mina goes up if she can and left if she can't, and never steps under the hand. Returns the news.
-fn Party.climb(edit self) -> Text {
-  race = copy @current_race()
-  at = race.entrant("Mina").at
-  above = at.toward(:up) else panic("the race is over")
-  way: Way = if race.obstacle_at(above) is none { :up } else { :left }
-  if at.toward(way) == race.warning { return @end_beat().join("\n") }
-
-  direction = Direction.along(way)
-  _ = @go("Mina", direction) catch _ {
-    @prickle("Mina", [direction]) catch _ { "" }
-  }
-
-  @end_beat().join("\n")
-}
-
 test "an obstacle is named when it gets in the way" {
   var party = racing_party(["Mina"])
   while party.place_of("Mina").side != :inside {
@@ -90,13 +74,13 @@ test "an obstacle is named when it gets in the way" {
   expect (party.prickle("Mina", [up, up]) catch refusal { refusal.message }) == blocked.message
 }
 
-test "a win ends the occasion, and the next one follows" {
-  var party = racing_party(["Mina"]), news = ""
-  for _ in 0..500 {
-    if party.phase is :racing(_) { news = party.climb() }
+test "a win ends the occasion, and the next one follows" (seed: Int) {
+  var party = racing_party(["Mina"], seed), news = ""
+  for _ in 0..200 {
+    if party.phase is :racing(_) { news = party.end_beat().join("\n") }
   }
 
-  expect news.contains("Mina reaches the hip and WINS!\nThe owner leaps up mid-toast")
+  expect news.contains(" WIN") and news.contains("\nThe owner leaps up mid-toast")
   for _ in 0..gathering_beats { _ = party.end_beat() }
   expect party.end_beat().has("THE TEA CEREMONY")
 }
@@ -112,4 +96,76 @@ test "a tug needs to pick out one rival" {
   var party = racing_party(["Mina", "Min", "Bo"])
   expect party.tug("Bo", "min").ends_with("toward Min.")
   expect party.tug("Bo", each("mi", "bo", "zed")) fails Refusal { .. }
+}
+
+test "nobody can take a computer tingle's name, or a direction's" {
+  expect not Party.new(1).is_name_free(each("Pins", "FIZZ", "up", "L"))
+}
+
+type Guest = ann | ben | cat | dan | eve | fay
+
+type Event =
+  | come_or_go(Guest)
+  | go(Guest, Direction)
+  | prickle(Guest, Direction, Direction?)
+  | tug(Guest, Guest)
+  | beat
+
+// A refusal is a proper answer, and so is nothing at all for a guest who isn't here.
+fn Party.apply(edit self, event: Event) {
+  _ = match event {
+    :come_or_go(guest) if @people.has(guest.name) => return @leave(guest.name)
+    :come_or_go(guest) => @join(guest.name)
+    :go(guest, direction) if @people.has(guest.name) => @go(guest.name, direction)
+    :prickle(guest, first, second) if @people.has(guest.name) =>
+      @prickle(guest.name, if second is some(next) { [first, next] } else { [first] })
+    :tug(guest, victim) if @people.has(guest.name) => @tug(guest.name, victim.name)
+    :beat => @end_beat().join("")
+    else => ""
+  } catch refusal {
+    refusal.message
+  }
+}
+
+test "whoever comes and goes, everyone is racing once, and computer tingles fill the rest" (
+  seed: Int,
+  events: List<Event>,
+) {
+  var party = racing_party(["ann", "ben", "cat"], seed)
+  for event in events {
+    party.apply(event)
+    :racing(race) = party.phase else continue
+    expect race.tingles.size == max(party.people.size, 4)
+    expect bots_in(race).size == race.tingles.size - party.people.size
+    for name in party.people { expect party.outlook(name).size == 2 }
+  }
+}
+
+test "the order in which people type makes no difference to any bulletin" (
+  seed: Int,
+  beats: List<(Direction, Direction, Guest)>,
+) {
+  var quick = racing_party(["ann", "ben", "cat"], seed), slow = copy quick
+  for (move, prickle, victim) in beats {
+    events: List<Event> = [:go(:ann, move), :prickle(:ben, prickle, none), :tug(:cat, victim)]
+    for event in events { quick.apply(event) }
+    for event in events.reversed() { slow.apply(event) }
+    expect quick.end_beat() == slow.end_beat()
+    for name in quick.people { expect quick.outlook(name) == slow.outlook(name) }
+  }
+}
+
+test "an order changes nothing that anyone can see or that a computer tingle does" (
+  seed: Int,
+  direction: Direction,
+) {
+  var told = racing_party(["ann", "ben"], seed), untold = copy told
+  told.apply(:prickle(:ann, direction, none))
+  expect told.outlook("ben") == untold.outlook("ben")
+
+  _ = told.end_beat()
+  _ = untold.end_beat()
+  for bot in bots_in(told.current_race()) {
+    expect told.current_race().entrant(bot.title) == untold.current_race().entrant(bot.title)
+  }
 }
