@@ -9,6 +9,7 @@ pub type Command =
   | prickle(List<Direction>)  // The route from the tingle to the patch.
   | tug(Text)  // Prickle whatever drags the hand toward the tingle of this name, in lower case.
   | stay
+  | map
   | help
   | quit
 
@@ -18,7 +19,7 @@ pub const help = """
     prickle up (p u, pu, p)   wake a patch: up, down, left, right or here,
                               or two steps away, as in "p up left"
     prickle Mina (p mi)       prickle so as to drag the hand toward Mina
-    stay, help, quit
+    stay, map (m), help, quit
   Every few beats a hand slaps the AVERAGE of the prickles, after one beat's
   warning. Under it, you drop to the heel. You can't step down, so keep a way
   out. First to the hip wins. In a dead heat, most patches (woken) wins.
@@ -55,6 +56,7 @@ pub fn parse(line: [u8]) -> Command? {
     ["p" | "prickle", ..] => parse_prickle(words[1..])
     ["pu" | "pl" | "pr" | "pd"] => parse_prickle([words[0][1..]])
     ["s" | "stay" | "wait"] => :stay
+    ["m" | "map"] => :map
     ["h" | "help" | "?"] => :help
     ["quit"] => :quit
     [word] => :go(try parse_direction(word))

@@ -91,6 +91,14 @@ test "a player prickles a path and then climbs it, one order a beat" {
   })
 }
 
+test "a player can look at the map without losing their order" {
+  with_server(() => {
+    start_race(["Mina"])
+    expect send("Mina", "p\nmap\n").contains("\nhigh thigh ")
+    expect send_until("Mina", "", "You (").contains("You (1)")
+  })
+}
+
 test "a typo costs nothing, and quit ends the connection" {
   with_server(() => {
     start_race(["Mina"])

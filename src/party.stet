@@ -3,6 +3,7 @@
 import random
 import ./bot { Bot }
 import ./bulletin
+import ./chart
 import ./command { Direction }
 import ./leg { Patch, Side, hip }
 import ./occasion
@@ -119,6 +120,11 @@ fn refuse_obstacle(race: Race, patch: Patch) {
 pub fn Party.stay(edit self, name: Str) -> Text {
   @plans.swap_remove(name)
   "> Staying put."
+}
+
+pub fn Party.map(self, name: Str) -> Text {
+  race = @current_race()
+  chart.draw(race, race.entrant(name))
 }
 
 // Ends the beat, and returns the lines that everyone is to be told.

@@ -53,9 +53,10 @@ pub fn Room.obey(edit self, edit tx: Tx, name: Str, typed: Command?) {
     some(:prickle(route)) => @party.prickle(name, route)
     some(:tug(victim)) => @party.tug(name, victim)
     some(:stay) => @party.stay(name)
+    some(:map) => @party.map(name)
     some(:help) => command.help
     some(:quit) => "You fizzle out. Goodbye."
-    none => "Eh? Try: up, left, right, prickle up, help."
+    none => "Eh? Try: up, left, right, prickle up, map, help."
   } catch refusal {
     refusal.message
   }
