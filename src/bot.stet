@@ -5,14 +5,14 @@ import ./race { Plan, Race }
 import ./tug
 
 // Each number is a chance, in percent:
-// - spite: of aiming at a rival, when one prickle could put the hand on them
+// - spite: of aiming at a rival, when one prickle could put the hand in their way
 // - caution: of opening a way out before stepping into a dead end
 // - daze: of losing a beat
 // - fright: of freezing at a warning, when the hand is overhead
 pub table Bot | title: Str | spite: Int | caution: Int | daze: Int | fright: Int {
-  pins        | "Pins"     | 25         | 5            | 10        | 45
-  needles     | "Needles"  | 95         | 20           | 4         | 25
-  fizz        | "Fizz"     | 50         | 60           | 12        | 25
+  pins        | "Pins"     | 25         | 5            | 4         | 45
+  needles     | "Needles"  | 95         | 20           | 2         | 25
+  fizz        | "Fizz"     | 50         | 60           | 8         | 25
 }
 
 // Returns none to stay put.
@@ -26,7 +26,9 @@ pub fn Bot.plan(self, race: Race, edit rng: random.Rng) -> Plan? {
   }
 
   is_last_chance = race.beats_to_warning() == 1
-  if is_last_chance and rng.below(100) < @spite and ambush(race, from) is some(plan) { return plan }
+  if is_last_chance and rng.below(100) < @spite and ambush(routes, from, edit rng) is some(plan) {
+    return plan
+  }
 
   way = try routes.best_way(from, edit rng)
   next = try from.toward(way)
@@ -43,12 +45,14 @@ pub fn Bot.plan(self, race: Race, edit rng: random.Rng) -> Plan? {
   Plan { order: :move(way) }
 }
 
-// A prickle that would put the hand on a rival who is level or ahead, and not on this tingle.
-fn ambush(race: Race, from: Patch) -> Plan? {
-  rivals = race.tingles.filter(rival => rival.at != from and rival.at.level >= from.level)
+// A prickle that would put the hand where a rival who is level or ahead will want to be next. If
+// they've stepped there by the warning they may be trapped, and if they haven't they have to wait.
+fn ambush(routes: Routes, from: Patch, edit rng: random.Rng) -> Plan? {
+  rivals = routes.race.tingles.filter(rival => rival.at != from and rival.at.level >= from.level)
   for rival in rivals.sorted_by(rival => -rival.at.level) {
-    target = tug.best_prickle(race, from, rival.at)
-    if race.drift([target]) == rival.at {
+    trap = routes.next_patch(rival.at, edit rng) else continue
+    target = tug.best_prickle(routes.race, from, trap)
+    if trap != from and routes.race.drift([target]) == trap {
       return Plan { order: :prickle(target), victim: rival.name }
     }
   }
@@ -58,7 +62,7 @@ fn ambush(race: Race, from: Patch) -> Plan? {
 
 // Wakes the patch after the next one, unless it's awake already.
 fn prickle_beyond(routes: Routes, next: Patch, edit rng: random.Rng) -> Plan? {
-  beyond = try next.toward(try routes.best_way(next, edit rng))
+  beyond = try routes.next_patch(next, edit rng)
   if routes.race.awake.has(beyond) { none } else { Plan { order: :prickle(beyond) } }
 }
 
@@ -97,6 +101,10 @@ fn Routes.via(self, from: Patch, way: Way) -> Int? {
 fn Routes.best_way(self, from: Patch, edit rng: random.Rng) -> Way? {
   fewest = try Way.all.filter_map(way => @via(from, way)).min()
   rng.choice(Way.all.filter(way => @via(from, way) == fewest))
+}
+
+fn Routes.next_patch(self, from: Patch, edit rng: random.Rng) -> Patch? {
+  from.toward(try @best_way(from, edit rng))
 }
 
 fn Routes.best_exit(self, from: Patch) -> Way? {
