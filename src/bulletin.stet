@@ -94,3 +94,21 @@ pub fn finish_line(race: Race) -> Text {
   "{list_names(arrivals)} reach the hip together!\n"
     + "{subject(names, "WINS", "WIN")}, with {winners[0].woken.with_noun("patch", "patches")} woken."
 }
+
+pub fn score_line(wins: Map<Text, Int>) -> Text {
+  leaders = wins.entry_list().sorted_by(entry => -entry.value)
+  "Most wins: {leaders.first_items(max_names + 1).map(entry => "{entry.key} {entry.value}").join(", ")}."
+}
+
+// These are told once a beat, so that nobody can flood the others by coming and going.
+pub fn comings_and_goings(before: [Text], now: [Text]) -> List<Text> {
+  arrived = now.filter(name => not before.has(name))
+  left = before.filter(name => not now.has(name))
+  var lines = List<Text>()
+  if not arrived.is_empty() {
+    lines.push("{subject(arrived, "joins", "join")} in the toes.")
+  }
+
+  if not left.is_empty() { lines.push("{subject(left, "fizzles", "fizzle")} out.") }
+  lines
+}

@@ -64,3 +64,5 @@ test "an obstacle overhead is named" {
   expect outlook(race, race.tingles[0])
     == ["You (0) big toe. Above: a pebble. Open: left, right. Slap in 4."]
 }
+
+expect score_line(Map.of_pairs([("Bo", 1), ("Mina", 2)])) == "Most wins: Mina 2, Bo 1."

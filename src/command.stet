@@ -22,7 +22,8 @@ pub const help = """
     stay, map (m), help, quit
   Every few beats a hand slaps the AVERAGE of the prickles, after one beat's
   warning. Under it, you drop to the heel. You can't step down, so keep a way
-  out. First to the hip wins. In a dead heat, most patches (woken) wins.
+  out. First to the hip wins. A dead heat goes to whoever woke the most
+  patches, which is the (number) after each name.
   """
 
 fn parse_direction(word: Str) -> Direction? {

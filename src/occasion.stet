@@ -81,5 +81,6 @@ pub const all: List<Occasion> = [
 pub fn for_race(races_run: Size) -> read Occasion { all[races_run % all.size] }
 
 pub fn Occasion.introduction(self) -> List<Text> {
-  ["", @title, @scene, "The owner slaps every {@tempo} beats. Some patches won't wake. GO!"]
+  blocked = @obstacles.map(obstacle => obstacle.at.name()).join(", ")
+  ["", "{@title} (a slap every {@tempo} beats)", @scene, "Blocked: {blocked}."]
 }

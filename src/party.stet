@@ -20,6 +20,8 @@ pub type Party {
   phase: Phase = :gathering(gathering_beats),
   plans: Map<Text, Plan> = Map(),  // For the coming beat. They're secret until it ends.
   races_run: Size = 0,
+  wins: Map<Text, Int> = Map(),
+  announced: List<Text> = [],  // Who was here at the last beat.
   rng: random.Rng,
 }
 
@@ -36,15 +38,17 @@ pub fn Party.join(edit self, name: Str) -> Text {
   require @is_name_free(name)
 
   @people.push(name)
-  :racing(race) = edit @phase else return "The race starts in a moment."
+  introduction = occasion.for_race(@races_run).introduction().join("\n")
+  :racing(race) = edit @phase else return introduction
   race.enter(name)
   fill_places(edit race)
-  "The race is on! Catch up along the others' paths."
+  "{introduction}\nThe race is on! Catch up along the others' paths."
 }
 
 pub fn Party.leave(edit self, name: Str) {
   @people.retain(other => other != name)
   @plans.swap_remove(name)
+  @wins.swap_remove(name)
   if @people.is_empty() {
     self = Party { rng: @rng }  // The next person to arrive starts afresh, at the wedding.
   } else if edit @phase is :racing(race) {
@@ -130,14 +134,22 @@ pub fn Party.map(self, name: Str) -> Text {
 // Ends the beat, and returns the lines that everyone is to be told.
 pub fn Party.end_beat(edit self) -> List<Text> {
   if @people.is_empty() { return [] }
-  match @phase {
+  comings_and_goings = bulletin.comings_and_goings(replace(edit @announced, @people), @people)
+  news = match @phase {
     :gathering(0) => @start_race()
-    :gathering(beats_left) => {
-      @phase = :gathering(beats_left - 1)
-      ["Race in {beats_left}..."]
-    }
+    :gathering(beats_left) => @count_down(beats_left)
     :racing(_) => @play_beat()
   }
+
+  comings_and_goings + news
+}
+
+// Players were told of their first occasion as they joined.
+fn Party.count_down(edit self, beats_left: Int) -> List<Text> {
+  @phase = :gathering(beats_left - 1)
+  count = "Race in {beats_left}..."
+  if beats_left < gathering_beats or @races_run == 0 { return [count] }
+  occasion.for_race(@races_run).introduction() + [count]
 }
 
 fn Party.start_race(edit self) -> List<Text> {
@@ -148,7 +160,7 @@ fn Party.start_race(edit self) -> List<Text> {
   @rng.shuffle(edit names)
   for name in names { race.enter(name) }
   @phase = :racing(race)
-  setting.introduction()
+  ["", "GO!"]
 }
 
 fn Party.play_beat(edit self) -> List<Text> {
@@ -167,6 +179,8 @@ fn Party.play_beat(edit self) -> List<Text> {
 
   lines.push(bulletin.finish_line(race))
   lines.push(occasion.for_race(@races_run).ending)
+  for winner in race.winners() { @wins.increment(winner.name) }
+  lines.push(bulletin.score_line(@wins))
   @races_run += 1
   @phase = :gathering(gathering_beats)
   lines

@@ -14,9 +14,10 @@ const up = Direction.along(Way.up)
 test "a countdown starts when someone arrives" {
   var party = Party.new(1)
   for _ in 0..10 { expect party.end_beat().is_empty() }
-  _ = party.join("Mina")
+  expect party.join("Mina").contains("THE WEDDING SPEECH")
   expect party.go("Mina", up) fails Refusal { message: "Not yet! The race hasn't started." }
-  for count in reverse 1..=5 { expect party.end_beat() == ["Race in {count}..."] }
+  expect party.end_beat() == ["Mina joins in the toes.", "Race in 5..."]
+  for count in reverse 1..=4 { expect party.end_beat() == ["Race in {count}..."] }
   expect party.end_beat().join("\n").contains("GO!")
 }
 
@@ -58,7 +59,7 @@ test "the race is dropped when the last person leaves" {
   var party = racing_party(["Mina"])
   party.leave("Mina")
   _ = party.join("Bo")
-  expect party.end_beat() == ["Race in 5..."]
+  expect party.end_beat() == ["Bo joins in the toes.", "Race in 5..."]
 }
 
 fn Party.place_of(self, name: Str) -> Patch { @current_race().entrant(name).at }
@@ -81,8 +82,10 @@ test "a win ends the occasion, and the next one follows" (seed: Int) {
   }
 
   expect news.contains(" WIN") and news.contains("\nThe owner leaps up mid-toast")
+  expect news.contains("\nMost wins: ") and news.ends_with(" 1.")
+  expect party.end_beat().has("THE TEA CEREMONY (a slap every 5 beats)")
   for _ in 0..gathering_beats { _ = party.end_beat() }
-  expect party.end_beat().has("THE TEA CEREMONY")
+  expect party.current_race().tempo == 5
 }
 
 test "a tug is kept secret until the beat ends, and then everyone hears of it" {
@@ -96,6 +99,18 @@ test "a tug needs to pick out one rival" {
   var party = racing_party(["Mina", "Min", "Bo"])
   expect party.tug("Bo", "min").ends_with("toward Min.")
   expect party.tug("Bo", each("mi", "bo", "zed")) fails Refusal { .. }
+}
+
+test "comings and goings are summed up once a beat" {
+  var party = racing_party(["Mina", "Bo"])
+  for _ in 0..10 {
+    _ = party.join("Pest")
+    party.leave("Pest")
+  }
+
+  party.leave("Bo")
+  _ = party.join("Cy")
+  expect party.end_beat()[..3] == ["Cy joins in the toes.", "Bo fizzles out.", ""]
 }
 
 test "nobody can take a computer tingle's name, or a direction's" {
