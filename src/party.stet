@@ -5,7 +5,7 @@ import ./bot { Bot }
 import ./bulletin
 import ./chart
 import ./command { Direction }
-import ./leg { Patch, Side, hip }
+import ./leg { Patch, Side }
 import ./occasion
 import ./race { Plan, Race }
 import ./tug

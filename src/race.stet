@@ -122,13 +122,22 @@ pub fn Race.play_beat(edit self, orders: Map<Text, Order>) -> Slap? {
     @awake.has(patch) == (before.warning != patch and (before.awake.has(patch) or fresh.has(patch)))
   }
 
+  // A tingle is credited with each numb patch that it prickles, and with nothing else.
+  claim every i, tingle in before.tingles {
+    target = prickle_of(before.obstacles, tingle.at, orders.get(tingle.name))
+    was_numb = target is some(patch) and not before.awake.has(patch)
+    @tingles[i].woken == tingle.woken + if was_numb { 1 } else { 0 }
+  }
+
   // Every prickle counts toward one warning, which comes on the beat before each slap is due.
   claim @beats_played == before.beats_played + 1 and @tempo == before.tempo
   claim if (@beats_played + 1) % @tempo == 0 {
-    @prickles.is_empty() and match @warning {
-      some(target) => hand.is_average(target, before.prickles + fresh)
-      none => (before.prickles + fresh).is_empty()
-    }
+    @prickles.is_empty()
+      and @warning == hand.aim(before.prickles + fresh, before.last_side)
+      and match @warning {
+        some(target) => hand.is_average(target, before.prickles + fresh)
+        none => (before.prickles + fresh).is_empty()
+      }
   } else {
     @warning is none and @prickles == before.prickles + fresh
   }
@@ -146,6 +155,14 @@ pub fn Race.play_beat(edit self, orders: Map<Text, Order>) -> Slap? {
 }
 
 fn Race.land_slap(edit self) -> Slap? {
+  // Those who are said to have been slapped are just those who were under the hand.
+  claim if result is some(slap) {
+    every name: Text {
+      slap.victims.has(name)
+        == (old @tingles).any(tingle => tingle.name == name and tingle.at == slap.at)
+    }
+  }
+
   at = try @warning.take()
   victims = @tingles.filter(tingle => tingle.at == at).map(tingle => tingle.name)
   @tingles =
