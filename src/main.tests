@@ -126,7 +126,7 @@ test "a slap comes a whole beat after its warning" {
     start_race(["Mina"])
     warning = send_until("Mina", "p\n", "HAND RAISED over ")
     warned_at = checkpoint().at
-    place = warning.cut_text("HAND RAISED over ").1?.cut('!').0 else panic("no place")
+    place = place_after(warning, "HAND RAISED over ") else panic("no place")
     expect send_until("Mina", "", "SLAP").contains("SLAP on {place}!")
     expect 2500 <= checkpoint().at - warned_at <= 2510
   })
@@ -145,5 +145,34 @@ test "a player who stops reading holds nobody up" {
 test "a beat that nobody could play to is refused" {
   scenarios.run(main, autostart: false, () => {
     expect scenarios.run_command("--listen 127.0.0.1:8090 --beat {each("0s", "2m")}").exit_code == 2
+  })
+}
+
+test "a silent player sees a whole race, in which each slap follows its warning, and then the next" {
+  with_server(() => {
+    start_race(["Mina"])
+    race = send_until("Mina", "", "THE TEA CEREMONY")
+    expect race.contains("The owner leaps up mid-toast")
+
+    var warned: Text? = none, slaps = 0
+    for bulletin in race.split_text("-- beat ") {
+      expect place_after(bulletin, "SLAP on ") == warned
+      warned = place_after(bulletin, "HAND RAISED over ")
+      if warned is not none { slaps += 1 }
+    }
+
+    expect slaps >= 3
+  })
+}
+
+fn place_after(bulletin: Str, words: Str) -> Text? { (try bulletin.cut_text(words).1).cut('!').0 }
+
+test "a player who types nothing for a quarter of an hour gives up their place" {
+  scenarios.run(main, settings: ["--listen", "127.0.0.1:8090", "--beat", "1m"], () => {
+    _ = send("Mina", "Mina\n")
+    wait(14m)
+    expect not write_bytes("Mina", "", 1s).is_closed()
+    wait(2m)
+    expect receive("Mina").ends_with("You have faded away. Goodbye.\n")
   })
 }
