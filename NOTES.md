@@ -20,3 +20,26 @@
 6. The first to the hip wins, and nobody wins from anywhere else.
 7. There's always a race to be had: computer tingles fill the empty places, and nobody can hold up
    the beat by being silent, slow or gone.
+
+## Other rules that a player would notice
+- The hand covers one patch. Its level is the prickles' mean, with a half rounded up. Its side is
+  the one with the fewest steps round the leg to them all. A tie goes to the first such side to the
+  right of where it last aimed.
+- A prickle made after a warning counts toward the next slap. If there were no prickles, that slap
+  is skipped.
+- A patch that's prickled can be entered from the next beat. If the slap lands on it in the same
+  beat, it stays numb.
+- The slap lands after the moves and before the finish, so it can knock a tingle off the hip.
+- The toes can't be prickled or slapped. The heel can go numb, and tingles still drop onto it.
+- Any number of tingles can share a patch. Everyone who prickles a numb patch in the same beat is
+  credited with waking it.
+- An order that can't be carried out is refused at once, and the one before it stands. A tingle with
+  no order stays put.
+- Someone who joins during a race starts in the toes, and the hindmost computer tingle makes way.
+  One that replaces a leaver starts in the toes too.
+- A name is 1 to 12 ASCII letters or digits, and unique in any case. Directions, "here", "you" and
+  the computer tingles' names are taken.
+- A player's wins are forgotten when they leave. When the last one leaves, the race is dropped, and
+  the occasions start again from the wedding.
+- The server holds 100 connections. It drops one that types nothing for 15 minutes, sends a line of
+  over 256 bytes, or falls 64 KB behind in reading.
