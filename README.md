@@ -52,6 +52,9 @@ For one beat of any race, whatever the orders:
 - The winners are those at the hip who woke the most flesh, and there's one as soon as anyone is
   there.
 
+Between beats, a tingle that enters or leaves the race changes nothing about the others, the flesh
+or the hand.
+
 ## What's only tested
 - Turning typed words into orders, which way is left and which is right, and keeping orders secret.
 - The words of the bulletins and the map, and that the server stops the race when someone has won.

@@ -53,13 +53,19 @@ pub fn Race.enter(edit self, name: Str) {
   claim @tingles.size == (old @tingles).size + 1
   claim @tingles[..@tingles.size - 1] == old @tingles
   claim @tingles[@tingles.size - 1].at.level == toes
+  claim identical(self, Race { ..old self, tingles: @tingles })
 
   side = Side.all.min_by(side => @tingles.count(tingle => tingle.at.side == side))
     else panic("a leg has sides")
   @tingles.push(Tingle { name, at: Patch { level: toes, side } })
 }
 
-pub fn Race.withdraw(edit self, name: Str) { @tingles.retain(tingle => tingle.name != name) }
+pub fn Race.withdraw(edit self, name: Str) {
+  claim @tingles == (old @tingles).filter(tingle => tingle.name != name)
+  claim identical(self, Race { ..old self, tingles: @tingles })
+
+  @tingles.retain(tingle => tingle.name != name)
+}
 
 // Where a move that way would lead, or none if the flesh there isn't awake.
 pub fn Race.step(self, from: Patch, way: Way) -> Patch? {
