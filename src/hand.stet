@@ -13,6 +13,21 @@ pub fn aim(prickles: [Patch], last_side: Side) -> Patch? {
       and prickles.any(prickle => prickle.level <= target.level)
   }
 
+  // Halfway between two levels rounds up.
+  claim if result is some(target) {
+    2 * prickles.sum(prickle => prickle.level) < (2 * target.level + 1) * prickles.size
+  }
+
+  // Of the sides that tie, it takes the first to the right of where it last aimed.
+  claim if result is some(target) {
+    every side: Side {
+      if prickles.sum(prickle => steps_round(prickle.side, side))
+          == prickles.sum(prickle => steps_round(prickle.side, target.side)) {
+        sides_passed(last_side, target.side) <= sides_passed(last_side, side)
+      }
+    }
+  }
+
   if prickles.is_empty() { return none }
   Patch { level: average_level(prickles), side: average_side(prickles, last_side) }
 }
@@ -26,6 +41,9 @@ pub spec fn is_average(target: Patch, prickles: [Patch]) -> Bool {
         <= prickles.sum(prickle => steps_round(prickle.side, side))
     }
 }
+
+// How many sides lie between these two, going to the right. From a side back to itself, it's 3.
+spec fn sides_passed(from: Side, to: Side) -> Int { (Int(to) - Int(from) + 3) % 4 }
 
 // Halfway rounds up.
 fn average_level(prickles: [Patch]) -> Level {

@@ -55,6 +55,15 @@ pub fn Patch.toward(self, way: Way) -> Patch? {
   claim (result is none) == (way == :up and @level == hip)
   claim if result is some(next) { @steps_to(next) == 1 and next.level >= @level }
 
+  // Up keeps to its side. Left and right keep to their level, and follow the map's columns.
+  claim if result is some(next) {
+    match way {
+      :up => next.level == @level + 1 and next.side == @side
+      :left => next.level == @level and Int(next.side) == (Int(@side) + 3) % 4
+      :right => next.level == @level and Int(next.side) == (Int(@side) + 1) % 4
+    }
+  }
+
   match way {
     :up => Patch { level: try Level.of(@level + 1), side: @side }
     :left => Patch { level: @level, side: to_the_left(@side) }

@@ -148,6 +148,10 @@ pub fn Race.play_beat(edit self, orders: Map<Text, Order>) -> Slap? {
     @warning is none and @prickles == before.prickles + fresh
   }
 
+  // The hand remembers the side that it last aimed at, so that ties go round the leg.
+  claim @last_side == (@warning?.side else before.last_side)
+  claim @obstacles == before.obstacles
+
   is_time_to_aim = @beats_to_warning() == 1
   prickled = @tingles.filter_map(tingle => @prickled_by(tingle, orders.get(tingle.name)))
   @tingles = @tingles.map(tingle => @after_order(tingle, orders.get(tingle.name)))

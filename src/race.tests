@@ -114,3 +114,15 @@ test "the flesh under an obstacle can't be prickled" {
   expect race.step(at(4, :front), :up) is none
   expect race.drift() is none
 }
+
+test "when the prickles are on opposite sides, the hand takes each side in turn" {
+  var race = race_at(at(2, :front), at(2, :back)), sides = List<Side>()
+  for _ in 0..5 {
+    _ = race.play(mina: :prickle(at(4, :front)), bo: :prickle(at(4, :back)))
+    while race.warning is none { _ = race.play() }
+    sides.push(race.warning?.side else panic("the hand is raised"))
+    _ = race.play()
+  }
+
+  expect sides == [:inside, :front, :outside, :back, :inside]
+}
