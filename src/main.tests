@@ -142,6 +142,20 @@ test "a player who stops reading holds nobody up" {
   })
 }
 
+test "a player who falls too far behind is told so and dropped, and their name is freed" {
+  scenarios.run(main, settings: ["--listen", "127.0.0.1:8090", "--beat", "10ms"], () => {
+    _ = send("slow", "Bo\n")
+    wait(20s)
+    reply = write_bytes_until("slow", "", 10s, so_far => so_far.is_closed())
+    expect reply.is_closed()
+    expect reply.bytes().ends_with("\nYou fell too far behind. Goodbye.\n")
+
+    // The simulated network holds 64 KB, and so does the outbox.
+    expect 128 << 10 <= reply.bytes().size <= 130 << 10
+    expect send_until("next", "Bo\n", "Welcome").contains("Welcome, Bo.")
+  })
+}
+
 test "a beat that nobody could play to is refused" {
   scenarios.run(main, autostart: false, () => {
     expect scenarios.run_command("--listen 127.0.0.1:8090 --beat {each("0s", "2m")}").exit_code == 2

@@ -3,13 +3,10 @@
 import shared_state { SharedState, Table, Tx, Visitor }
 import tasks
 import ./command { Command }
+import ./outbox { Outbox }
 import ./party { Party }
 
-const max_outbox_size = 64 << 10  // A player who falls further behind than this is disconnected.
 const output_added = tasks.Notify.new()
-
-// What a player has yet to be sent. If `is_last` is set, their connection ends after that.
-pub data Outbox { text: Text = "", is_last: Bool = false }
 
 pub shared port Shared = SharedState<Room>
 pub type Room { party: Party, outboxes: Table<Text, Outbox> = Table() }
@@ -24,18 +21,14 @@ pub fn new(seed: Int) -> SharedState<Room> {
 pub fn output_for(name: Str) -> tasks.Notify { output_added.derive_from_text(name) }
 
 fn Room.tell(edit self, edit tx: Tx, name: Str, text: Str) {
-  edit outbox = @outboxes.at_to_edit(name)
-  if outbox.is_last { return }
-  outbox.is_last = outbox.text.size + text.size > max_outbox_size
-  outbox.text.add(if outbox.is_last { "You fell too far behind. Goodbye." } else { text })
-  outbox.text.add("\n")
+  @outboxes.at_to_edit(name).add_line(text)
   tx.wake_all(output_for(name))
 }
 
 // Returns false if the name is taken.
 pub fn Room.join(edit self, edit tx: Tx, name: Str) -> Bool {
   if not @party.is_name_free(name) { return false }
-  @outboxes.put(name, Outbox {})
+  @outboxes.put(name, Outbox.new())
   news = @party.join(name)
   @tell(edit tx, name, "Welcome, {name}.\n{command.help}\n{news}")
   true
@@ -62,7 +55,7 @@ pub fn Room.obey(edit self, edit tx: Tx, name: Str, typed: Command?) {
   }
 
   @tell(edit tx, name, reply)
-  if typed == :quit { @outboxes.at_to_edit(name).is_last = true }
+  if typed == :quit { @outboxes.at_to_edit(name).close() }
 }
 
 fn Room.end_beat(edit self, edit tx: Tx) {
@@ -84,5 +77,5 @@ pub fn keep_the_beat(beat: Duration) {
 pub fn Room.has_output(self, name: Str) -> Bool { not @outboxes.at(name).text.is_empty() }
 
 pub fn Room.take_outbox(edit self, name: Str) -> Outbox {
-  replace(edit @outboxes.at_to_edit(name), Outbox {})
+  replace(edit @outboxes.at_to_edit(name), Outbox.new())
 }
