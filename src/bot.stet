@@ -17,6 +17,8 @@ pub table Bot | title: Str | spite: Int | caution: Int | daze: Int | fright: Int
 
 // Returns none to stay put.
 pub fn Bot.plan(self, race: Race, edit rng: random.Rng) -> Plan? {
+  proved require race.has_entrant(@title)
+
   from = race.entrant(@title).at
   if rng.below(100) < if race.warning == from { @fright } else { @daze } { return none }
 

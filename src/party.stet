@@ -7,7 +7,7 @@ import ./chart
 import ./command { Direction }
 import ./leg { Patch, Side }
 import ./occasion
-import ./race { Plan, Race }
+import ./race { Plan, Race, Tingle, is_at_start }
 import ./tug
 
 const gathering_beats = 5
@@ -24,10 +24,29 @@ pub type Party {
   announced: List<Text> = [],  // Who was here at the last beat.
   rng: random.Rng,
 }
+  // A name stands for one tingle.
+  claim @people.all_distinct(name => name) and every name in @people { not is_bot(name) }
+
+  // Everyone who is here is in the race, and computer tingles bring it up to four, and no further.
+  claim if @phase is :racing(race) {
+    is_field_of(race, @people)
+      and race.tingles.size >= 4
+      and (race.tingles.size == 4 or race.tingles.all(tingle => not is_bot(tingle.name)))
+  }
+
+spec fn is_bot(name: Str) -> Bool { name == "Pins" or name == "Needles" or name == "Fizz" }
+
+// The race holds all of these people, and nobody else but computer tingles.
+spec fn is_field_of(race: Race, people: [Text]) -> Bool {
+  (every name in people { race.has_entrant(name) })
+    and every tingle in race.tingles { people.has(tingle.name) or is_bot(tingle.name) }
+}
 
 pub fn Party.new(seed: Int) -> Party { Party { rng: random.new(seed) } }
 
 pub fn Party.is_name_free(self, name: Str) -> Bool {
+  claim if result { not @people.has(name) and not is_bot(name) }
+
   not command.is_reserved(name)
     and not Bot.all.any(bot => bot.title.equals_no_case_ascii(name))
     and not @people.any(other => other.equals_no_case_ascii(name))
@@ -36,6 +55,17 @@ pub fn Party.is_name_free(self, name: Str) -> Bool {
 // Returns what to tell the newcomer.
 pub fn Party.join(edit self, name: Str) -> Text {
   require @is_name_free(name)
+  claim @people == old @people + [name]
+
+  // The newcomer starts in the toes. Nobody else is disturbed but the hindmost computer tingle.
+  claim if old @phase is :racing(before) {
+    @phase is :racing(after)
+      and after.has_same_leg_as(before)
+      and after.tingles.all(tingle => before.tingles.has(tingle) or is_at_start(tingle))
+      and before.tingles.all(tingle => after.tingles.has(tingle) or is_hindmost_bot(before, tingle))
+  } else {
+    identical(@phase, old @phase)
+  }
 
   @people.push(name)
   introduction = occasion.for_race(@races_run).introduction().join("\n")
@@ -45,7 +75,23 @@ pub fn Party.join(edit self, name: Str) -> Text {
   "{introduction}\nThe race is on! Catch up along the others' paths."
 }
 
+spec fn is_hindmost_bot(race: Race, tingle: Tingle) -> Bool {
+  is_bot(tingle.name)
+    and every other in race.tingles { not is_bot(other.name) or tingle.at.level <= other.at.level }
+}
+
 pub fn Party.leave(edit self, name: Str) {
+  require @people.has(name)
+  claim @people == (old @people).filter(other => other != name)
+
+  // The race goes on for those who stay, and any tingle that fills the place starts in the toes.
+  claim if old @phase is :racing(before) and not @people.is_empty() {
+    @phase is :racing(after)
+      and after.has_same_leg_as(before)
+      and after.tingles.all(tingle => before.tingles.has(tingle) or is_at_start(tingle))
+      and before.tingles.all(tingle => after.tingles.has(tingle) or tingle.name == name)
+  }
+
   @people.retain(other => other != name)
   @plans.swap_remove(name)
   @wins.swap_remove(name)
@@ -57,13 +103,42 @@ pub fn Party.leave(edit self, name: Str) {
   }
 }
 
-fn bots_in(race: Race) -> List<Bot> {
-  Bot.all.filter(bot => race.tingles.any(tingle => tingle.name == bot.title))
-}
+fn bots_in(race: Race) -> List<Bot> { Bot.all.filter(bot => race.has_entrant(bot.title)) }
 
 // Adds computer tingles to empty places, or has the hindmost make way for a newcomer.
 fn fill_places(edit race: Race) {
-  for bot in Bot.all {
+  spec before = old race
+  proved require race.tingles.size >= 3 and race.tingles.any(tingle => not is_bot(tingle.name))
+  claim race.has_same_leg_as(before)
+  claim if before.tingles.size <= 4 {
+    race.tingles.size == 4
+  } else if before.tingles.any(tingle => is_bot(tingle.name)) {
+    race.tingles.size == before.tingles.size - 1
+  } else {
+    race.tingles == before.tingles
+  }
+
+  claim every tingle in race.tingles {
+    before.tingles.has(tingle) or (is_bot(tingle.name) and is_at_start(tingle))
+  }
+
+  claim every tingle in before.tingles {
+    race.tingles.has(tingle) or (before.tingles.size > 4 and is_hindmost_bot(before, tingle))
+  }
+
+  for tried, bot in Bot.all {
+    invariant race.has_same_leg_as(before)
+    invariant if race.tingles.size == before.tingles.size {
+      race.tingles == before.tingles
+        and (race.tingles.size >= 4 or every i in 0..tried { race.has_entrant(Bot.all[i].title) })
+    } else {
+      before.tingles.size == 3
+        and race.tingles.size == 4
+        and race.tingles[..3] == before.tingles
+        and is_bot(race.tingles[3].name)
+        and is_at_start(race.tingles[3])
+    }
+
     if race.tingles.size < places and not bots_in(race).has(bot) { race.enter(bot.title) }
   }
 
@@ -82,6 +157,8 @@ fn Party.current_race(self) -> read Race {
 
 // This and the other orders return what to tell the player.
 pub fn Party.go(edit self, name: Str, direction: Direction) -> Text {
+  require @people.has(name)
+
   race = @current_race()
   :along(way) = direction else fail Refusal { message: "Tingles can't go down. That takes a slap." }
   from = race.entrant(name).at
@@ -93,6 +170,8 @@ pub fn Party.go(edit self, name: Str, direction: Direction) -> Text {
 }
 
 pub fn Party.prickle(edit self, name: Str, route: [Direction]) -> Text {
+  require @people.has(name)
+
   race = @current_race()
   from = race.entrant(name).at
   off_the_leg = Refusal { message: "You can only prickle from the foot to the hip." }
@@ -105,6 +184,8 @@ pub fn Party.prickle(edit self, name: Str, route: [Direction]) -> Text {
 
 // `typed` is a name, or the start of just one rival's.
 pub fn Party.tug(edit self, name: Str, typed: Str) -> Text {
+  require @people.has(name)
+
   race = @current_race()
   rivals =
     race.tingles.filter(rival => rival.name != name and rival.name.lower_ascii().starts_with(typed))
@@ -127,6 +208,8 @@ pub fn Party.stay(edit self, name: Str) -> Text {
 }
 
 pub fn Party.map(self, name: Str) -> Text {
+  require @people.has(name)
+
   race = @current_race()
   chart.draw(race, race.entrant(name))
 }
@@ -153,12 +236,26 @@ fn Party.count_down(edit self, beats_left: Int) -> List<Text> {
 }
 
 fn Party.start_race(edit self) -> List<Text> {
+  proved require not @people.is_empty()
+
   setting = occasion.for_race(@races_run)
   hand_side = Side.all[@rng.below(Side.all.size)]
-  var race = Race.new(setting.tempo, hand_side, setting.obstacles), names = copy @people
-  for bot in @rng.sample(Bot.all, max(places - names.size, 0)) { names.push(bot.title) }
+  bots = @rng.sample(Bot.all, max(places - @people.size, 0))
+  titles: List<Text> = bots.map(bot => bot.title)
+  var names = @people + titles
+  spec unshuffled = names
+  prove names.all_distinct(name => name)
   @rng.shuffle(edit names)
-  for name in names { race.enter(name) }
+  proof permutation_distinct(names, unshuffled, name => name)
+
+  var race = Race.new(setting.tempo, hand_side, setting.obstacles)
+  for entered, name in names {
+    invariant race.tingles.size == entered
+    invariant every i, tingle in race.tingles { tingle.name == names[i] and is_at_start(tingle) }
+
+    race.enter(name)
+  }
+
   @phase = :racing(race)
   ["", "GO!"]
 }
@@ -188,6 +285,8 @@ fn Party.play_beat(edit self) -> List<Text> {
 
 // The lines that end one person's bulletin.
 pub fn Party.outlook(self, name: Str) -> List<Text> {
+  require @people.has(name)
+
   :racing(race) = @phase else return []
   bulletin.outlook(race, race.entrant(name))
 }

@@ -184,3 +184,12 @@ test "an order changes nothing that anyone can see or that a computer tingle doe
     expect told.current_race().entrant(bot.title) == untold.current_race().entrant(bot.title)
   }
 }
+
+test "the hindmost computer tingle makes way for a newcomer" (seed: Int) {
+  var party = racing_party(["Mina"], seed)
+  for _ in 0..10 { _ = party.end_beat() }
+  before = bots_in(party.current_race()).map(bot => party.level_of(bot.title))
+  _ = party.join("Bo")
+  after = bots_in(party.current_race()).map(bot => party.level_of(bot.title))
+  expect after.sorted() == before.sorted()[1..]
+}

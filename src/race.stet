@@ -38,22 +38,38 @@ pub type Race {
   claim every prickle in @prickles { prickle.level >= heel.level }
   claim if @warning is some(patch) { patch.level >= heel.level }
 
+  // Orders are given by name, so no two tingles share one.
+  claim @tingles.all_distinct(tingle => tingle.name)
+
 // The hand starts out resting on `hand_side`.
 pub fn Race.new(tempo: Tempo, hand_side: Side, obstacles: [Obstacle] = []) -> Race {
   awake = Set.of(Side.all.map(side => Patch { level: toes, side }))
   Race { tempo, obstacles: copy obstacles, awake, last_side: hand_side }
 }
 
+pub fn Race.has_entrant(self, name: Str) -> Bool { @tingles.any(tingle => tingle.name == name) }
+
 pub fn Race.entrant(self, name: Str) -> read Tingle {
+  proved require @has_entrant(name)
+  claim result.name == name and @tingles.has(result)
+
   @tingles.first_where(tingle => tingle.name == name) else panic("no such tingle is racing")
+}
+
+pub spec fn is_at_start(tingle: Tingle) -> Bool { tingle.at.level == toes and tingle.woken == 0 }
+
+// The flesh, the hand and all else but the tingles are the same in both.
+pub spec fn Race.has_same_leg_as(self, other: Race) -> Bool {
+  identical(self, Race { ..other, tingles: @tingles })
 }
 
 // A newcomer starts in the least crowded toe.
 pub fn Race.enter(edit self, name: Str) {
+  proved require not @has_entrant(name)
   claim @tingles.size == (old @tingles).size + 1
   claim @tingles[..@tingles.size - 1] == old @tingles
-  claim @tingles[@tingles.size - 1].at.level == toes
-  claim identical(self, Race { ..old self, tingles: @tingles })
+  claim @tingles.last() is some(newcomer) and newcomer.name == name and is_at_start(newcomer)
+  claim @has_same_leg_as(old self)
 
   side = Side.all.min_by(side => @tingles.count(tingle => tingle.at.side == side))
     else panic("a leg has sides")
@@ -62,7 +78,8 @@ pub fn Race.enter(edit self, name: Str) {
 
 pub fn Race.withdraw(edit self, name: Str) {
   claim @tingles == (old @tingles).filter(tingle => tingle.name != name)
-  claim identical(self, Race { ..old self, tingles: @tingles })
+  claim if (old self).has_entrant(name) { @tingles.size == (old @tingles).size - 1 }
+  claim @has_same_leg_as(old self)
 
   @tingles.retain(tingle => tingle.name != name)
 }
