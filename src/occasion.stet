@@ -78,7 +78,11 @@ pub const all: List<Occasion> = [
   },
 ]
 
-pub fn for_race(races_run: Size) -> read Occasion { all[races_run % all.size] }
+pub fn for_race(races_run: Size) -> read Occasion {
+  claim result == all[races_run % 5]
+
+  all[races_run % all.size]
+}
 
 pub fn Occasion.introduction(self) -> List<Text> {
   blocked = @obstacles.map(obstacle => obstacle.at.name()).join(", ")

@@ -5,7 +5,7 @@ import ./bot { Bot }
 import ./bulletin
 import ./chart
 import ./command { Direction }
-import ./leg { Patch, Side }
+import ./leg { Patch, Side, hip }
 import ./occasion
 import ./race { Plan, Race, Tingle, is_at_start }
 import ./tug
@@ -13,7 +13,7 @@ import ./tug
 const gathering_beats = 5
 const places = 4  // Computer tingles bring a smaller field up to this.
 
-type Phase = gathering(beats_left: Int) | racing(Race)
+type Phase = gathering(beats_left: Size) | racing(Race)
 
 pub type Party {
   pub readonly people: List<Text> = [],
@@ -29,10 +29,23 @@ pub type Party {
 
   // Everyone who is here is in the race, and computer tingles bring it up to four, and no further.
   claim if @phase is :racing(race) {
-    is_field_of(race, @people)
+    not @people.is_empty()
+      and is_field_of(race, @people)
       and race.tingles.size >= 4
       and (race.tingles.size == 4 or race.tingles.all(tingle => not is_bot(tingle.name)))
   }
+
+  // A race has the obstacles and the tempo of the occasion that's announced for it.
+  claim if @phase is :racing(race) {
+    race.obstacles == occasion.for_race(@races_run).obstacles
+      and race.tempo == occasion.for_race(@races_run).tempo
+  }
+
+  // No race goes on once someone is at the hip.
+  claim if @phase is :racing(race) { race.tingles.all(tingle => tingle.at.level < hip) }
+
+  // A leaver's wins are gone, so whoever takes their name starts from nothing.
+  claim every name, count in @wins { count >= 1 and (@people.has(name) or is_bot(name)) }
 
 spec fn is_bot(name: Str) -> Bool { name == "Pins" or name == "Needles" or name == "Fizz" }
 
@@ -56,6 +69,7 @@ pub fn Party.is_name_free(self, name: Str) -> Bool {
 pub fn Party.join(edit self, name: Str) -> Text {
   require @is_name_free(name)
   claim @people == old @people + [name]
+  claim not @wins.has(name) and identical(@wins, old @wins) and @races_run == old @races_run
 
   // The newcomer starts in the toes. Nobody else is disturbed but the hindmost computer tingle.
   claim if old @phase is :racing(before) {
@@ -83,6 +97,12 @@ spec fn is_hindmost_bot(race: Race, tingle: Tingle) -> Bool {
 pub fn Party.leave(edit self, name: Str) {
   require @people.has(name)
   claim @people == (old @people).filter(other => other != name)
+  claim if @people.is_empty() {
+    @phase == :gathering(5) and @races_run == 0 and @wins.is_empty()
+  } else {
+    @races_run == old @races_run
+      and every other: Text { other == name or @wins.get(other) == (old @wins).get(other) }
+  }
 
   // The race goes on for those who stay, and any tingle that fills the place starts in the toes.
   claim if old @phase is :racing(before) and not @people.is_empty() {
@@ -216,6 +236,40 @@ pub fn Party.map(self, name: Str) -> Text {
 
 // Ends the beat, and returns the lines that everyone is to be told.
 pub fn Party.end_beat(edit self) -> List<Text> {
+  spec was = old self
+  claim @people == was.people
+
+  // While anyone is here, the countdown runs, and then a race starts with everyone in the toes.
+  claim if was.phase is :gathering(beats_left) and not @people.is_empty() {
+    identical(@wins, was.wins)
+      and @races_run == was.races_run
+      and if beats_left > 0 {
+        @phase == :gathering(beats_left - 1)
+      } else {
+        @phase is :racing(race) and race.beats_played == 0 and race.tingles.all(is_at_start)
+      }
+  }
+
+  // During a race, one beat of it is played.
+  claim Race.play_beat.calls.size == if was.phase is :racing(_) { 1 } else { 0 }
+  claim before Race.play_beat(race, _) {
+    was.phase is :racing(current) and identical(race, current)
+  }
+
+  // If that brings anyone to the hip, the race ends, and each of its winners gains one win.
+  claim every Race.play_beat(played, _) returned _ {
+    if played.tingles.all(tingle => tingle.at.level < hip) {
+      @phase is :racing(race)
+        and identical(race, played)
+        and @races_run == was.races_run
+        and identical(@wins, was.wins)
+    } else {
+      @phase == :gathering(5)
+        and @races_run == was.races_run + 1
+        and has_credited(@wins, was.wins, played.winners())
+    }
+  }
+
   if @people.is_empty() { return [] }
   comings_and_goings = bulletin.comings_and_goings(replace(edit @announced, @people), @people)
   news = match @phase {
@@ -227,8 +281,18 @@ pub fn Party.end_beat(edit self) -> List<Text> {
   comings_and_goings + news
 }
 
+// The winners have one more win than they had, and everyone else has as many.
+spec fn has_credited(wins: Map<Text, Int>, earlier: Map<Text, Int>, winners: [Tingle]) -> Bool {
+  every name: Text {
+    gain = if winners.any(winner => winner.name == name) { 1 } else { 0 }
+    (wins.get(name) else 0) == min((earlier.get(name) else 0) + gain, Int.max_value())
+  }
+}
+
 // Players were told of their first occasion as they joined.
-fn Party.count_down(edit self, beats_left: Int) -> List<Text> {
+fn Party.count_down(edit self, beats_left: Size) -> List<Text> {
+  require beats_left > 0
+
   @phase = :gathering(beats_left - 1)
   count = "Race in {beats_left}..."
   if beats_left < gathering_beats or @races_run == 0 { return [count] }
@@ -276,11 +340,21 @@ fn Party.play_beat(edit self) -> List<Text> {
 
   lines.push(bulletin.finish_line(race))
   lines.push(occasion.for_race(@races_run).ending)
-  for winner in race.winners() { @wins.increment(winner.name) }
+  credit(edit @wins, race.winners())
   lines.push(bulletin.score_line(@wins))
   @races_run += 1
   @phase = :gathering(gathering_beats)
   lines
+}
+
+fn credit(edit wins: Map<Text, Int>, winners: [Tingle]) {
+  proved require winners.all_distinct(winner => winner.name)
+  claim has_credited(wins, old wins, winners)
+  claim every name, count in wins {
+    winners.any(winner => winner.name == name) or (old wins).get(name) == count
+  }
+
+  for winner in winners { wins.increment(winner.name) }
 }
 
 // The lines that end one person's bulletin.

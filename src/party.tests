@@ -193,3 +193,36 @@ test "the hindmost computer tingle makes way for a newcomer" (seed: Int) {
   after = bots_in(party.current_race()).map(bot => party.level_of(bot.title))
   expect after.sorted() == before.sorted()[1..]
 }
+
+// Plays until the race has been won, and returns the last bulletin.
+fn Party.finish_race(edit self) -> Text {
+  for _ in 0..200 {
+    news = @end_beat().join("\n")
+    if @phase is :gathering(_) { return news }
+  }
+
+  panic("the race never ended")
+}
+
+test "each race has the obstacles and the tempo that were announced for it" {
+  var party = Party.new(1), news = party.join("Mina")
+  for _ in 0..=occasion.all.size {
+    while party.phase is :gathering(_) { news.add("\n" + party.end_beat().join("\n")) }
+    race = party.current_race()
+    blocked = leg.all_patches().filter(patch => race.obstacle_at(patch) is not none)
+    expect news.count("Blocked: ") == 1
+    expect news.contains("\nBlocked: {blocked.map(patch => patch.name()).join(", ")}.\n")
+    expect news.contains("(a slap every {race.tempo} beats)")
+    _ = party.finish_race()
+    news = ""
+  }
+}
+
+test "a leaver's wins don't pass to the next player of that name" {
+  var party = racing_party(["Mina", "Bo"])
+  party.wins = Map.of_pairs([("Mina", 2), ("Bo", 3)])
+  party.leave("Bo")
+  _ = party.join("Bo")
+  scores = party.finish_race().cut_text("Most wins: ").1 else panic("no scores")
+  expect scores.starts_with("Mina 2, ") and not scores.contains("Bo")
+}

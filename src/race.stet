@@ -229,6 +229,7 @@ spec fn prickle_of(obstacles: [Obstacle], from: Patch, order: Order?) -> Patch? 
 // Those at the hip who woke the most flesh. It's empty until the race is over.
 pub fn Race.winners(self) -> List<Tingle> {
   claim result.is_empty() == @tingles.all(tingle => tingle.at.level < hip)
+  claim result.all_distinct(winner => winner.name)
   claim every winner in result { @tingles.has(winner) and winner.at.level == hip }
   claim every tingle in @tingles {
     if tingle.at.level == hip {
