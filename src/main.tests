@@ -99,6 +99,24 @@ test "a player can look at the map without losing their order" {
   })
 }
 
+test "stay takes an order back" {
+  with_server(() => {
+    start_race(["Mina"])
+    expect send("Mina", "p\nstay\n").ends_with(".\n> Staying put.\n")
+    expect send_until("Mina", "", "You (").contains("You (0)")
+  })
+}
+
+test "a prickle at a rival is carried out, and the rival hears of it after the beat" {
+  with_server(() => {
+    start_race(["Mina", "Bo"])
+    expect send("Mina", "p BO\n").ends_with(", to drag the hand toward Bo.\n")
+    expect receive("Bo") == ""
+    bulletin = send_until("Bo", "", "You (")
+    expect bulletin.contains("Mina aims at Bo.") and bulletin.contains("Mina (1)")
+  })
+}
+
 test "a typo costs nothing, and quit ends the connection" {
   with_server(() => {
     start_race(["Mina"])

@@ -1,7 +1,7 @@
 // The solemn occasions, which come round in turn. Each has its own tempo of slaps, and its own
 // things in the way: one on each side of the leg, so that nobody has a clear run from their toe.
 import ./leg { Level, Patch, Side }
-import ./race { Obstacle, Tempo }
+import ./race { Obstacle, Tempo, leaves_a_way }
 
 pub data Occasion {
   title: Text,
@@ -80,6 +80,7 @@ pub const all: List<Occasion> = [
 
 pub fn for_race(races_run: Size) -> read Occasion {
   claim result == all[races_run % 5]
+  claim leaves_a_way(result.obstacles)
 
   all[races_run % all.size]
 }

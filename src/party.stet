@@ -5,9 +5,9 @@ import ./bot { Bot }
 import ./bulletin
 import ./chart
 import ./command { Direction }
-import ./leg { Patch, Side, hip }
+import ./leg { Patch, Side, heel, hip }
 import ./occasion
-import ./race { Plan, Race, Tingle, is_at_start }
+import ./race { Order, Plan, Race, Tingle, is_at_start }
 import ./tug
 
 const gathering_beats = 5
@@ -44,10 +44,24 @@ pub type Party {
   // No race goes on once someone is at the hip.
   claim if @phase is :racing(race) { race.tingles.all(tingle => tingle.at.level < hip) }
 
+  // An order is only kept for someone who is racing, and only if it can be carried out.
+  claim every name, plan in @plans {
+    @people.has(name) and @phase is :racing(race) and can_carry_out(race, name, plan.order)
+  }
+
   // A leaver's wins are gone, so whoever takes their name starts from nothing.
   claim every name, count in @wins { count >= 1 and (@people.has(name) or is_bot(name)) }
 
 spec fn is_bot(name: Str) -> Bool { name == "Pins" or name == "Needles" or name == "Fizz" }
+
+spec fn can_carry_out(race: Race, name: Str, order: Order) -> Bool {
+  any tingle in race.tingles {
+    tingle.name == name and match order {
+      :move(way) => race.step(tingle.at, way) is not none
+      :prickle(target) => race.can_prickle(tingle.at, target)
+    }
+  }
+}
 
 // The race holds all of these people, and nobody else but computer tingles.
 spec fn is_field_of(race: Race, people: [Text]) -> Bool {
@@ -68,7 +82,7 @@ pub fn Party.is_name_free(self, name: Str) -> Bool {
 // Returns what to tell the newcomer.
 pub fn Party.join(edit self, name: Str) -> Text {
   require @is_name_free(name)
-  claim @people == old @people + [name]
+  claim @people == old @people + [name] and identical(@plans, old @plans)
   claim not @wins.has(name) and identical(@wins, old @wins) and @races_run == old @races_run
 
   // The newcomer starts in the toes. Nobody else is disturbed but the hindmost computer tingle.
@@ -97,6 +111,10 @@ spec fn is_hindmost_bot(race: Race, tingle: Tingle) -> Bool {
 pub fn Party.leave(edit self, name: Str) {
   require @people.has(name)
   claim @people == (old @people).filter(other => other != name)
+  claim every other: Text {
+    other == name or @plans.get(other) == (old @plans).get(other)
+  }
+
   claim if @people.is_empty() {
     @phase == :gathering(5) and @races_run == 0 and @wins.is_empty()
   } else {
@@ -119,7 +137,9 @@ pub fn Party.leave(edit self, name: Str) {
     self = Party { rng: @rng }  // The next person to arrive starts afresh, at the wedding.
   } else if edit @phase is :racing(race) {
     race.withdraw(name)
+    prove every other, plan in @plans { can_carry_out(race, other, plan.order) }
     fill_places(edit race)
+    prove every other, plan in @plans { can_carry_out(race, other, plan.order) }
   }
 }
 
@@ -175,9 +195,25 @@ fn Party.current_race(self) -> read Race {
   race
 }
 
+// Nothing has changed since `was` but this player's order, which is now this one.
+spec fn Party.has_noted(self, was: Party, name: Str, order: Order?) -> Bool {
+  identical(self, Party { ..was, plans: @plans })
+    and @plans.get(name)?.order == order
+    and every other: Text { other == name or @plans.get(other) == was.plans.get(other) }
+}
+
 // This and the other orders return what to tell the player.
 pub fn Party.go(edit self, name: Str, direction: Direction) -> Text {
   require @people.has(name)
+
+  // A move is taken just if it can be made, and the reply says where it leads.
+  claim if old @phase is :racing(race)
+      and direction is :along(way)
+      and race.step(race.entrant(name).at, way) is some(next) {
+    succeeds and @has_noted(old self, name, :move(way)) and result == "> Moving to {next.name()}."
+  } else {
+    fails and identical(self, old self)
+  }
 
   race = @current_race()
   :along(way) = direction else fail Refusal { message: "Tingles can't go down. That takes a slap." }
@@ -191,6 +227,15 @@ pub fn Party.go(edit self, name: Str, direction: Direction) -> Text {
 
 pub fn Party.prickle(edit self, name: Str, route: [Direction]) -> Text {
   require @people.has(name)
+  claim if old @phase is :racing(race)
+      and command.follow(race.entrant(name).at, route) is some(target)
+      and race.can_prickle(race.entrant(name).at, target) {
+    succeeds
+      and @has_noted(old self, name, :prickle(target))
+      and result == "> Prickling {target.name()}."
+  } else {
+    fails and identical(self, old self)
+  }
 
   race = @current_race()
   from = race.entrant(name).at
@@ -205,6 +250,13 @@ pub fn Party.prickle(edit self, name: Str, route: [Direction]) -> Text {
 // `typed` is a name, or the start of just one rival's.
 pub fn Party.tug(edit self, name: Str, typed: Str) -> Text {
   require @people.has(name)
+  claim if succeeds {
+    @plans.get(name) is some(Plan { order: :prickle(target), victim: some(victim) })
+      and @has_noted(old self, name, :prickle(target))
+      and result == "> Prickling {target.name()}, to drag the hand toward {victim}."
+  } else {
+    identical(self, old self)
+  }
 
   race = @current_race()
   rivals =
@@ -223,6 +275,8 @@ fn refuse_obstacle(race: Race, patch: Patch) {
 }
 
 pub fn Party.stay(edit self, name: Str) -> Text {
+  claim @has_noted(old self, name, none)
+
   @plans.swap_remove(name)
   "> Staying put."
 }
@@ -256,7 +310,22 @@ pub fn Party.end_beat(edit self) -> List<Text> {
     was.phase is :racing(current) and identical(race, current)
   }
 
-  // If that brings anyone to the hip, the race ends, and each of its winners gains one win.
+  // It's played with the order that each person last had accepted, and no order is used again.
+  claim before Race.play_beat(_, orders) {
+    every name in was.people { orders.get(name) == was.plans.get(name)?.order }
+  }
+
+  claim @plans.is_empty()
+
+  // Nobody is told "Moving" or "Prickling" in vain, and nobody moves unasked, unless it's by a
+  // slap.
+  claim every Race.play_beat(played, _) returned _ {
+    was.phase is :racing(current) and every i, tingle in current.tingles {
+      is_bot(tingle.name) or has_obeyed(played, current, i, was.plans.get(tingle.name)?.order)
+    }
+  }
+
+  // If the beat brings anyone to the hip, the race ends, and each of its winners gains one win.
   claim every Race.play_beat(played, _) returned _ {
     if played.tingles.all(tingle => tingle.at.level < hip) {
       @phase is :racing(race)
@@ -281,6 +350,14 @@ pub fn Party.end_beat(edit self) -> List<Text> {
   comings_and_goings + news
 }
 
+// In the beat from `earlier` to `race`, the tingle at this index did as it was ordered.
+spec fn has_obeyed(race: Race, earlier: Race, index: Int, order: Order?) -> Bool {
+  tingle = earlier.tingles.get(index) else return false
+  goal = if order is some(:move(way)) { tingle.at.toward(way) } else { tingle.at }
+  race.tingles.get(index)?.at == (if earlier.warning == goal { heel } else { goal })
+    and if order is some(:prickle(target)) { race.awake.has(target) or earlier.warning == target }
+}
+
 // The winners have one more win than they had, and everyone else has as many.
 spec fn has_credited(wins: Map<Text, Int>, earlier: Map<Text, Int>, winners: [Tingle]) -> Bool {
   every name: Text {
@@ -292,6 +369,7 @@ spec fn has_credited(wins: Map<Text, Int>, earlier: Map<Text, Int>, winners: [Ti
 // Players were told of their first occasion as they joined.
 fn Party.count_down(edit self, beats_left: Size) -> List<Text> {
   require beats_left > 0
+  proved require @phase is :gathering(_)
 
   @phase = :gathering(beats_left - 1)
   count = "Race in {beats_left}..."
@@ -300,7 +378,7 @@ fn Party.count_down(edit self, beats_left: Size) -> List<Text> {
 }
 
 fn Party.start_race(edit self) -> List<Text> {
-  proved require not @people.is_empty()
+  proved require @phase is :gathering(_) and not @people.is_empty()
 
   setting = occasion.for_race(@races_run)
   hand_side = Side.all[@rng.below(Side.all.size)]
@@ -326,13 +404,11 @@ fn Party.start_race(edit self) -> List<Text> {
 
 fn Party.play_beat(edit self) -> List<Text> {
   :racing(race) = edit @phase else panic("no race is on")
-  var plans = replace(edit @plans, Map())
-  for bot in bots_in(race) {
-    if bot.plan(race, edit @rng) is some(plan) { plans[bot.title] = plan }
-  }
-
+  (computer_plans, rng) = plans_of_bots(race, @rng)
+  @rng = rng
+  plans = merge(replace(edit @plans, Map()), computer_plans)
   gossip = bulletin.gossip(race, plans)
-  slap = race.play_beat(Map.of_pairs(plans.map((name, plan) => (name, plan.order))))
+  slap = race.play_beat(orders_in(plans))
 
   var lines: List<Text> = ["", "-- beat {race.beats_played} --"]
   if slap is some(landed) { lines.push(bulletin.slap_line(landed)) }
@@ -345,6 +421,33 @@ fn Party.play_beat(edit self) -> List<Text> {
   @races_run += 1
   @phase = :gathering(gathering_beats)
   lines
+}
+
+// Also returns the generator, as their choices left it.
+fn plans_of_bots(race: Race, take rng: random.Rng) -> (Map<Text, Plan>, random.Rng) {
+  claim every name, _ in result.0 { is_bot(name) }
+
+  var plans = Map<Text, Plan>()
+  for bot in bots_in(race) {
+    if bot.plan(race, edit rng) is some(plan) { plans[bot.title] = plan }
+  }
+
+  (plans, rng)
+}
+
+fn merge(take plans: Map<Text, Plan>, others: Map<Text, Plan>) -> Map<Text, Plan> {
+  claim every name: Text {
+    result.get(name) == (others.get(name) else (old plans).get(name))
+  }
+
+  for name, plan in others { plans[name] = plan }
+  plans
+}
+
+fn orders_in(plans: Map<Text, Plan>) -> Map<Text, Order> {
+  claim every name: Text { result.get(name) == plans.get(name)?.order }
+
+  Map.of_pairs(plans.map((name, plan) => (name, plan.order)))
 }
 
 fn credit(edit wins: Map<Text, Int>, winners: [Tingle]) {

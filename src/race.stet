@@ -38,11 +38,25 @@ pub type Race {
   claim every prickle in @prickles { prickle.level >= heel.level }
   claim if @warning is some(patch) { patch.level >= heel.level }
 
+  // The flesh under an obstacle never wakes.
+  claim leaves_a_way(@obstacles) and every obstacle in @obstacles { not @awake.has(obstacle.at) }
+
   // Orders are given by name, so no two tingles share one.
   claim @tingles.all_distinct(tingle => tingle.name)
 
+// No obstacle is where a tingle starts or drops to, and no two are on one level. So a tingle can
+// always go round one.
+pub fn leaves_a_way(obstacles: [Obstacle]) -> Bool {
+  (obstacles.all(obstacle => obstacle.at.level > toes and obstacle.at != heel))
+    and obstacles.all(one => {
+      obstacles.all(other => one.at.level != other.at.level or one.at == other.at)
+    })
+}
+
 // The hand starts out resting on `hand_side`.
 pub fn Race.new(tempo: Tempo, hand_side: Side, obstacles: [Obstacle] = []) -> Race {
+  proved require leaves_a_way(obstacles)
+
   awake = Set.of(Side.all.map(side => Patch { level: toes, side }))
   Race { tempo, obstacles: copy obstacles, awake, last_side: hand_side }
 }
