@@ -4,7 +4,7 @@ import random
 import ./bot { Bot }
 import ./bulletin
 import ./chart
-import ./command { Direction }
+import ./command { Command, Direction }
 import ./leg { Patch, Side, heel, hip }
 import ./occasion
 import ./race { Order, Plan, Race, Tingle, is_at_start }
@@ -67,6 +67,11 @@ spec fn can_carry_out(race: Race, name: Str, order: Order) -> Bool {
 spec fn is_field_of(race: Race, people: [Text]) -> Bool {
   (every name in people { race.has_entrant(name) })
     and every tingle in race.tingles { people.has(tingle.name) or is_bot(tingle.name) }
+}
+
+// The two are the same in all but the orders for the coming beat.
+pub spec fn Party.differs_only_in_orders_from(self, other: Party) -> Bool {
+  identical(self, Party { ..other, plans: @plans })
 }
 
 pub fn Party.new(seed: Int) -> Party { Party { rng: random.new(seed) } }
@@ -197,7 +202,7 @@ fn Party.current_race(self) -> read Race {
 
 // Nothing has changed since `was` but this player's order, which is now this one.
 spec fn Party.has_noted(self, was: Party, name: Str, order: Order?) -> Bool {
-  identical(self, Party { ..was, plans: @plans })
+  @differs_only_in_orders_from(was)
     and @plans.get(name)?.order == order
     and every other: Text { other == name or @plans.get(other) == was.plans.get(other) }
 }
@@ -288,6 +293,27 @@ pub fn Party.map(self, name: Str) -> Text {
   chart.draw(race, race.entrant(name))
 }
 
+// Carries out what a player typed, and returns the reply. A line that wasn't understood is none.
+pub fn Party.answer(edit self, name: Str, typed: Command?) -> Text fails nothing {
+  require @people.has(name)
+
+  // All that a line can change is its own player's order.
+  claim @has_noted(old self, name, @plans.get(name)?.order)
+
+  match typed {
+    some(:go(direction)) => @go(name, direction)
+    some(:prickle(route)) => @prickle(name, route)
+    some(:tug(victim)) => @tug(name, victim)
+    some(:stay) => @stay(name)
+    some(:map) => @map(name)
+    some(:help) => command.help
+    some(:quit) => "You fizzle out. Goodbye."
+    none => "Eh? Try: up, left, right, prickle up, map, help."
+  } catch refusal {
+    refusal.message
+  }
+}
+
 // Ends the beat, and returns the lines that everyone is to be told.
 pub fn Party.end_beat(edit self) -> List<Text> {
   spec was = old self
@@ -316,6 +342,13 @@ pub fn Party.end_beat(edit self) -> List<Text> {
   }
 
   claim @plans.is_empty()
+
+  // The computer tingles go by the race and the generator alone, which no order has touched.
+  claim before Race.play_beat(current, orders) {
+    every bot: Bot {
+      orders.get(bot.title) == plans_of_bots(current, was.rng).0.get(bot.title)?.order
+    }
+  }
 
   // Nobody is told "Moving" or "Prickling" in vain, and nobody moves unasked, unless it's by a
   // slap.

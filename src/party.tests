@@ -226,3 +226,14 @@ test "a leaver's wins don't pass to the next player of that name" {
   scores = party.finish_race().cut_text("Most wins: ").1 else panic("no scores")
   expect scores.starts_with("Mina 2, ") and not scores.contains("Bo")
 }
+
+test "no reply during a beat depends on the others' orders" (seed: Int, secret: Command) {
+  var told = racing_party(["ann", "ben", "cat"], seed), untold = copy told
+  _ = told.answer("ann", command.parse("prickle up"))
+  _ = told.answer("cat", secret)
+  for line in ["map", "help", "eh", "up", "left", "down", "p", "p u u", "p ann", "p zed", "stay"] {
+    expect told.answer("ben", command.parse(line)) == untold.answer("ben", command.parse(line))
+  }
+
+  expect told.join("dan") == untold.join("dan")
+}

@@ -1,5 +1,7 @@
 // What the connections share. Each player has an outbox here, and only that player's own task
 // writes to their socket, so a slow reader delays nobody else.
+part secrecy
+
 import shared_state { SharedState, Table, Tx, Visitor }
 import tasks
 import ./command { Command }
@@ -39,21 +41,14 @@ pub fn Room.leave(edit self, name: Str) {
   @outboxes.remove(name)
 }
 
-// Only the player who typed a line hears of it. A line that wasn't understood is none.
+// Only the player who typed a line hears of it.
 pub fn Room.obey(edit self, edit tx: Tx, name: Str, typed: Command?) {
-  reply = match typed {
-    some(:go(direction)) => @party.go(name, direction)
-    some(:prickle(route)) => @party.prickle(name, route)
-    some(:tug(victim)) => @party.tug(name, victim)
-    some(:stay) => @party.stay(name)
-    some(:map) => @party.map(name)
-    some(:help) => command.help
-    some(:quit) => "You fizzle out. Goodbye."
-    none => "Eh? Try: up, left, right, prickle up, map, help."
-  } catch refusal {
-    refusal.message
+  claim @party.differs_only_in_orders_from((old self).party)
+  claim every other: Text {
+    other == name or identical(@outboxes.get(other), (old self).outboxes.get(other))
   }
 
+  reply = @party.answer(name, typed)
   @tell(edit tx, name, reply)
   if typed == :quit { @outboxes.at_to_edit(name).close() }
 }
