@@ -18,6 +18,8 @@ pub table Bot | title: Str | spite: Int | caution: Int | daze: Int | fright: Int
 // Returns none to stay put.
 pub fn Bot.plan(self, race: Race, edit rng: random.Rng) -> Plan? {
   proved require race.has_entrant(@title)
+  claim never panics
+  claim terminates
 
   from = race.entrant(@title).at
   if rng.below(100) < if race.warning == from { @fright } else { @daze } { return none }
@@ -70,15 +72,65 @@ fn prickle_beyond(routes: Routes, next: Patch, edit rng: random.Rng) -> Plan? {
 
 // How many beats it takes to get from each patch to the hip. Obstacles are left out.
 type Routes { race: read Race, beats: Map<Patch, Int> }
+  // This is far more than any route takes, and is only here to rule out an overflow.
+  claim every _, beats in @beats { 0 <= beats <= 4800 }
+
+spec fn is_clear(race: Race, patch: Patch) -> Bool {
+  every obstacle in race.obstacles { obstacle.at != patch }
+}
+
+// There's a route from everywhere that a tingle can be.
+spec fn Routes.is_complete(self) -> Bool {
+  every patch: Patch {
+    if is_clear(@race, patch) { @beats.has(patch) }
+  }
+}
+
+// After one pass over a level, a patch has a route if it can climb straight up, and after two, if
+// it has to go round.
+spec fn is_found_by(race: Race, patch: Patch, passes: Int) -> Bool {
+  can_climb = if patch.toward(:up) is some(above) { is_clear(race, above) }
+  is_clear(race, patch) and (passes >= 2 or (passes == 1 and can_climb))
+}
+
+// The levels above this one are done, and this one has had this many passes.
+spec fn Routes.has_found(self, level: Int, passes: Int) -> Bool {
+  every patch: Patch {
+    if patch.level >= level
+        and is_found_by(@race, patch, if patch.level > level { 2 } else { passes }) {
+      @beats.has(patch)
+    }
+  }
+}
+
+spec fn Routes.is_within(self, limit: Int) -> Bool {
+  every _, beats in @beats { 0 <= beats <= limit }
+}
 
 fn Routes.new(race: Race) -> Routes {
+  claim identical(result.race, race) and result.is_complete()
+
   var routes = Routes { race, beats: Map() }
   patches = leg.all_patches().filter(patch => race.obstacle_at(patch) is none)
   for level in reverse 0..=hip {
+    invariant identical(routes.race, race)
+    invariant routes.has_found(level, 0) and routes.is_within(480 * (9 - level))
+
     // A route goes at most three steps round a level before it climbs, and each pass finds one
     // more.
-    for _ in 0..4 {
-      for patch in patches.filter(patch => patch.level == level) {
+    for pass in 0..4 {
+      invariant identical(routes.race, race)
+      invariant routes.has_found(level, pass) and routes.is_within(480 * (9 - level) + 120 * pass)
+
+      row = patches.filter(patch => patch.level == level)
+      for done, patch in row {
+        invariant identical(routes.race, race)
+        invariant routes.has_found(level, pass)
+          and routes.is_within(480 * (9 - level) + 120 * pass + 3 * done)
+        invariant every i in 0..done {
+          if is_found_by(race, row[i], pass + 1) { routes.beats.has(row[i]) }
+        }
+
         best = if level == hip {
           0
         } else {
@@ -110,6 +162,8 @@ fn Routes.next_patch(self, from: Patch, edit rng: random.Rng) -> Patch? {
 }
 
 fn Routes.best_exit(self, from: Patch) -> Way? {
+  proved require @is_complete()
+
   Way.all
     .filter(way => @race.step(from, way) is not none)
     .min_by(way => @via(from, way) else panic("no occasion walls a tingle in"))

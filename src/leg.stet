@@ -80,6 +80,8 @@ pub fn Patch.name(self) -> Text {
 }
 
 pub fn all_patches() -> List<Patch> {
+  claim result.size == 40 and every patch: Patch { result.has(patch) }
+
   var patches = List<Patch>()
   for level in toes..=hip {
     for side in Side.all { patches.push(Patch { level, side }) }

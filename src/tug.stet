@@ -6,6 +6,12 @@ import ./race { Race }
 // beats. Other things being equal it's one that is awake already, so that it opens no path.
 pub fn best_prickle(race: Race, from: Patch, victim: Patch) -> Patch {
   claim race.can_prickle(from, result)
+  claim never panics
+
+  // A level has one obstacle at most, so one of these two is clear.
+  spec near = Patch { level: max(from.level, 1), side: from.side }
+  spec beside = Patch { ..near, side: leg.to_the_right(from.side) }
+  prove race.can_prickle(from, near) or race.can_prickle(from, beside)
 
   leg.all_patches()
       .filter(patch => race.can_prickle(from, patch))
