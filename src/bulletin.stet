@@ -87,6 +87,8 @@ fn choices(race: Race, at: Patch) -> Text {
 
 // Says who won, and why if it was a dead heat.
 pub fn finish_line(race: Race) -> Text {
+  proved require race.tingles.any(tingle => tingle.at.level == hip)
+
   winners = race.winners()
   names = winners.map(winner => winner.name)
   arrivals = race.tingles.filter(tingle => tingle.at.level == hip).map(tingle => tingle.name)
@@ -96,6 +98,8 @@ pub fn finish_line(race: Race) -> Text {
 }
 
 pub fn score_line(wins: Map<Text, Int>) -> Text {
+  proved require every _, total in wins { total >= 1 }
+
   leaders = wins.entry_list().sorted_by(entry => -entry.value)
   "Most wins: {leaders.first_items(max_names + 1).map(entry => "{entry.key} {entry.value}").join(", ")}."
 }

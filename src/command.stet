@@ -51,6 +51,8 @@ fn parse_prickle(words: [Str]) -> Command? {
 }
 
 pub fn parse(line: [u8]) -> Command? {
+  claim never panics
+
   text = (try line.utf8()).lower_ascii()
   words = text.words().list()
   match words {

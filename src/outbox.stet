@@ -12,19 +12,22 @@ pub type Outbox { pub readonly text: Text = "", pub readonly is_last: Bool = fal
 pub fn Outbox.new() -> Outbox { Outbox {} }
 
 pub fn Outbox.add_line(edit self, line: Str) {
-  // A line is only left out if the player is too far behind, and then they're told so.
-  claim if old @is_last {
-    identical(self, old self)
-  } else if (old @text).size + line.size <= 65_536 {
-    not @is_last and @text == old @text + line + "\n"
-  } else {
-    @is_last and @text == old @text + too_slow + "\n"
-  }
+  claim @text == (old self).text_after(line) and @is_last == (old self).is_last_after(line)
 
   if @is_last { return }
   @is_last = @text.size + line.size > max_size
   @text.add(if @is_last { too_slow } else { line })
   @text.add("\n")
+}
+
+// A line is only left out if the player is too far behind, and then they're told so.
+pub spec fn Outbox.text_after(self, line: [u8]) -> [u8] {
+  if @is_last { return @text }
+  @text.bytes + (if @is_last_after(line) { too_slow.bytes } else { line }) + "\n"
+}
+
+pub spec fn Outbox.is_last_after(self, line: [u8]) -> Bool {
+  @is_last or @text.size + line.size > 65_536
 }
 
 pub fn Outbox.close(edit self) {

@@ -5,6 +5,7 @@ import ./bot { Bot }
 import ./bulletin
 import ./chart
 import ./command { Command, Direction }
+import ./count
 import ./leg { Patch, Side, heel, hip }
 import ./occasion
 import ./race { Order, Plan, Race, Tingle, is_at_start }
@@ -50,7 +51,7 @@ pub type Party {
   }
 
   // A leaver's wins are gone, so whoever takes their name starts from nothing.
-  claim every name, count in @wins { count >= 1 and (@people.has(name) or is_bot(name)) }
+  claim every name, total in @wins { total >= 1 and (@people.has(name) or is_bot(name)) }
 
 spec fn is_bot(name: Str) -> Bool { name == "Pins" or name == "Needles" or name == "Fizz" }
 
@@ -87,6 +88,7 @@ pub fn Party.is_name_free(self, name: Str) -> Bool {
 // Returns what to tell the newcomer.
 pub fn Party.join(edit self, name: Str) -> Text {
   require @is_name_free(name)
+  claim never panics
   claim @people == old @people + [name] and identical(@plans, old @plans)
   claim not @wins.has(name) and identical(@wins, old @wins) and @races_run == old @races_run
 
@@ -115,6 +117,7 @@ spec fn is_hindmost_bot(race: Race, tingle: Tingle) -> Bool {
 
 pub fn Party.leave(edit self, name: Str) {
   require @people.has(name)
+  claim never panics
   claim @people == (old @people).filter(other => other != name)
   claim every other: Text {
     other == name or @plans.get(other) == (old @plans).get(other)
@@ -317,6 +320,8 @@ pub fn Party.answer(edit self, name: Str, typed: Command?) -> Text fails nothing
 // Ends the beat, and returns the lines that everyone is to be told.
 pub fn Party.end_beat(edit self) -> List<Text> {
   spec was = old self
+  claim never panics except [count.is_full]
+  claim terminates
   claim @people == was.people
 
   // While anyone is here, the countdown runs, and then a race starts with everyone in the toes.
@@ -405,9 +410,9 @@ fn Party.count_down(edit self, beats_left: Size) -> List<Text> {
   proved require @phase is :gathering(_)
 
   @phase = :gathering(beats_left - 1)
-  count = "Race in {beats_left}..."
-  if beats_left < gathering_beats or @races_run == 0 { return [count] }
-  occasion.for_race(@races_run).introduction() + [count]
+  line = "Race in {beats_left}..."
+  if beats_left < gathering_beats or @races_run == 0 { return [line] }
+  occasion.for_race(@races_run).introduction() + [line]
 }
 
 fn Party.start_race(edit self) -> List<Text> {
@@ -436,6 +441,8 @@ fn Party.start_race(edit self) -> List<Text> {
 }
 
 fn Party.play_beat(edit self) -> List<Text> {
+  proved require @phase is :racing(_)
+
   :racing(race) = edit @phase else panic("no race is on")
   (computer_plans, rng) = plans_of_bots(race, @rng)
   @rng = rng
@@ -451,7 +458,7 @@ fn Party.play_beat(edit self) -> List<Text> {
   lines.push(occasion.for_race(@races_run).ending)
   credit(edit @wins, race.winners())
   lines.push(bulletin.score_line(@wins))
-  @races_run += 1
+  @races_run = count.next(@races_run)
   @phase = :gathering(gathering_beats)
   lines
 }
@@ -486,8 +493,8 @@ fn orders_in(plans: Map<Text, Plan>) -> Map<Text, Order> {
 fn credit(edit wins: Map<Text, Int>, winners: [Tingle]) {
   proved require winners.all_distinct(winner => winner.name)
   claim has_credited(wins, old wins, winners)
-  claim every name, count in wins {
-    winners.any(winner => winner.name == name) or (old wins).get(name) == count
+  claim every name, total in wins {
+    winners.any(winner => winner.name == name) or (old wins).get(name) == total
   }
 
   for winner in winners { wins.increment(winner.name) }

@@ -1,5 +1,6 @@
 // The rules of one race. A Race holds only what every player may know, so the orders for the coming
 // beat are kept outside it, and arrive all together in `play_beat`.
+import ./count
 import ./hand
 import ./leg { Patch, Side, Way, heel, hip, toes }
 
@@ -121,7 +122,10 @@ fn Race.prickled_by(self, tingle: Tingle, order: Order?) -> Patch? {
 fn Race.after_order(self, tingle: Tingle, order: Order?) -> Tingle {
   var after = tingle
   if order is some(:move(way)) and @step(tingle.at, way) is some(next) { after.at = next }
-  if @prickled_by(tingle, order) is some(target) and not @awake.has(target) { after.woken += 1 }
+  if @prickled_by(tingle, order) is some(target) and not @awake.has(target) {
+    after.woken = count.next(after.woken)
+  }
+
   after
 }
 
@@ -186,9 +190,10 @@ pub fn Race.play_beat(edit self, orders: Map<Text, Order>) -> Slap? {
   is_time_to_aim = @beats_to_warning() == 1
   prickled = @tingles.filter_map(tingle => @prickled_by(tingle, orders.get(tingle.name)))
   @tingles = @tingles.map(tingle => @after_order(tingle, orders.get(tingle.name)))
+  prove prickled == fresh
   @awake.extend(prickled)
   @prickles.extend(prickled)
-  @beats_played += 1
+  @beats_played = count.next(@beats_played)
 
   slap = @land_slap()
   if is_time_to_aim { @take_aim() }

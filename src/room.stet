@@ -5,13 +5,16 @@ part secrecy
 import shared_state { SharedState, Table, Tx, Visitor }
 import tasks
 import ./command { Command }
+import ./count
 import ./outbox { Outbox }
 import ./party { Party }
 
 const output_added = tasks.Notify.new()
 
 pub shared port Shared = SharedState<Room>
+
 pub type Room { party: Party, outboxes: Table<Text, Outbox> = Table() }
+  claim every name in @party.people { @outboxes.has(name) }
 
 fn Room.visit_tables(edit self, edit visitor: Visitor) { @outboxes.visit(edit visitor) }
 
@@ -23,12 +26,27 @@ pub fn new(seed: Int) -> SharedState<Room> {
 pub fn output_for(name: Str) -> tasks.Notify { output_added.derive_from_text(name) }
 
 fn Room.tell(edit self, edit tx: Tx, name: Str, text: Str) {
+  proved require @outboxes.has(name)
+  claim identical(@party, old @party)
+  claim @outboxes.get(name) is some(after)
+    and (old @outboxes).get(name) is some(earlier)
+    and after.text == earlier.text_after(text)
+    and after.is_last == earlier.is_last_after(text)
+  claim every other: Text {
+    other == name or identical(@outboxes.get(other), (old @outboxes).get(other))
+  }
+
   @outboxes.at_to_edit(name).add_line(text)
   tx.wake_all(output_for(name))
 }
 
 // Returns false if the name is taken.
 pub fn Room.join(edit self, edit tx: Tx, name: Str) -> Bool {
+  claim result == (old @party).is_name_free(name) and (result or identical(self, old self))
+  claim every other: Text {
+    other == name or identical(@outboxes.get(other), (old @outboxes).get(other))
+  }
+
   if not @party.is_name_free(name) { return false }
   @outboxes.put(name, Outbox.new())
   news = @party.join(name)
@@ -43,19 +61,33 @@ pub fn Room.leave(edit self, name: Str) {
 
 // Only the player who typed a line hears of it.
 pub fn Room.obey(edit self, edit tx: Tx, name: Str, typed: Command?) {
+  require @party.people.has(name)
+  claim never panics
   claim @party.differs_only_in_orders_from((old self).party)
   claim every other: Text {
     other == name or identical(@outboxes.get(other), (old self).outboxes.get(other))
   }
+
+  claim @outboxes.get(name) is some(after)
+    and (old @outboxes).get(name) is some(earlier)
+    and after.text == earlier.text_after(reply_of(old @party, name, typed))
+    and after.is_last
+      == (typed == :quit or earlier.is_last_after(reply_of(old @party, name, typed)))
 
   reply = @party.answer(name, typed)
   @tell(edit tx, name, reply)
   if typed == :quit { @outboxes.at_to_edit(name).close() }
 }
 
+// A panic here would end the server for everyone.
 fn Room.end_beat(edit self, edit tx: Tx) {
+  claim never panics except [count.is_full]
+
   news = @party.end_beat().join("\n")
+  spec played = @party
   for name in copy @party.people {
+    invariant identical(@party, played)
+
     @tell(edit tx, name, news)
     for line in @party.outlook(name) { @tell(edit tx, name, line) }
   }

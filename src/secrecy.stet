@@ -9,6 +9,21 @@ spec fn look_alike(one: Room, other: Room, viewer: Str) -> Bool {
     and identical(one.outboxes.get(viewer), other.outboxes.get(viewer))
 }
 
+// What the party would say to this line.
+fn reply_of(party: Party, name: Str, typed: Command?) -> Text {
+  require party.people.has(name)
+  claim never panics
+  claim terminates
+
+  var draft = copy party
+  draft.answer(name, typed)
+}
+
+proof fn replies_show_no_order(one: Party, other: Party, name: Str, typed: Command?) {
+  require one.differs_only_in_orders_from(other) and one.people.has(name)
+  claim reply_of(one, name, typed) == reply_of(other, name, typed)
+}
+
 // The viewer types the same in both rooms, but a rival may type anything in each.
 pub fn typing_shows_no_order(
   edit one: Room,
@@ -23,13 +38,14 @@ pub fn typing_shows_no_order(
     and (typist != viewer or identical(line, other_line))
   claim result
 
+  prove if one.party.people.has(typist) {
+    reply_of(one.party, typist, line) == reply_of(other.party, typist, line)
+  } by {
+    replies_show_no_order(one.party, other.party, typist, line)
+  }
+
   one.obey(edit tx, typist, line)
   other.obey(edit tx, typist, other_line)
-  prove one.party.differs_only_in_orders_from(other.party)
-  prove one.outboxes.has(typist) and other.outboxes.has(typist)
-  prove one.outboxes.get(viewer)?.is_last == other.outboxes.get(viewer)?.is_last
-  prove one.outboxes.get(viewer)?.text == other.outboxes.get(viewer)?.text
-  prove identical(one.outboxes.get(viewer), other.outboxes.get(viewer))
   proof_only(look_alike(one, other, viewer))
 }
 
@@ -45,6 +61,18 @@ pub fn joining_shows_no_order(
 
   has_joined_one = one.join(edit tx, name)
   has_joined_other = other.join(edit tx, name)
+  prove has_joined_one == has_joined_other
+  prove one.party.differs_only_in_orders_from(other.party)
+  prove if has_joined_one { one.outboxes.has(name) and other.outboxes.has(name) }
+  prove if has_joined_one {
+    one.outboxes.get(name)?.is_last == other.outboxes.get(name)?.is_last
+  }
+
+  prove if has_joined_one {
+    one.outboxes.get(name)?.text == other.outboxes.get(name)?.text
+  }
+
+  prove identical(one.outboxes.get(viewer), other.outboxes.get(viewer))
   proof_only(has_joined_one == has_joined_other and look_alike(one, other, viewer))
 }
 
