@@ -47,6 +47,9 @@ pub fn steps_round(from: Side, to: Side) -> Int {
 }
 
 pub fn Patch.steps_to(self, other: Patch) -> Int {
+  claim result
+    == max(@level, other.level) - min(@level, other.level) + steps_round(@side, other.side)
+
   (@level - other.level).abs() + steps_round(@side, other.side)
 }
 

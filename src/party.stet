@@ -196,7 +196,7 @@ fn fill_places(edit race: Race) {
 }
 
 // Why an order wasn't taken. The player's earlier order for this beat, if any, still stands.
-pub data Refusal { message: Text }
+data Refusal { message: Text }
 
 fn Party.current_race(self) -> read Race {
   :racing(race) = @phase else fail Refusal { message: "Not yet! The race hasn't started." }
@@ -211,7 +211,7 @@ spec fn Party.has_noted(self, was: Party, name: Str, order: Order?) -> Bool {
 }
 
 // This and the other orders return what to tell the player.
-pub fn Party.go(edit self, name: Str, direction: Direction) -> Text {
+fn Party.go(edit self, name: Str, direction: Direction) -> Text {
   require @people.has(name)
 
   // A move is taken just if it can be made, and the reply says where it leads.
@@ -233,7 +233,7 @@ pub fn Party.go(edit self, name: Str, direction: Direction) -> Text {
   "> Moving to {next.name()}."
 }
 
-pub fn Party.prickle(edit self, name: Str, route: [Direction]) -> Text {
+fn Party.prickle(edit self, name: Str, route: [Direction]) -> Text {
   require @people.has(name)
   claim if old @phase is :racing(race)
       and command.follow(race.entrant(name).at, route) is some(target)
@@ -256,12 +256,10 @@ pub fn Party.prickle(edit self, name: Str, route: [Direction]) -> Text {
 }
 
 // `typed` is a name, or the start of just one rival's.
-pub fn Party.tug(edit self, name: Str, typed: Str) -> Text {
+fn Party.tug(edit self, name: Str, typed: Str) -> Text {
   require @people.has(name)
   claim if succeeds {
-    @plans.get(name) is some(Plan { order: :prickle(target), victim: some(victim) })
-      and @has_noted(old self, name, :prickle(target))
-      and result == "> Prickling {target.name()}, to drag the hand toward {victim}."
+    @has_noted(old self, name, @plans.get(name)?.order) and @is_tugging_as_told(name, result)
   } else {
     identical(self, old self)
   }
@@ -277,19 +275,25 @@ pub fn Party.tug(edit self, name: Str, typed: Str) -> Text {
   reply
 }
 
+spec fn Party.is_tugging_as_told(self, name: Str, reply: Str) -> Bool {
+  @plans.get(name) is some(Plan { order: :prickle(target), victim: some(victim) })
+    and victim != name
+    and reply == "> Prickling {target.name()}, to drag the hand toward {victim}."
+}
+
 fn refuse_obstacle(race: Race, patch: Patch) {
   obstacle = race.obstacle_at(patch) else return
   fail Refusal { message: "The {patch.name()} is blocked by {obstacle.name}. Go round." }
 }
 
-pub fn Party.stay(edit self, name: Str) -> Text {
+fn Party.stay(edit self, name: Str) -> Text {
   claim @has_noted(old self, name, none)
 
   @plans.swap_remove(name)
   "> Staying put."
 }
 
-pub fn Party.map(self, name: Str) -> Text {
+fn Party.map(self, name: Str) -> Text {
   require @people.has(name)
 
   race = @current_race()
@@ -302,6 +306,22 @@ pub fn Party.answer(edit self, name: Str, typed: Command?) -> Text fails nothing
 
   // All that a line can change is its own player's order.
   claim @has_noted(old self, name, @plans.get(name)?.order)
+
+  // An order that can be carried out replaces the one before it, and any other line leaves that.
+  claim if old @phase is :racing(race) {
+    from = race.entrant(name).at
+    order = @plans.get(name)?.order
+    match typed {
+      some(:go(:along(way))) if race.step(from, way) is some(next) =>
+        order == :move(way) and result == "> Moving to {next.name()}."
+      some(:prickle(route))
+        if command.follow(from, route) is some(target) and race.can_prickle(from, target) =>
+          order == :prickle(target) and result == "> Prickling {target.name()}."
+      some(:tug(_)) if not identical(self, old self) => @is_tugging_as_told(name, result)
+      some(:stay) => order is none
+      else => identical(self, old self)
+    }
+  }
 
   match typed {
     some(:go(direction)) => @go(name, direction)
@@ -354,6 +374,8 @@ pub fn Party.end_beat(edit self) -> List<Text> {
       orders.get(bot.title) == plans_of_bots(current, was.rng).0.get(bot.title)?.order
     }
   }
+
+  claim if was.phase is :racing(current) { @rng == plans_of_bots(current, was.rng).1 }
 
   // Nobody is told "Moving" or "Prickling" in vain, and nobody moves unasked, unless it's by a
   // slap.
