@@ -26,6 +26,8 @@ fn who_is_at(race: Race, patch: Patch) -> Text {
 }
 
 pub fn slap_line(slap: Slap) -> Text {
+  claim result.starts_with("SLAP on {slap.at.name()}!")
+
   harm = if slap.victims.is_empty() {
     "Missed!"
   } else {
@@ -47,6 +49,12 @@ pub fn gossip(race: Race, plans: Map<Text, Plan>) -> List<Text> {
 }
 
 pub fn hand_line(race: Race) -> Text {
+  claim if race.warning is some(patch) {
+    result.starts_with("HAND RAISED over {patch.name()}!")
+  } else {
+    result.starts_with("Hand ")
+  }
+
   if race.warning is some(patch) {
     return "HAND RAISED over {patch.name()}!{who_is_at(race, patch)}"
   }

@@ -66,3 +66,56 @@ test "an obstacle overhead is named" {
 }
 
 expect score_line(Map.of_pairs([("Bo", 1), ("Mina", 2)])) == "Most wins: Mina 2, Bo 1."
+
+test "a slap that's due somewhere else is announced" {
+  race = race_after([(:move(:up), :prickle(instep))], tempo: 2)
+  expect advice_for_mina(race) == "You (0) big toe. Open: left, right. Slap now."
+}
+
+// These tingles start in the big toe, the second, the middle, the little, and round again.
+fn race_of(names: [Str]) -> Race {
+  var race = Race.new(1000, :back)
+  for name in names { race.enter(name) }
+  race
+}
+
+// Each of the leaders prickles and climbs a level, and the followers climb with them.
+fn climb(edit race: Race, leaders: [Str], followers: [Str] = []) {
+  var prickles = Map<Text, Order>(), moves = Map<Text, Order>()
+  for name in leaders {
+    prickles[name] = :prickle(race.entrant(name).at.toward(:up) else panic("it's at the hip"))
+    moves[name] = :move(:up)
+  }
+
+  for name in followers { moves[name] = :move(:up) }
+  _ = race.play_beat(prickles)
+  _ = race.play_beat(moves)
+}
+
+test "the outlook names three rivals, by height and then by flesh woken" {
+  var race = race_of(["A", "B", "C", "D", "E"])
+  climb(edit race, ["E", "D"], followers: ["A"])
+  climb(edit race, ["D"])
+  expect outlook(race, race.entrant("B"))[0] == "D (2) back of ankle. E (1) arch. A (0) arch."
+}
+
+test "the finish names the winners, and the others in a dead heat" {
+  (leaders, followers, line): (List<Str>, List<Str>, Str) = each(
+    (["C"], [], "C reaches the hip and WINS!"),
+    (["E"], ["A"], "A and E reach the hip together!\nE WINS, with 9 patches woken."),
+    (["B", "E"], ["A"], "A, B and E reach the hip together!\nB and E WIN, with 9 patches woken."),
+  )
+  var race = race_of(["A", "B", "C", "D", "E"])
+  for _ in 0..hip { climb(edit race, leaders, followers) }
+  expect finish_line(race) == line
+}
+
+test "gossip names three at most, and doesn't show who typed first" {
+  plan = Plan { order: :prickle(arch), victim: "A" }
+  plans: Map<Text, Plan> = Map.of_pairs([("E", plan), ("D", plan), ("C", plan), ("B", plan)])
+  expect gossip(race_of(["A", "B", "C", "D", "E"]), plans)
+    == ["B aims at A. C aims at A. D aims at A."]
+}
+
+expect score_line(Map.of_pairs([("A", 1), ("B", 2), ("C", 3), ("D", 4), ("E", 5)]))
+  == "Most wins: E 5, D 4, C 3, B 2."

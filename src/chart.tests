@@ -25,3 +25,10 @@ test "the map shows the tingles, the flesh, the obstacles and the hand" {
     {key}
     """
 }
+
+test "rivals on a level are named from left to right" {
+  var race = Race.new(4, :back)
+  for name in ["Mina", "Bo", "Cy", "Di", "Ed"] { race.enter(name) }
+  expect draw(race, race.entrant("Cy")).lines()[10]
+    == "toes         *       *       @       *     Mina, Ed, Bo and Di"
+}

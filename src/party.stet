@@ -8,7 +8,7 @@ import ./command { Command, Direction }
 import ./count
 import ./leg { Patch, Side, heel, hip }
 import ./occasion
-import ./race { Order, Plan, Race, Tingle, is_at_start }
+import ./race { Order, Plan, Race, Slap, Tingle, is_at_start }
 import ./tug
 
 const gathering_beats = 5
@@ -399,6 +399,8 @@ pub fn Party.end_beat(edit self) -> List<Text> {
     }
   }
 
+  claim every Race.play_beat(played, _) returned slap { tells_of(result, played, slap) }
+
   if @people.is_empty() { return [] }
   comings_and_goings = bulletin.comings_and_goings(replace(edit @announced, @people), @people)
   news = match @phase {
@@ -416,6 +418,16 @@ spec fn has_obeyed(race: Race, earlier: Race, index: Int, order: Order?) -> Bool
   goal = if order is some(:move(way)) { tingle.at.toward(way) } else { tingle.at }
   race.tingles.get(index)?.at == (if earlier.warning == goal { heel } else { goal })
     and if order is some(:prickle(target)) { race.awake.has(target) or earlier.warning == target }
+}
+
+// A bulletin tells of the slap, and of the finish or else the hand.
+spec fn tells_of(lines: [Text], race: Race, slap: Slap?) -> Bool {
+  (if slap is some(landed) { lines.has(bulletin.slap_line(landed)) })
+    and if race.tingles.any(tingle => tingle.at.level == hip) {
+      lines.has(bulletin.finish_line(race))
+    } else {
+      lines.has(bulletin.hand_line(race))
+    }
 }
 
 // The winners have one more win than they had, and everyone else has as many.
@@ -464,6 +476,7 @@ fn Party.start_race(edit self) -> List<Text> {
 
 fn Party.play_beat(edit self) -> List<Text> {
   proved require @phase is :racing(_)
+  claim every Race.play_beat(played, _) returned slap { tells_of(result, played, slap) }
 
   :racing(race) = edit @phase else panic("no race is on")
   (computer_plans, rng) = plans_of_bots(race, @rng)

@@ -206,14 +206,16 @@ fn Party.finish_race(edit self) -> Text {
 
 test "each race has the obstacles and the tempo that were announced for it" {
   var party = Party.new(1), news = party.join("Mina")
-  for _ in 0..=occasion.all.size {
+  for races_run in 0..=occasion.all.size {
     while party.phase is :gathering(_) { news.add("\n" + party.end_beat().join("\n")) }
     race = party.current_race()
     blocked = leg.all_patches().filter(patch => race.obstacle_at(patch) is not none)
-    expect news.count("Blocked: ") == 1
-    expect news.contains("\nBlocked: {blocked.map(patch => patch.name()).join(", ")}.\n")
+    blocked_line = "\nBlocked: {blocked.map(patch => patch.name()).join(", ")}.\n"
+    expect news.count("Blocked: ") == 1 and news.contains(blocked_line)
     expect news.contains("(a slap every {race.tempo} beats)")
-    _ = party.finish_race()
+    expect party.join("Late").contains(blocked_line)
+    party.leave("Late")
+    expect party.finish_race().contains(occasion.all[races_run % 5].ending)
     news = ""
   }
 }
@@ -236,4 +238,12 @@ test "no reply during a beat depends on the others' orders" (seed: Int, secret: 
   }
 
   expect told.join("dan") == untold.join("dan")
+}
+
+test "each player's map marks their own place" {
+  party = racing_party(["ann", "ben", "cat", "dan"])
+  for name in party.people {
+    marks = party.map(name).lines()[10].words().list()
+    expect marks[1 + Int(party.place_of(name).side)] == "@"
+  }
 }

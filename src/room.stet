@@ -14,7 +14,7 @@ const output_added = tasks.Notify.new()
 pub shared port Shared = SharedState<Room>
 
 pub type Room { party: Party, outboxes: Table<Text, Outbox> = Table() }
-  claim every name in @party.people { @outboxes.has(name) }
+  claim every name: Text { @outboxes.has(name) == @party.people.has(name) }
 
 fn Room.visit_tables(edit self, edit visitor: Visitor) { @outboxes.visit(edit visitor) }
 
