@@ -13,6 +13,23 @@ test "there are several ways to prickle upward" {
   expect parse(each("p", "pu", "p u", "prickle", "Prickle Up")) == :prickle([:along(:up)])
 }
 
+test "each short form means the same as its long one" {
+  (short, long) = each(
+    ("u", "up"),
+    ("l", "left"),
+    ("r", "right"),
+    ("s", "stay"),
+    ("m", "map"),
+    ("h", "help"),
+    ("?", "help"),
+    ("pl", "prickle left"),
+    ("pr", "prickle right"),
+    ("pd", "prickle down"),
+    ("p u l", "prickle up left"),
+  )
+  expect parse(long) is not none and parse(short) == parse(long)
+}
+
 test "anything else is refused" {
   expect parse(each("", "upp", "up up", "p u u u", "p up sideways", "quit now")) is none
   expect parse([0xff, 0xfe]) is none

@@ -53,6 +53,14 @@ test "an endless line ends the connection" {
   })
 }
 
+test "a name may have 12 letters and digits, and a line 256 bytes" {
+  with_server(() => {
+    expect send("a", "Bartholomew2\n").contains("Welcome, Bartholomew2.")
+    expect send("a", "help".pad_end(256) + "\n").starts_with("Type one order")
+    expect send("a", "help".pad_end(257) + "\n") == "That line was far too long. Goodbye.\n"
+  })
+}
+
 test "a shutdown says goodbye, and doesn't wait for anyone" {
   with_server(() => {
     _ = send("a", "Mina\n")

@@ -247,3 +247,25 @@ test "each player's map marks their own place" {
     expect marks[1 + Int(party.place_of(name).side)] == "@"
   }
 }
+
+const seeds: List<Int> = List.filled_by(40, seed => seed)
+
+test "joining first doesn't decide a player's toe" {
+  toes = seeds.map(seed => racing_party(["Mina", "Bo"], seed).place_of("Mina").side)
+  expect Set.of(toes).size == 4
+}
+
+test "the first tie of a race can fall on any side" {
+  all_round = Side.all.map(side => Patch { level: 3, side })
+  aims = seeds.map(seed => racing_party(["Mina"], seed).current_race().drift(all_round))
+  expect Set.of(aims.filter_map(aim => aim)).size == 4
+}
+
+test "a tug goes for where the rival is" {
+  var party = racing_party(["ann", "ben", "cat", "dan"])
+  ann = party.place_of("ann")
+  victim = party.people.first_where(name => party.place_of(name) == ann.toward(:left))
+    else panic("each toe has a tingle")
+  above = party.place_of(victim).toward(:up) else panic("the toes are below the hip")
+  expect party.tug("ann", victim).starts_with("> Prickling {above.name()}, ")
+}

@@ -119,7 +119,9 @@ test "when the prickles are on opposite sides, the hand takes each side in turn"
   var race = race_at(at(2, :front), at(2, :back)), sides = List<Side>()
   for _ in 0..5 {
     _ = race.play(mina: :prickle(at(4, :front)), bo: :prickle(at(4, :back)))
+    drift = race.drift()
     while race.warning is none { _ = race.play() }
+    expect race.warning == drift
     sides.push(race.warning?.side else panic("the hand is raised"))
     _ = race.play()
   }

@@ -1,6 +1,6 @@
 import ./leg { Level, Side }
 import ./occasion
-import ./race { Order }
+import ./race { Obstacle, Order }
 
 fn at(level: Level, side: Side) -> Patch { Patch { level, side } }
 
@@ -24,4 +24,13 @@ test "there's something to prickle from anywhere, at every occasion" {
   for from in leg.all_patches() {
     expect race.can_prickle(from, best_prickle(race, from, leg.heel))
   }
+}
+
+test "of two prickles that are as good, it takes the one that opens no path" {
+  woken = each(at(1, :inside), at(1, :outside))
+  var race = Race.new(2, :back, [Obstacle { at: at(1, :front), name: "a pebble" }])
+  race.enter("Mina")
+  race.enter("Bo")
+  _ = race.play_beat(Map.of_pairs([("Bo", Order.prickle(woken))]))
+  expect best_prickle(race, at(0, :front), at(0, :front)) == woken
 }

@@ -47,6 +47,8 @@ fn main() {
     else panic("the server didn't start")
   if Exec.stream(server, :output)?.next() is none { panic("the server didn't start") }
 
+  if exec.run(command, timeout: 10s).code() != 1 { panic("a port that's taken wasn't a failure") }
+
   var clients = List<net.Conn>()
   for _ in 0..max_players { clients.push(net.connect("127.0.0.1", port)) }
   for number, client in clients { client.add("Longname{number.zero_pad(4)}\n".bytes) }
