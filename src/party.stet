@@ -175,6 +175,8 @@ fn fill_places(edit race: Race) {
   }
 
   for tried, bot in Bot.all {
+    // Only one place can be empty. While it is, each computer tingle tried so far is already
+    // racing.
     invariant race.has_same_leg_as(before)
     invariant if race.tingles.size == before.tingles.size {
       race.tingles == before.tingles
@@ -192,6 +194,9 @@ fn fill_places(edit race: Race) {
 
   if race.tingles.size <= places { return }
   hindmost = bots_in(race).min_by(bot => race.entrant(bot.title).at.level) else return
+
+  // Stating this here keeps the proof quick.
+  prove is_hindmost_bot(before, race.entrant(hindmost.title))
   race.withdraw(hindmost.title)
 }
 

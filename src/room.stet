@@ -84,10 +84,7 @@ fn Room.end_beat(edit self, edit tx: Tx) {
   claim never panics except [count.is_full]
 
   news = @party.end_beat().join("\n")
-  spec played = @party
   for name in copy @party.people {
-    invariant identical(@party, played)
-
     @tell(edit tx, name, news)
     for line in @party.outlook(name) { @tell(edit tx, name, line) }
   }
