@@ -20,6 +20,8 @@
 6. The first to the hip wins, and nobody wins from anywhere else.
 7. There's always a race to be had: computer tingles fill the empty places, and nobody can hold up
    the beat by being silent, slow or gone.
+8. An order that I'm told is accepted is carried out at the next beat, once, unless I replace it.
+9. No occasion walls me in. It has at most one obstacle on a level, and none on the toes or the heel.
 
 ## Other rules that a player would notice
 - The hand covers one patch. Its level is the prickles' mean, with a half rounded up. Its side is

@@ -46,28 +46,54 @@ For one beat of any race, whatever the orders:
   So neither the others' orders nor the order of their arrival can change where it ends.
 - Nobody climbs more than one level, and nobody loses height without a warning.
 - The slap lands on the patch that the beat before warned of, and there's no slap otherwise. That
-  patch goes numb, no other does, and only prickled flesh wakes.
+  patch goes numb, no other does, and only prickled flesh wakes. The flesh under an obstacle never
+  does.
 - The hand takes aim on the occasion's tempo, at the average of every prickle since it last did. It
-  never aims above them all, below them all, or at the toes.
+  never aims above them all, below them all, or at the toes. A half level rounds up, and a tie
+  between sides goes to the first to the right of where it last aimed.
 - The winners are those at the hip who woke the most flesh, and there's one as soon as anyone is
   there.
 
-Between beats, a tingle that enters or leaves the race changes nothing about the others, the flesh
-or the hand.
+For any players, whatever they type and however they come and go:
+- **Orders.** A move or a prickle in a direction is accepted just if it can be carried out, and the
+  reply names the patch, as it does for a prickle at a rival. A refusal changes nothing. Each
+  player's last accepted order is carried out at the next beat, and never again.
+- **Secrecy.** Until a beat ends, nothing that's put in a player's outbox depends on anyone else's
+  order, whether it's a reply, a refusal, a map or a welcome. Nor does what a computer tingle
+  chooses. The proof is in src/secrecy.stet, and says nothing about how long a reply takes.
+- **The field.** Everyone who has joined is in the race once. Computer tingles bring it up to four,
+  and no further. A newcomer starts in the toes, and only a computer tingle that's lowest on the leg
+  makes way. Otherwise, joining or leaving changes nothing about the others, the flesh or the hand.
+- **Races.** While anyone is there, a countdown leads to a race, with the obstacles and tempo of the
+  occasion whose turn it is. No occasion walls a tingle in. The race ends on the beat that brings
+  someone to the hip, and each winner gains one win. A leaver's wins go with them.
+- **Bulletins.** Each slap is in its beat's bulletin, with its place. So is each warning, unless
+  the race ends on that beat.
+- **Slow readers.** An outbox never holds more than 64 KB and a goodbye.
+- **Crashes.** Working out a beat and filling the outboxes can't panic, unless a count of beats,
+  patches or races reaches 2^56. Nor can parsing a line, or answering a player who has joined.
+
+These proofs stop at the parsed command and the outbox. They trust Stet's libraries, and assume that
+memory doesn't run out.
 
 ## What's only tested
-- Turning typed words into orders, which way is left and which is right, and keeping orders secret.
-- The words of the bulletins and the map, and that the server stops the race when someone has won.
+- The connections: that each line is obeyed under its own player's name, that outboxes reach their
+  sockets, and that a player who quits, hangs up, idles or falls behind is dropped.
+- Which words mean which order, and which names are allowed.
+- Which rival and which patch `prickle NAME` picks, and that toes are handed out at random.
+- The rest of the bulletins' words, the names of patches, the announcement of each occasion and the
+  map, and that everyone is sent each bulletin.
 - The clock: a warning leaves a whole beat, and a silent or slow player holds nobody up.
-- The computer tingles: they fill the empty places, give legal orders and finish their races.
-- Joining, leaving, and a race of 100 players on real sockets.
+- The computer tingles give legal orders and finish their races.
+- A race of 100 players on real sockets.
 
-Indexes, sums and lookups by name are checked at run time. A bug there would end one connection,
-or the server if it came during a beat.
+That a connection's name belongs to someone who has joined is checked at run time. A bug there would
+end only that connection.
 
 ## The code
 - The rules are in src/leg.stet, src/hand.stet and src/race.stet, and the occasions in
-  src/occasion.stet.
+  src/occasion.stet. src/count.stet adds one to a count.
 - src/party.stet runs one race after another. src/bot.stet and src/tug.stet choose orders.
 - src/command.stet reads what players type, and src/bulletin.stet and src/chart.stet write to them.
-- src/room.stet keeps the beat and the outboxes, and src/talk.stet handles each connection.
+- src/room.stet keeps the beat and each player's outbox (src/outbox.stet), and src/talk.stet handles
+  each connection.
