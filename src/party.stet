@@ -116,7 +116,7 @@ spec fn is_hindmost_bot(race: Race, tingle: Tingle) -> Bool {
 }
 
 pub fn Party.leave(edit self, name: Str) {
-  require @people.has(name)
+  proved require @people.has(name)
   claim never panics
   claim @people == (old @people).filter(other => other != name)
   claim every other: Text {
@@ -145,8 +145,12 @@ pub fn Party.leave(edit self, name: Str) {
     self = Party { rng: @rng }  // The next person to arrive starts afresh, at the wedding.
   } else if edit @phase is :racing(race) {
     race.withdraw(name)
+
+    // These steps keep the proof quick.
+    prove is_field_of(race, @people)
     prove every other, plan in @plans { can_carry_out(race, other, plan.order) }
     fill_places(edit race)
+    prove is_field_of(race, @people)
     prove every other, plan in @plans { can_carry_out(race, other, plan.order) }
   }
 }
@@ -217,7 +221,7 @@ spec fn Party.has_noted(self, was: Party, name: Str, order: Order?) -> Bool {
 
 // This and the other orders return what to tell the player.
 fn Party.go(edit self, name: Str, direction: Direction) -> Text {
-  require @people.has(name)
+  proved require @people.has(name)
 
   // A move is taken just if it can be made, and the reply says where it leads.
   claim if old @phase is :racing(race)
@@ -239,7 +243,7 @@ fn Party.go(edit self, name: Str, direction: Direction) -> Text {
 }
 
 fn Party.prickle(edit self, name: Str, route: [Direction]) -> Text {
-  require @people.has(name)
+  proved require @people.has(name)
   claim if old @phase is :racing(race)
       and command.follow(race.entrant(name).at, route) is some(target)
       and race.can_prickle(race.entrant(name).at, target) {
@@ -262,7 +266,7 @@ fn Party.prickle(edit self, name: Str, route: [Direction]) -> Text {
 
 // `typed` is a name, or the start of just one rival's.
 fn Party.tug(edit self, name: Str, typed: Str) -> Text {
-  require @people.has(name)
+  proved require @people.has(name)
   claim if succeeds {
     @has_noted(old self, name, @plans.get(name)?.order) and @is_tugging_as_told(name, result)
   } else {
@@ -299,7 +303,7 @@ fn Party.stay(edit self, name: Str) -> Text {
 }
 
 fn Party.map(self, name: Str) -> Text {
-  require @people.has(name)
+  proved require @people.has(name)
 
   race = @current_race()
   chart.draw(race, race.entrant(name))
@@ -307,7 +311,7 @@ fn Party.map(self, name: Str) -> Text {
 
 // Carries out what a player typed, and returns the reply. A line that wasn't understood is none.
 pub fn Party.answer(edit self, name: Str, typed: Command?) -> Text fails nothing {
-  require @people.has(name)
+  proved require @people.has(name)
 
   // All that a line can change is its own player's order.
   claim @has_noted(old self, name, @plans.get(name)?.order)
@@ -542,7 +546,7 @@ fn credit(edit wins: Map<Text, Int>, winners: [Tingle]) {
 
 // The lines that end one person's bulletin.
 pub fn Party.outlook(self, name: Str) -> List<Text> {
-  require @people.has(name)
+  proved require @people.has(name)
 
   :racing(race) = @phase else return []
   bulletin.outlook(race, race.entrant(name))

@@ -55,13 +55,15 @@ pub fn Room.join(edit self, edit tx: Tx, name: Str) -> Bool {
 }
 
 pub fn Room.leave(edit self, name: Str) {
+  require @outboxes.has(name)
+
   @party.leave(name)
   @outboxes.remove(name)
 }
 
 // Only the player who typed a line hears of it.
 pub fn Room.obey(edit self, edit tx: Tx, name: Str, typed: Command?) {
-  require @party.people.has(name)
+  require @outboxes.has(name)
   claim never panics
   claim @party.differs_only_in_orders_from((old self).party)
   claim every other: Text {

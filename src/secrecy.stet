@@ -11,7 +11,7 @@ spec fn look_alike(one: Room, other: Room, viewer: Str) -> Bool {
 
 // What the party would say to this line.
 fn reply_of(party: Party, name: Str, typed: Command?) -> Text {
-  require party.people.has(name)
+  proved require party.people.has(name)
   claim never panics
   claim terminates
 
