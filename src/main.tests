@@ -158,6 +158,16 @@ test "a slap comes a whole beat after its warning" {
   })
 }
 
+test "someone who joins while the hand is raised is warned too" {
+  with_server(() => {
+    start_race(["Mina"])
+    warning = send_until("Mina", "p\n", "HAND RAISED over ")
+    place = place_after(warning, "HAND RAISED over ") else panic("no place")
+    expect send("Bo", "Bo\n").contains("HAND RAISED over {place}!")
+    expect send_until("Bo", "", "SLAP").contains("SLAP on {place}!")
+  })
+}
+
 test "a player who stops reading holds nobody up" {
   with_server(() => {
     start_race(["Mina", "Bo"])
