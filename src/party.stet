@@ -102,6 +102,11 @@ pub fn Party.join(edit self, name: Str) -> Text {
     identical(@phase, old @phase)
   }
 
+  // They've missed the last bulletin, and mustn't walk under the hand unwarned.
+  claim if @phase is :racing(race) and race.warning is some(patch) {
+    result.contains("HAND RAISED over {patch.name()}!")
+  }
+
   @people.push(name)
   introduction = occasion.for_race(@races_run).introduction().join("\n")
   :racing(race) = edit @phase else return introduction

@@ -19,3 +19,29 @@ test "everyone in a crowd is sent the whole bulletin, and then their own outlook
     }
   }
 }
+
+type Guest = ann | ben | cat | dan | eve | fay
+
+// Before each beat, one guest may come or go. The host prickles, so that there are always slaps.
+test "whenever they came, everyone who hears a slap was warned of it since the beat before" (
+  seed: Int,
+  comings_and_goings: [Guest?; 30],
+) {
+  var room = Room { party: Party.new(seed) }, tx = Tx.for_test(), slaps = 0
+  expect room.join(edit tx, "Host")
+  for guest in comings_and_goings {
+    if guest?.name is some(name) and not room.join(edit tx, name) { room.leave(name) }
+    room.obey(edit tx, "Host", command.parse("prickle up"))
+
+    names = copy room.party.people
+    heard = names.map(name => room.take_outbox(name).text)
+    room.end_beat(edit tx)
+    for i, name in names {
+      slap = room.outboxes.at(name).text.cut_text("SLAP on ").1 else continue
+      expect heard[i].contains("HAND RAISED over {slap.cut('!').0}!")
+      slaps += 1
+    }
+  }
+
+  expect slaps >= 3
+}

@@ -17,21 +17,14 @@ fn orders_for(outlook: Str) -> Text {
 // Plays until the race ends, and returns the line that names the winner.
 fn play(client: net.Conn) -> Text {
   var lines = streams.LineReader.new_fail_fast(max_line_bytes: 200), warned = "", result = ""
-  var has_seen_a_beat = false
   while client.next_line(edit lines) {
     line = lines.line().utf8_lossy()
-    if line.strip_prefix("SLAP on ") is some(rest)
-        and has_seen_a_beat
-        and rest.cut('!').0 != warned {
+    if line.strip_prefix("SLAP on ") is some(rest) and rest.cut('!').0 != warned {
       panic("a slap didn't land where its warning said")
     }
 
     if line.strip_prefix("HAND RAISED over ") is some(rest) { warned = rest.cut('!').0 }
-    if line.starts_with("You (") {
-      has_seen_a_beat = true
-      client.add(orders_for(line).bytes)
-    }
-
+    if line.starts_with("You (") { client.add(orders_for(line).bytes) }
     if line.contains(" WIN") { result = line }
     if line.starts_with("The owner leaps up") { return result }
   }
