@@ -163,7 +163,8 @@ test "someone who joins while the hand is raised is warned too" {
     start_race(["Mina"])
     warning = send_until("Mina", "p\n", "HAND RAISED over ")
     place = place_after(warning, "HAND RAISED over ") else panic("no place")
-    expect send("Bo", "Bo\n").contains("HAND RAISED over {place}!")
+    welcome = send("Bo", "Bo\n")
+    expect welcome.contains("HAND RAISED over {place}!") and welcome.contains("\nYou (0) ")
     expect send_until("Bo", "", "SLAP").contains("SLAP on {place}!")
   })
 }

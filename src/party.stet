@@ -112,7 +112,9 @@ pub fn Party.join(edit self, name: Str) -> Text {
   :racing(race) = edit @phase else return introduction
   race.enter(name)
   fill_places(edit race)
-  "{introduction}\nThe race is on! Catch up along the others' paths."
+  outlook = bulletin.outlook(race, race.entrant(name)).join("\n")
+  "{introduction}\nThe race is on! Catch up along the others' paths.\n"
+    + "{bulletin.hand_line(race)}\n{outlook}"
 }
 
 spec fn is_hindmost_bot(race: Race, tingle: Tingle) -> Bool {
