@@ -158,6 +158,15 @@ test "a slap comes a whole beat after its warning" {
   })
 }
 
+test "an order that's typed in good time counts, even if the server is held up" {
+  with_server(() => {
+    start_race(["Mina"])
+    scenarios.main_host().pause(3s)
+    _ = send("Mina", "map\nstay\nprickle up\n")
+    expect send_until("Mina", "", "You (").contains("You (1)")
+  })
+}
+
 test "someone who joins while the hand is raised is warned too" {
   with_server(() => {
     start_race(["Mina"])
