@@ -167,6 +167,20 @@ test "an order that's typed in good time counts, even if the server is held up" 
   })
 }
 
+test "whenever the server is held up, and for however long, players get nine tenths of a beat" {
+  delay = each(0s, 1s, 2.3s)
+  hold_up = each(100ms, 1s, 2.4s, 1m)
+  with_server(() => {
+    start_race(["Mina"])
+    _ = send_until("Mina", "", "-- beat 1 --")
+    told_at = checkpoint().at
+    wait(delay)
+    scenarios.main_host().pause(hold_up)
+    _ = send_until("Mina", "", "-- beat 2 --")
+    expect 2250 <= checkpoint().at - told_at - hold_up.ms() <= 2510
+  })
+}
+
 test "someone who joins while the hand is raised is warned too" {
   with_server(() => {
     start_race(["Mina"])
