@@ -92,12 +92,21 @@ fn Room.end_beat(edit self, edit tx: Tx) {
   }
 }
 
-// Each sleep starts after the last bulletin, and doesn't try to make up for lost time, so a warning
-// leaves a whole beat even if the server has been held up.
+// Each beat starts after the last bulletin, and doesn't try to make up for lost time.
 pub fn keep_the_beat(beat: Duration) {
-  while tasks.sleep(beat) is :woke {
+  while wait_out(beat) {
     shared_state.change(Shared, (room, tx) => room.end_beat(edit tx))
   }
+}
+
+// While the server is held up, bulletins go unsent and orders unread. That could use up the whole
+// of one long sleep, but only one of ten short ones. Returns false if the server is stopping.
+fn wait_out(beat: Duration) -> Bool {
+  for _ in 0..10 {
+    if tasks.sleep(beat / 10) is not :woke { return false }
+  }
+
+  true
 }
 
 pub fn Room.has_output(self, name: Str) -> Bool { not @outboxes.at(name).text.is_empty() }
