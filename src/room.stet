@@ -47,6 +47,15 @@ pub fn Room.join(edit self, edit tx: Tx, name: Str) -> Bool {
     other == name or identical(@outboxes.get(other), (old @outboxes).get(other))
   }
 
+  // The party takes the newcomer in, and they're sent what it says to them.
+  claim Party.join.calls.size == if result { 1 } else { 0 }
+  claim before Party.join(party, newcomer) { identical(party, old @party) and newcomer == name }
+  claim every Party.join(party, _) returned news {
+    identical(@party, party)
+      and @outboxes.get(name) is some(outbox)
+      and (outbox.is_last or outbox.text.contains(news))
+  }
+
   if not @party.is_name_free(name) { return false }
   @outboxes.put(name, Outbox.new())
   news = @party.join(name)
@@ -56,6 +65,9 @@ pub fn Room.join(edit self, edit tx: Tx, name: Str) -> Bool {
 
 pub fn Room.leave(edit self, name: Str) {
   require @outboxes.has(name)
+  claim Party.leave.calls.size == 1
+  claim before Party.leave(party, leaver) { identical(party, old @party) and leaver == name }
+  claim every Party.leave(party, _) returned _ { identical(@party, party) }
 
   @party.leave(name)
   @outboxes.remove(name)
@@ -76,6 +88,14 @@ pub fn Room.obey(edit self, edit tx: Tx, name: Str, typed: Command?) {
     and after.is_last
       == (typed == :quit or earlier.is_last_after(reply_of(old @party, name, typed)))
 
+  // The party hears the line once, and what it makes of it is kept.
+  claim Party.answer.calls.size == 1
+  claim before Party.answer(party, typist, line) {
+    identical(party, old @party) and typist == name and identical(line, typed)
+  }
+
+  claim every Party.answer(party, _, _) returned _ { identical(@party, party) }
+
   reply = @party.answer(name, typed)
   @tell(edit tx, name, reply)
   if typed == :quit { @outboxes.at_to_edit(name).close() }
@@ -85,11 +105,51 @@ pub fn Room.obey(edit self, edit tx: Tx, name: Str, typed: Command?) {
 fn Room.end_beat(edit self, edit tx: Tx) {
   claim never panics except [count.is_full]
 
-  news = @party.end_beat().join("\n")
-  for name in copy @party.people {
-    @tell(edit tx, name, news)
-    for line in @party.outlook(name) { @tell(edit tx, name, line) }
+  // The party plays one beat, and everyone is sent its bulletin, unless they're being dropped.
+  claim Party.end_beat.calls.size == 1
+  claim before Party.end_beat(party) { identical(party, old @party) }
+  claim every Party.end_beat(party) returned lines {
+    identical(@party, party)
+      and every name in party.people { @has_told(old self, name, lines.join("\n")) }
   }
+
+  news = @party.end_beat().join("\n")
+  spec played = @party
+  for done, name in copy @party.people {
+    invariant identical(@party, played)
+    invariant every i, other in played.people {
+      if i < done {
+        @has_told(old self, other, news)
+      } else {
+        identical(@outboxes.get(other), (old @outboxes).get(other))
+      }
+    }
+
+    @send_bulletin(edit tx, name, news)
+  }
+}
+
+// Sends the news that everyone gets, and then the player's own outlook.
+fn Room.send_bulletin(edit self, edit tx: Tx, name: Str, news: Str) {
+  proved require @outboxes.has(name)
+  claim identical(@party, old @party) and @has_told(old self, name, news)
+  claim every other: Text {
+    other == name or identical(@outboxes.get(other), (old @outboxes).get(other))
+  }
+
+  @tell(edit tx, name, news)
+  for line in @party.outlook(name) {
+    invariant identical(@party, old @party) and @has_told(old self, name, news)
+
+    @tell(edit tx, name, line)
+  }
+}
+
+// This is the first thing that the player has been told since `was`.
+spec fn Room.has_told(self, was: Room, name: Str, text: [u8]) -> Bool {
+  @outboxes.get(name) is some(after)
+    and was.outboxes.get(name) is some(earlier)
+    and after.text.bytes.starts_with(earlier.text_after(text))
 }
 
 // Each beat starts after the last bulletin, and doesn't try to make up for lost time.
