@@ -16,6 +16,17 @@ data Options is cli.Cli {
   beat: Beat = 2.5s,    // the time that players have for each order
 }
 
+// src/secrecy.stet proves that none of a connection's ways to the room shows anyone's order. Give a
+// new one a proof there before you list it here.
+claim never uses Shared except [
+  talk.join,
+  talk.leave,
+  talk.obey,
+  talk.has_output,
+  talk.take_outbox,
+  room.keep_the_beat,
+]
+
 // The exit code is 2 for a bad option, and 1 for any other failure.
 fn main() {
   Options { listen: address, beat } = cli.read<Options>("sleeping-leg")

@@ -1,6 +1,6 @@
 // Proves that until a beat ends, nothing that a player is sent depends on anyone's order. Nothing
-// calls this code. There's a function for each way that a connection can change the room, so a new
-// way needs a new one. Each acts in two rooms that look alike, and finds that they still do.
+// calls this code. There's a function for each way that a connection can reach the room, which
+// src/main.stet lists. Each acts in two rooms that look alike, and finds that they still do.
 part of room
 
 // The rooms may differ in the orders for the coming beat, and in what other players have been told.

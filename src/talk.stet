@@ -3,7 +3,8 @@ import net
 import shared_state
 import tasks
 import server/listener
-import ./command
+import ./command { Command }
+import ./outbox { Outbox }
 import ./room { Shared }
 
 const max_line_size = 256
@@ -28,7 +29,22 @@ const greeting = """
 // However the connection ends, even in a panic, its Member is dropped, which frees the name.
 unique type Member { name: Text } cleanup leave(name)
 
+// These five are a connection's only ways to the room, as a claim in src/main.stet says.
+fn join(name: Str) -> Bool {
+  shared_state.change(Shared, (state, tx) => state.join(edit tx, name))
+}
+
 fn leave(name: Str) { shared_state.change(Shared, (state, _) => state.leave(name)) }
+
+fn obey(name: Str, typed: Command?) {
+  shared_state.change(Shared, (state, tx) => state.obey(edit tx, name, typed))
+}
+
+fn has_output(name: Str) -> Bool { shared_state.read(Shared, state => state.has_output(name)) }
+
+fn take_outbox(name: Str) -> Outbox {
+  shared_state.change(Shared, (state, _) => state.take_outbox(name))
+}
 
 // Everyone sees a name, so it mustn't be able to pass for a bulletin or to steer a terminal.
 fn parse_name(line: [u8]) -> Text? {
@@ -46,10 +62,7 @@ fn admit(edit connection: listener.Connection) -> Member {
       continue
     }
 
-    if shared_state.change(Shared, (state, tx) => state.join(edit tx, name)) {
-      return Member { name }
-    }
-
+    if join(name) { return Member { name } }
     connection.send("That name is taken. Try another.\n")
   }
 }
@@ -57,7 +70,7 @@ fn admit(edit connection: listener.Connection) -> Member {
 pub fn handle_connection(edit connection: listener.Connection) {
   member = admit(edit connection)
   loop {
-    outbox = shared_state.change(Shared, (state, _) => state.take_outbox(member.name))
+    outbox = take_outbox(member.name)
     connection.send(outbox.text)
     if outbox.is_last { return }
 
@@ -65,12 +78,11 @@ pub fn handle_connection(edit connection: listener.Connection) {
     line = connection.read_line_or(
       max_line_size,
       room.output_for(member.name),
-      () => shared_state.read(Shared, state => state.has_output(member.name)),
+      () => has_output(member.name),
     ) else continue
     if line.trim().is_empty() { continue }
 
-    typed = command.parse(line)
-    shared_state.change(Shared, (state, tx) => state.obey(edit tx, member.name, typed))
+    obey(member.name, command.parse(line))
   }
 }
 
