@@ -75,8 +75,14 @@ pub fn is_reserved(name: Str) -> Bool {
 
 // Returns none if the route leaves the leg.
 pub fn follow(from: Patch, route: [Direction]) -> Patch? {
+  claim (result is none) == any steps in 0..=route.size { not is_on_leg(from, route[..steps]) }
+  claim if result is some(end) { leads_to(from, route, end) }
+
   var at = from
-  for direction in route {
+  for done, direction in route {
+    invariant leads_to(from, route[..done], at)
+    invariant every steps in 0..=done { is_on_leg(from, route[..steps]) }
+
     at = match direction {
       :along(way) => try at.toward(way)
       :down => Patch { level: try Level.of(at.level - 1), side: at.side }
@@ -84,4 +90,17 @@ pub fn follow(from: Patch, route: [Direction]) -> Patch? {
   }
 
   at
+}
+
+spec fn level_after(from: Patch, route: [Direction]) -> Int {
+  from.level + route.count(step => step == :along(:up)) - route.count(step => step == :down)
+}
+
+spec fn is_on_leg(from: Patch, route: [Direction]) -> Bool { 0 <= level_after(from, route) <= 9 }
+
+// Three steps to the right come to the same as one to the left.
+spec fn leads_to(from: Patch, route: [Direction], end: Patch) -> Bool {
+  turns =
+    route.count(step => step == :along(:right)) + 3 * route.count(step => step == :along(:left))
+  end.level == level_after(from, route) and Int(end.side) == (Int(from.side) + turns) % 4
 }

@@ -367,7 +367,7 @@ pub fn Party.end_beat(edit self) -> List<Text> {
       and if beats_left > 0 {
         @phase == :gathering(beats_left - 1)
       } else {
-        @phase is :racing(race) and race.beats_played == 0 and race.tingles.all(is_at_start)
+        @phase is :racing(race) and race.is_untouched() and race.tingles.all(is_at_start)
       }
   }
 

@@ -73,12 +73,20 @@ pub fn Race.entrant(self, name: Str) -> read Tingle {
 
 pub spec fn is_at_start(tingle: Tingle) -> Bool { tingle.at.level == toes and tingle.woken == 0 }
 
+// Only the toes are awake, and the hand is at rest.
+pub spec fn Race.is_untouched(self) -> Bool {
+  @beats_played == 0
+    and @prickles.is_empty()
+    and @warning is none
+    and every patch: Patch { @awake.has(patch) == (patch.level == toes) }
+}
+
 // The flesh, the hand and all else but the tingles are the same in both.
 pub spec fn Race.has_same_leg_as(self, other: Race) -> Bool {
   identical(self, Race { ..other, tingles: @tingles })
 }
 
-// A newcomer starts in the least crowded toe.
+// A newcomer starts in the toe on the side of the leg that has the fewest tingles.
 pub fn Race.enter(edit self, name: Str) {
   proved require not @has_entrant(name)
   claim @tingles.size == (old @tingles).size + 1
@@ -161,6 +169,15 @@ pub fn Race.play_beat(edit self, orders: Map<Text, Order>) -> Slap? {
   claim result?.at == before.warning
   claim every patch: Patch {
     @awake.has(patch) == (before.warning != patch and (before.awake.has(patch) or fresh.has(patch)))
+  }
+
+  // The slap's victims are just those whose orders left them under it.
+  claim if result is some(slap) {
+    every name: Text {
+      slap.victims.has(name) == any tingle in before.tingles {
+        tingle.name == name and destination(before.awake, tingle.at, orders.get(name)) == slap.at
+      }
+    }
   }
 
   // A tingle is credited with each numb patch that it prickles, and with nothing else.
