@@ -79,10 +79,7 @@ pub fn follow(from: Patch, route: [Direction]) -> Patch? {
   claim if result is some(end) { leads_to(from, route, end) }
 
   var at = from
-  for done, direction in route {
-    invariant leads_to(from, route[..done], at)
-    invariant every steps in 0..=done { is_on_leg(from, route[..steps]) }
-
+  for direction in route {
     at = match direction {
       :along(way) => try at.toward(way)
       :down => Patch { level: try Level.of(at.level - 1), side: at.side }

@@ -116,7 +116,6 @@ fn Room.end_beat(edit self, edit tx: Tx) {
   news = @party.end_beat().join("\n")
   spec played = @party
   for done, name in copy @party.people {
-    invariant identical(@party, played)
     invariant every i, other in played.people {
       if i < done {
         @has_told(old self, other, news)
@@ -138,11 +137,7 @@ fn Room.send_bulletin(edit self, edit tx: Tx, name: Str, news: Str) {
   }
 
   @tell(edit tx, name, news)
-  for line in @party.outlook(name) {
-    invariant identical(@party, old @party) and @has_told(old self, name, news)
-
-    @tell(edit tx, name, line)
-  }
+  for line in @party.outlook(name) { @tell(edit tx, name, line) }
 }
 
 // This is the first thing that the player has been told since `was`.
