@@ -8,6 +8,14 @@
   hand. Otherwise the only way to aim at a friend would be to open their path.
 - **Who is first in a dead heat?** Moves resolve together and paths are shared, so these are common.
   Whoever woke the most flesh wins, and if that's level too, they share the win.
+- **Does prickling numb flesh just as it's slapped count as waking it?** Here it does, though the
+  patch stays numb, so it can settle a dead heat. The alternative is to give no credit.
+- **Should a computer tingle keep its place when a visitor comes and goes?** Here it starts again
+  from the toes. So a player who opens three more connections and closes them sends all three back.
+  The alternative is for it to carry on from where it made way.
+- **Will strangers be able to reach the server?** Here it trusts whoever connects. One person can
+  steer the hand with many tingles, or take up the places, even without giving a good name. The
+  alternative is a password, or a low limit for each address, which would also limit a shared house.
 
 ## What must always hold
 1. I only ever move one step, onto woken flesh, and because I asked to. Only a slap moves me
@@ -16,6 +24,7 @@
    computer tingle, sees mine before then.
 3. The hand aims at the average position of all the prickles since it last took aim.
 4. No slap comes without a warning. It lands exactly where the warning said, one whole beat later.
+   If I join in between, my welcome has the warning.
 5. Whoever is under the slap drops to the heel, nobody else does, and that patch goes numb.
 6. The first to the hip wins, and nobody wins from anywhere else.
 7. There's always a race to be had: computer tingles fill the empty places, and nobody can hold up
@@ -37,11 +46,14 @@
   credited with waking it.
 - An order that can't be carried out is refused at once, and the one before it stands. A tingle with
   no order stays put.
-- Someone who joins during a race starts in the toes, and the hindmost computer tingle makes way.
-  One that replaces a leaver starts in the toes too.
+- Someone who joins during a race starts in the toes, and is told where they and the hand are. The
+  hindmost computer tingle makes way. One that replaces a leaver starts in the toes too.
+- If the server's machine is held up, the beat waits for it. Each hold-up costs the players a tenth
+  of the beat at most.
 - A name is 1 to 12 ASCII letters or digits, and unique in any case. Directions, "here", "you" and
   the computer tingles' names are taken.
 - A player's wins are forgotten when they leave. When the last one leaves, the race is dropped, and
   the occasions start again from the wedding.
 - The server holds 100 connections. It drops one that types nothing for 15 minutes, sends a line of
-  over 256 bytes, or falls 64 KB behind in reading.
+  over 256 bytes, or falls 64 KB behind in reading. When it's full, a newcomer may take the place of
+  one that has yet to send a line. One address on the Internet can have 75 of the places at most.

@@ -47,7 +47,7 @@ For one beat of any race, whatever the orders:
 - Nobody climbs more than one level, and nobody loses height without a warning.
 - The slap lands on the patch that the beat before warned of, and there's no slap otherwise. That
   patch goes numb, no other does, and only prickled flesh wakes. The flesh under an obstacle never
-  does.
+  does. Its victims are just those who were under it.
 - The hand takes aim on the occasion's tempo, at the average of every prickle since it last did. It
   never aims above them all, below them all, or at the toes. A half level rounds up, and a tie
   between sides goes to the first to the right of where it last aimed.
@@ -60,15 +60,18 @@ For any players, whatever they type and however they come and go:
   player's last accepted order is carried out at the next beat, and never again.
 - **Secrecy.** Until a beat ends, nothing that's put in a player's outbox depends on anyone else's
   order, whether it's a reply, a refusal, a map or a welcome. Nor does what a computer tingle
-  chooses. The proof is in src/secrecy.stet, and says nothing about how long a reply takes.
+  chooses. The proof is in src/secrecy.stet, and the compiler refuses any way to the game that isn't
+  listed in src/main.stet. It says nothing about how long a reply takes.
 - **The field.** Everyone who has joined is in the race once. Computer tingles bring it up to four,
   and no further. A newcomer starts in the toes, and only a computer tingle that's lowest on the leg
   makes way. Otherwise, joining or leaving changes nothing about the others, the flesh or the hand.
 - **Races.** While anyone is there, a countdown leads to a race, with the obstacles and tempo of the
-  occasion whose turn it is. No occasion walls a tingle in. The race ends on the beat that brings
-  someone to the hip, and each winner gains one win. A leaver's wins go with them.
+  occasion whose turn it is. Only the toes start awake, and no occasion walls a tingle in. The race
+  ends on the beat that brings someone to the hip, and each winner gains one win. A leaver's wins go
+  with them.
 - **Bulletins.** Each slap is in its beat's bulletin, with its place. So is each warning, unless
-  the race ends on that beat.
+  the race ends on that beat. The bulletin goes in the outbox of everyone who isn't being dropped,
+  and someone who joins while the hand is raised has the warning in their welcome.
 - **Slow readers.** An outbox never holds more than 64 KB and a goodbye.
 - **Crashes.** Working out a beat and filling the outboxes can't panic, unless a count of beats,
   patches or races reaches 2^56. Nor can parsing a line, or answering a player who has joined.
@@ -82,8 +85,9 @@ memory doesn't run out.
 - Which words mean which order, and which names are allowed.
 - Which rival and which patch `prickle NAME` picks, and that toes are handed out at random.
 - The rest of the bulletins' words, the names of patches, the announcement of each occasion and the
-  map, and that everyone is sent each bulletin.
-- The clock: a warning leaves a whole beat, and a silent or slow player holds nobody up.
+  map, and the lines that tell each player where they and their rivals are.
+- The clock: a warning leaves a whole beat, or nine tenths of one if the server is held up. A silent
+  or slow player holds nobody up.
 - The computer tingles give legal orders and finish their races.
 - A race of 100 players on real sockets.
 
