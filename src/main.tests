@@ -158,6 +158,47 @@ test "a slap comes a whole beat after its warning" {
   })
 }
 
+// Starts a race of four players, and returns their names from the big toe to the little one.
+fn start_race_of_four() -> List<Text> {
+  names: List<Text> = ["P1", "P2", "P3", "P4"]
+  for name in names { _ = send(name, "{name}\n") }
+  starts = names.map(name => send_until(name, "", "You (0)"))
+  ["big", "second", "middle", "little"].map(toe => {
+    names[starts.find_where(start => start.contains("You (0) {toe} toe")) else panic("it's empty")]
+  })
+}
+
+// Each player types their line, which may be blank. Returns their replies and bulletins.
+fn play_beat(names: [Text], lines: [Str]) -> List<Text> {
+  replies = List.filled_by(names.size, i => send(names[i], "{lines[i]}\n"))
+  List.filled_by(names.size, i => replies[i] + send_until(names[i], "", "You ("))
+}
+
+test "a prickle under the slap pulls the next one, but earns nothing until the patch wakes" {
+  with_server(() => {
+    names = start_race_of_four()
+    (bo, ann, cy) = (0, 1, 2)
+    _ = play_beat(names, ["r", "p u", "", ""])
+    _ = play_beat(names, ["", "u", "", ""])
+    warned = play_beat(names, ["", "p u u", "", ""])
+    expect warned[ann].contains("-- beat 3 --\nHAND RAISED over front of ankle!")
+
+    slapped = play_beat(names, ["p u u", "p u", "p u", ""])
+    for player in [ann, bo] {
+      expect slapped[player].starts_with("> Prickling front of ankle.\n")
+    }
+
+    expect slapped[cy].starts_with("> Prickling edge of foot.\n")
+    expect slapped[ann].contains("\nHand drifting toward front of ankle.\n")
+    expect slapped[ann].contains("You (2)")
+    expect slapped[bo].contains("You (0)") and slapped[cy].contains("You (1)")
+
+    woken = play_beat(names, ["p u u", "p u", "", ""])
+    expect woken[ann].ends_with("\nYou (3) instep. Open: up, right. Slap in 3.\n")
+    expect woken[bo].contains("You (1)")
+  })
+}
+
 test "an order that's typed in good time counts, even if the server is held up" {
   with_server(() => {
     start_race(["Mina"])

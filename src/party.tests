@@ -88,6 +88,40 @@ test "a win ends the occasion, and the next one follows" (seed: Int) {
   expect party.current_race().tempo == 5
 }
 
+// Each person types their line, in the order in which they joined. Returns the beat's bulletin.
+fn Party.play_lines(edit self, lines: [Str]) -> Text {
+  for i, name in copy @people {
+    expect @answer(name, command.parse(lines[i])).starts_with("> ")
+  }
+
+  @end_beat().join("\n")
+}
+
+test "a prickle under the slap doesn't settle a dead heat" {
+  var party = racing_party(["Bo", "Ann", "Cy", "Di"])
+  var race = Race.new(4, :back, occasion.for_race(0).obstacles)
+  for name in party.people { race.enter(name) }  // From the big toe to the little one.
+  party.phase = :racing(race)
+
+  _ = party.play_lines(["l", "r", "p u", "l"])
+  _ = party.play_lines(["s", "s", "u", "s"])
+  _ = party.play_lines(["s", "s", "p u u", "s"])
+  expect party.prickle("Ann", [up, up]) == "> Prickling outside of ankle."
+  expect party.end_beat().has("SLAP on outside of ankle! It goes numb. Missed!")
+
+  // Bo and Ann take turns to open one path, while Cy and Di keep the hand away from it.
+  var news = party.play_lines(["s", "r", "s", "s"])
+  for turn, way in ["u", "u", "u", "u", "u", "u", "r", "u", "u", "u"] {
+    prickle = "p {way}"
+    (bo, ann): (Str, Str) = if turn % 2 == 0 { (prickle, "s") } else { ("s", prickle) }
+    _ = party.play_lines([bo, ann, "p u", "p u u"])
+    news = party.play_lines([way, way, "p u", "p u u"])
+  }
+
+  expect news.contains("Bo and Ann reach the hip together!\nBo and Ann WIN, with 5 patches woken.")
+  expect news.ends_with("\nMost wins: Bo 1, Ann 1.")
+}
+
 test "a tug is kept secret until the beat ends, and then everyone hears of it" {
   var party = racing_party(["Mina", "Bo"])
   expect party.tug("Bo", "mi").ends_with(", to drag the hand toward Mina.")
