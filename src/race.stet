@@ -180,11 +180,16 @@ pub fn Race.play_beat(edit self, orders: Map<Text, Order>) -> Slap? {
     }
   }
 
-  // A tingle is credited with each numb patch that it prickles, and with nothing else.
+  // A tingle is credited just if the patch that it prickled was numb before, and is awake now.
   claim every i, tingle in before.tingles {
     target = prickle_of(before.obstacles, tingle.at, orders.get(tingle.name))
-    was_numb = target is some(patch) and not before.awake.has(patch)
-    @tingles[i].woken == tingle.woken + if was_numb { 1 } else { 0 }
+    has_woken = target is some(patch) and not before.awake.has(patch) and @awake.has(patch)
+    @tingles[i].woken == tingle.woken + if has_woken { 1 } else { 0 }
+  }
+
+  // Nobody gains an edge in a dead heat from a beat that opens no flesh.
+  claim if (every patch in @awake { before.awake.has(patch) }) {
+    every i, tingle in before.tingles { @tingles[i].woken == tingle.woken }
   }
 
   // Every prickle counts toward one warning, which comes on the beat before each slap is due.
