@@ -8,8 +8,6 @@
   hand. Otherwise the only way to aim at a friend would be to open their path.
 - **Who is first in a dead heat?** Moves resolve together and paths are shared, so these are common.
   Whoever woke the most flesh wins, and if that's level too, they share the win.
-- **Does prickling numb flesh just as it's slapped count as waking it?** Here it does, though the
-  patch stays numb, so it can settle a dead heat. The alternative is to give no credit.
 - **Should a computer tingle keep its place when a visitor comes and goes?** Here it starts again
   from the toes. So a player who opens three more connections and closes them sends all three back.
   The alternative is for it to carry on from where it made way.
@@ -31,6 +29,9 @@
    the beat by being silent, slow or gone.
 8. An order that I'm told is accepted is carried out at the next beat, once, unless I replace it.
 9. No occasion walls me in. It has at most one obstacle on a level, and none on the toes or the heel.
+10. The number after my name goes up by one just when my prickle leaves a numb patch awake: numb
+    before the beat, and awake after it. Otherwise it stays the same throughout my race. That goes
+    for computer tingles too.
 
 ## Other rules that a player would notice
 - The hand covers one patch. Its level is the prickles' mean, with a half rounded up. Its side is
@@ -39,11 +40,13 @@
 - A prickle made after a warning counts toward the next slap. If there were no prickles, that slap
   is skipped.
 - A patch that's prickled can be entered from the next beat. If the slap lands on it in the same
-  beat, it stays numb.
+  beat, it stays numb. That prickle is accepted like any other and pulls the next slap, but earns no
+  credit.
 - The slap lands after the moves and before the finish, so it can knock a tingle off the hip.
 - The toes can't be prickled or slapped. The heel can go numb, and tingles still drop onto it.
-- Any number of tingles can share a patch. Everyone who prickles a numb patch in the same beat is
-  credited with waking it.
+- Any number of tingles can share a patch.
+- Everyone who wakes a patch in the same beat is credited. A later slap takes no credit away, and
+  waking a slapped patch again earns it afresh.
 - An order that can't be carried out is refused at once, and the one before it stands. A tingle with
   no order stays put.
 - Someone who joins during a race starts in the toes, and is told where they and the hand are. The

@@ -51,6 +51,8 @@ For one beat of any race, whatever the orders:
 - The hand takes aim on the occasion's tempo, at the average of every prickle since it last did. It
   never aims above them all, below them all, or at the toes. A half level rounds up, and a tie
   between sides goes to the first to the right of where it last aimed.
+- A tingle's count of patches goes up by one just if the patch that it prickled was numb before the
+  beat and is awake after it. Otherwise the count stays the same.
 - The winners are those at the hip who woke the most flesh, and there's one as soon as anyone is
   there.
 

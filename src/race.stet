@@ -126,11 +126,14 @@ fn Race.prickled_by(self, tingle: Tingle, order: Order?) -> Patch? {
   if @can_prickle(tingle.at, target) { target } else { none }
 }
 
+// Flesh under the raised hand is slapped in the same beat, so a prickle leaves it numb.
+fn Race.would_wake(self, patch: Patch) -> Bool { not @awake.has(patch) and @warning != patch }
+
 // What becomes of one tingle depends on its own order, and on the leg as it was before the beat.
 fn Race.after_order(self, tingle: Tingle, order: Order?) -> Tingle {
   var after = tingle
   if order is some(:move(way)) and @step(tingle.at, way) is some(next) { after.at = next }
-  if @prickled_by(tingle, order) is some(target) and not @awake.has(target) {
+  if @prickled_by(tingle, order) is some(target) and @would_wake(target) {
     after.woken = count.next(after.woken)
   }
 

@@ -93,6 +93,15 @@ test "a prickle after the warning counts toward the next slap, and saves nothing
   expect race.drift() == at(6, :back)
 }
 
+test "a slap takes no credit away, and waking its patch again earns it afresh" {
+  var race = race_at(at(3, :back), heel)
+  _ = race.play(mina: :prickle(at(4, :back)))
+  for _ in 0..3 { _ = race.play() }
+  expect not race.awake.has(at(4, :back)) and race.entrant("Mina").woken == 1
+  _ = race.play(mina: :prickle(at(4, :back)))
+  expect race.entrant("Mina").woken == 2
+}
+
 test "stepping under the hand is as bad as staying there, even at the hip" {
   var race = race_at(at(8, :back), at(2, :front))
   _ = race.play()
