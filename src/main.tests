@@ -26,6 +26,14 @@ test "a player is asked for a name until they give a good one" {
   })
 }
 
+test "a name may look like help or quit, or be another command" {
+  name = each("Helper", "quit2", "H", "map", "stay", "p")
+  with_server(() => {
+    _ = receive("a")
+    expect send("a", "{name}\n").starts_with("Welcome, {name}.")
+  })
+}
+
 test "a name is taken, in any case, until its player leaves" {
   with_server(() => {
     expect send("a", "Mina\n").contains("Welcome, Mina.")
@@ -133,6 +141,38 @@ test "a typo costs nothing, and quit ends the connection" {
     reply = write_bytes("Mina", "quit\n", 1s)
     expect reply.bytes() == "You fizzle out. Goodbye.\n"
     expect reply.is_closed()
+  })
+}
+
+fn has_all_computer_tingles(bulletin: Str) -> Bool {
+  ["Pins", "Needles", "Fizz"].all(name => bulletin.contains("{name} ("))
+}
+
+test "a newcomer can ask for help before giving a name, and nobody hears of it" {
+  with_server(() => {
+    start_race(["Mina"])
+    help = send("Mina", "help\n")
+    _ = receive("new")
+    for line in ["help", " HELP ", "?"] {
+      expect send("new", "{line}\n") == "{help}What's your name?\n"
+    }
+
+    bulletin = send_until("Mina", "", "You (")
+    expect bulletin.starts_with("\n-- beat 1 --") and has_all_computer_tingles(bulletin)
+    expect send("new", "Bo\n").starts_with("Welcome, Bo.")
+  })
+}
+
+test "a newcomer can quit, even after a refused name, and nobody hears of it" {
+  with_server(() => {
+    start_race(["Mina"])
+    expect send("new", "mina\n").ends_with("That name is taken. Try another.\n")
+    reply = write_bytes("new", "Quit\n", 1s)
+    expect reply.bytes().utf8_lossy() == "Goodbye.\n"
+    expect reply.is_closed()
+
+    bulletin = send_until("Mina", "", "You (")
+    expect bulletin.starts_with("\n-- beat 1 --") and has_all_computer_tingles(bulletin)
   })
 }
 
