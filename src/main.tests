@@ -176,6 +176,45 @@ test "a newcomer can quit, even after a refused name, and nobody hears of it" {
   })
 }
 
+table Attempt   | word: Str  | reply_ending: Str {
+  help          | "help"     | "after each name.\nWhat's your name?\n"
+  question_mark | "?"        | "after each name.\nWhat's your name?\n"
+  quit          | "quit"     | "Goodbye.\n"
+  taken         | "mina"     | "That name is taken. Try another.\n"
+  computer      | "pins"     | "That name is taken. Try another.\n"
+  malformed     | "quit now" | "or digits. Try another.\n"
+}
+
+type Padding = Int where 0 <= it <= 20
+
+data Spelling { capitals: [Bool; 8], spaces_before: Padding, spaces_after: Padding, is_crlf: Bool }
+
+fn Spelling.line(self, word: Str) -> Text {
+  var line = " ".repeat(@spaces_before)
+  for i in 0..word.size {
+    letter = word[i..i + 1]
+    line.add(if @capitals[i] { letter.upper_ascii() } else { letter })
+  }
+
+  line + " ".repeat(@spaces_after) + if @is_crlf { "\r\n" } else { "\n" }
+}
+
+test "however a newcomer types, they're answered, and stay out of the game until they're welcomed" (
+  attempts: [(Attempt, Spelling); 4],
+) {
+  with_server(() => {
+    start_race(["Mina"])
+    for (attempt, spelling) in attempts {
+      reply = write_bytes("new", spelling.line(attempt.word), 200ms)
+      expect reply.bytes().utf8_lossy().ends_with(attempt.reply_ending)
+      expect reply.is_closed() == (attempt == :quit)
+    }
+
+    bulletin = send_until("Mina", "", "You (")
+    expect bulletin.starts_with("\n-- beat 1 --") and has_all_computer_tingles(bulletin)
+  })
+}
+
 test "players who order at once are each obeyed, and hear nothing of each other's orders" {
   with_server(() => {
     names: [Str] = ["Mina", "Bo", "Cy", "Di"]

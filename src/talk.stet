@@ -46,6 +46,13 @@ fn take_outbox(name: Str) -> Outbox {
   shared_state.change(Shared, (state, _) => state.take_outbox(name))
 }
 
+spec fn is_name(word: [u8]) -> Bool {
+  1 <= word.size <= 12
+    and word.all(byte => byte.is_letter() or byte.is_digit())
+    and not word.equals_no_case_ascii("help")
+    and not word.equals_no_case_ascii("quit")
+}
+
 // Everyone sees a name, so it mustn't be able to pass for a bulletin or to steer a terminal.
 fn parse_name(line: [u8]) -> Text? {
   name = (try line.utf8()).trim()
@@ -54,6 +61,9 @@ fn parse_name(line: [u8]) -> Text? {
 }
 
 fn admit(edit connection: listener.Connection) -> Member {
+  // Dropping the Member takes a player out of the game, so it has to be this one.
+  claim if succeeds { join(result.name) returned true }
+
   connection.send(greeting)
   loop {
     connection.mark_idle()
@@ -68,6 +78,16 @@ fn admit(edit connection: listener.Connection) -> Member {
 }
 
 pub fn handle_connection(edit connection: listener.Connection) {
+  // Nobody joins unless the line that they've just typed is a name.
+  claim before join(name) {
+    last listener.Connection.read_line returned line and name == line.trim() and is_name(name)
+  }
+
+  // A connection only gives orders and reads an outbox under a name that it has had accepted.
+  claim before obey(name, _) { join(name) returned true }
+  claim before has_output(name) { join(name) returned true }
+  claim before take_outbox(name) { join(name) returned true }
+
   member = admit(edit connection)
   loop {
     outbox = take_outbox(member.name)
