@@ -32,6 +32,7 @@
 10. The number after my name goes up by one just when my prickle leaves a numb patch awake: numb
     before the beat, and awake after it. Otherwise it stays the same throughout my race. That goes
     for computer tingles too.
+11. Nobody is in the game, or changes it, until a name of theirs has been accepted.
 
 ## Other rules that a player would notice
 - The hand covers one patch. Its level is the prickles' mean, with a half rounded up. Its side is
@@ -55,6 +56,10 @@
   of the beat at most.
 - A name is 1 to 12 ASCII letters or digits, and unique in any case. Directions, "here", "you" and
   the computer tingles' names are taken.
+- At the name prompt, `help` or `?` sends a player's help and then "What's your name?" again, and
+  `quit` sends "Goodbye." and closes the connection. That holds in any case, with spaces round them,
+  and after a refused name, and nobody else hears of it. Other commands, such as `h` and `map`, are
+  just names there.
 - A player's wins are forgotten when they leave. When the last one leaves, the race is dropped, and
   the occasions start again from the wedding.
 - The server holds 100 connections. It drops one that types nothing for 15 minutes, sends a line of

@@ -7,6 +7,7 @@ Prickle a path to the hip, and drag the owner's slapping hand onto your friends 
     tmp/main --listen 127.0.0.1:9000
 
 Each player connects with any line-by-line client, such as `nc 127.0.0.1 9000`, and types a name.
+`help`, `?` and `quit` work at that prompt too.
 To let other machines in, listen on `0.0.0.0:9000`. There are no passwords, and nothing is saved.
 A beat lasts 2.5 seconds, and `--beat 4s` is kinder to beginners. Computer tingles (Pins, Needles
 and Fizz) bring the field up to four, so you can play alone. A race takes about a minute.
@@ -78,13 +79,18 @@ For any players, whatever they type and however they come and go:
 - **Crashes.** Working out a beat and filling the outboxes can't panic, unless a count of beats,
   patches or races reaches 2^56. Nor can parsing a line, or answering a player who has joined.
 
-These proofs stop at the parsed command and the outbox. They trust Stet's libraries, and assume that
-memory doesn't run out.
+For any connection:
+- It joins only under a name that it has just typed: 1 to 12 letters or digits, and not `help` or
+  `quit` in any case. It gives orders and reads an outbox only under a name that it has had accepted.
+
+Otherwise, these proofs stop at the parsed command and the outbox. They trust Stet's libraries, and
+assume that memory doesn't run out.
 
 ## What's only tested
-- The connections: that each line is obeyed under its own player's name, that outboxes reach their
-  sockets, and that a player who quits, hangs up, idles or falls behind is dropped.
-- Which words mean which order, and which names are allowed.
+- The connections: that each line is obeyed, that outboxes reach their sockets, and that a player
+  who quits, hangs up, idles or falls behind is dropped, and nobody else is.
+- Which words mean which order, which other names are refused, and that the rest are welcomed.
+- The answers to `help`, `?` and `quit` at the name prompt.
 - Which rival and which patch `prickle NAME` picks, and that toes are handed out at random.
 - The rest of the bulletins' words, the names of patches, the announcement of each occasion and the
   map, and the lines that tell each player where they and their rivals are.

@@ -176,6 +176,14 @@ test "a newcomer can quit, even after a refused name, and nobody hears of it" {
   })
 }
 
+test "a name that's sent straight after quit doesn't join" {
+  with_server(() => {
+    reply = write_bytes("new", "help\nquit\nBo\n", 1s)
+    expect reply.bytes().ends_with("after each name.\nWhat's your name?\nGoodbye.\n")
+    expect reply.is_closed()
+  })
+}
+
 table Attempt   | word: Str  | reply_ending: Str {
   help          | "help"     | "after each name.\nWhat's your name?\n"
   question_mark | "?"        | "after each name.\nWhat's your name?\n"

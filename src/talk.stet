@@ -22,9 +22,9 @@ pub const options: listener.Options = listener.Options {
 const greeting = """
   RACE UP THE SLEEPING LEG
   Somebody has been sitting on their leg, and you are a tingle in its toes.
-  What's your name?
-
   """
+
+const name_prompt = "What's your name?\n"
 
 // However the connection ends, even in a panic, its Member is dropped, which frees the name.
 unique type Member { name: Text } cleanup leave(name)
@@ -54,20 +54,35 @@ spec fn is_name(word: [u8]) -> Bool {
 }
 
 // Everyone sees a name, so it mustn't be able to pass for a bulletin or to steer a terminal.
-fn parse_name(line: [u8]) -> Text? {
-  name = (try line.utf8()).trim()
+fn parse_name(word: [u8]) -> Text? {
+  name = try word.utf8()
   if not (1 <= name.size <= max_name_size) { return none }
   if name.bytes.all(byte => byte.is_letter() or byte.is_digit()) { name } else { none }
 }
 
-fn admit(edit connection: listener.Connection) -> Member {
+// Returns none if the newcomer quits instead of joining.
+fn admit(edit connection: listener.Connection) -> Member? {
   // Dropping the Member takes a player out of the game, so it has to be this one.
-  claim if succeeds { join(result.name) returned true }
+  claim if succeeds and result is some(member) { join(member.name) returned true }
 
-  connection.send(greeting)
+  connection.send("{greeting}\n{name_prompt}")
   loop {
     connection.mark_idle()
-    name = parse_name(connection.read_line(max_line_size)) else {
+    line = connection.read_line(max_line_size)
+
+    // A player's other commands are names here, and so is "h", so this isn't `command.parse`.
+    word = line.trim()
+    if word.equals_no_case_ascii("quit") {
+      connection.send("Goodbye.\n")
+      return none
+    }
+
+    if word.equals_no_case_ascii("help") or word == "?" {
+      connection.send("{command.help}\n{name_prompt}")
+      continue
+    }
+
+    name = parse_name(word) else {
       connection.send("A name is 1 to {max_name_size} letters (a to z) or digits. Try another.\n")
       continue
     }
@@ -88,7 +103,7 @@ pub fn handle_connection(edit connection: listener.Connection) {
   claim before has_output(name) { join(name) returned true }
   claim before take_outbox(name) { join(name) returned true }
 
-  member = admit(edit connection)
+  member = admit(edit connection) else return
   loop {
     outbox = take_outbox(member.name)
     connection.send(outbox.text)
