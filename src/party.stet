@@ -102,6 +102,13 @@ pub fn Party.join(edit self, name: Str) -> Text {
     identical(@phase, old @phase)
   }
 
+  // A tingle that makes way has left the race. All that stay keep their places and their counts.
+  claim if old @phase is :racing(before) and @phase is :racing(after) {
+    every tingle in before.tingles {
+      after.tingles.has(tingle) or not after.has_entrant(tingle.name)
+    }
+  }
+
   // They've missed the last bulletin, and mustn't walk under the hand unwarned.
   claim if @phase is :racing(race) and race.warning is some(patch) {
     result.contains("HAND RAISED over {patch.name()}!")
@@ -178,7 +185,8 @@ fn fill_places(edit race: Race) {
   }
 
   claim every tingle in race.tingles {
-    before.tingles.has(tingle) or (is_bot(tingle.name) and is_at_start(tingle))
+    before.tingles.has(tingle)
+      or (before.tingles.size < 4 and is_bot(tingle.name) and is_at_start(tingle))
   }
 
   claim every tingle in before.tingles {

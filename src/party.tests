@@ -228,6 +228,17 @@ test "the hindmost computer tingle makes way for a newcomer" (seed: Int) {
   expect after.sorted() == before.sorted()[1..]
 }
 
+test "a computer tingle that made way starts afresh, and the others keep their counts" {
+  var party = racing_party(["Mina"])
+  for _ in 0..10 { _ = party.play_lines(["p u"]) }
+  before = copy party.current_race().tingles
+  expect before.all(tingle => tingle.woken > 0)
+  _ = party.join("Bo")
+  party.leave("Bo")
+  changed = party.current_race().tingles.filter(tingle => not before.has(tingle))
+  expect changed.size == 1 and changed[0].at.level == 0 and changed[0].woken == 0
+}
+
 // Plays until the race has been won, and returns the last bulletin.
 fn Party.finish_race(edit self) -> Text {
   for _ in 0..200 {
