@@ -1,19 +1,7 @@
 # Notes
 
 ## Open questions about the spec
-- **May a tingle move down?** Here it can't: it climbs, or goes round the leg. If it could step
-  back, the patch it came from would always be a way out, and no slap would ever catch a player who
-  was paying attention. So a warning always leaves time for a move, but not always a place to go.
-- **May flesh that's already awake be prickled?** Here it may. That opens nothing, but it pulls the
-  hand. Otherwise the only way to aim at a friend would be to open their path.
-- **Who is first in a dead heat?** Moves resolve together and paths are shared, so these are common.
-  Whoever woke the most flesh wins, and if that's level too, they share the win.
-- **Should a computer tingle keep its place when a visitor comes and goes?** Here it starts again
-  from the toes. So a player who opens three more connections and closes them sends all three back.
-  The alternative is for it to carry on from where it made way.
-- **Will strangers be able to reach the server?** Here it trusts whoever connects. One person can
-  steer the hand with many tingles, or take up the places, even without giving a good name. The
-  alternative is a password, or a low limit for each address, which would also limit a shared house.
+None.
 
 ## What must always hold
 1. I only ever move one step, onto woken flesh, and because I asked to. Only a slap moves me
@@ -35,6 +23,9 @@
 11. Nobody is in the game, or changes it, until a name of theirs has been accepted.
 
 ## Other rules that a player would notice
+- Tingles can't move down. A warning leaves time for a move, though not always a place to go.
+- Flesh that's awake may be prickled. That opens nothing, but it pulls the hand.
+- A dead heat goes to whoever woke the most, and is shared if that's level too.
 - The hand covers one patch. Its level is the prickles' mean, with a half rounded up. Its side is
   the one with the fewest steps round the leg to them all. A tie goes to the first such side to the
   right of where it last aimed.
@@ -52,6 +43,8 @@
   no order stays put.
 - Someone who joins during a race starts in the toes, and is told where they and the hand are. The
   hindmost computer tingle makes way. One that replaces a leaver starts in the toes too.
+- A computer tingle that makes way has left the race. If it's needed again, it starts in the toes,
+  with no patches woken.
 - If the server's machine is held up, the beat waits for it. Each hold-up costs the players a tenth
   of the beat at most.
 - A name is 1 to 12 ASCII letters or digits, and unique in any case. Directions, "here", "you" and
@@ -62,6 +55,8 @@
   just names there.
 - A player's wins are forgotten when they leave. When the last one leaves, the race is dropped, and
   the occasions start again from the wedding.
+- The game is for friends, and trusts whoever connects. One person can play many tingles, or take up
+  the server's places, even without giving a name.
 - The server holds 100 connections. It drops one that types nothing for 15 minutes, sends a line of
   over 256 bytes, or falls 64 KB behind in reading. When it's full, a newcomer may take the place of
   one that has yet to send a line. One address on the Internet can have 75 of the places at most.

@@ -8,7 +8,11 @@ Prickle a path to the hip, and drag the owner's slapping hand onto your friends 
 
 Each player connects with any line-by-line client, such as `nc 127.0.0.1 9000`, and types a name.
 `help`, `?` and `quit` work at that prompt too.
-To let other machines in, listen on `0.0.0.0:9000`. There are no passwords, and nothing is saved.
+
+To let other machines in, listen on `0.0.0.0:9000`. The game is for friends, and trusts whoever
+connects: anyone who can reach the server can play many tingles or take up its places. There are no
+passwords, and nothing is saved.
+
 A beat lasts 2.5 seconds, and `--beat 4s` is kinder to beginners. Computer tingles (Pins, Needles
 and Fizz) bring the field up to four, so you can play alone. A race takes about a minute.
 
