@@ -8,7 +8,8 @@ None.
    otherwise.
 2. Typing sooner gains nobody anything. Everyone's orders resolve together, and nobody, not even a
    computer tingle, sees mine before then.
-3. The hand aims at the average position of all the prickles since it last took aim.
+3. The hand aims at the average position of all the prickles since it last took aim. A jab counts
+   as ten prickles, on the patch where its victim's own order takes them, before any slap.
 4. No slap comes without a warning. It lands exactly where the warning said, one whole beat later.
    If I join in between, my welcome has the warning.
 5. Whoever is under the slap drops to the heel, nobody else does, and that patch goes numb.
@@ -17,15 +18,20 @@ None.
    the beat by being silent, slow or gone.
 8. An order that I'm told is accepted is carried out at the next beat, once, unless I replace it.
 9. No occasion walls me in. It has at most one obstacle on a level, and none on the toes or the heel.
-10. The number after my name goes up by one just when my prickle leaves a numb patch awake: numb
-    before the beat, and awake after it. Otherwise it stays the same throughout my race. That goes
-    for computer tingles too.
+10. The first number after my name goes up by one just when my prickle leaves a numb patch awake:
+    numb before the beat, and awake after it. Otherwise it stays the same throughout my race. That
+    goes for computer tingles too.
 11. Nobody is in the game, or changes it, until a name of theirs has been accepted.
+12. A jab is spent just when it pulls the hand. Nobody spends one that they don't have, or holds more
+    than two.
+13. I score a hit just when a slap that my jab pulled lands on the rival I jabbed.
+14. Until the beat ends, nobody can learn of my jab, and jabbing tells me nothing of anyone's order.
 
 ## Other rules that a player would notice
 - Tingles can't move down. A warning leaves time for a move, though not always a place to go.
 - Flesh that's awake may be prickled. That opens nothing, but it pulls the hand.
-- A dead heat goes to whoever woke the most, and is shared if that's level too.
+- A dead heat goes to the most hits, including any from that beat's slap, then to the most patches
+  woken, and is shared if both are level.
 - The hand covers one patch. Its level is the prickles' mean, with a half rounded up. Its side is
   the one with the fewest steps round the leg to them all. A tie goes to the first such side to the
   right of where it last aimed.
@@ -41,10 +47,26 @@ None.
   waking a slapped patch again earns it afresh.
 - An order that can't be carried out is refused at once, and the one before it stands. A tingle with
   no order stays put.
+- A jab isn't an order, and neither replaces the other. Only the beat's last accepted jab counts.
+  It strikes at any distance and wakes nothing. One made after a warning pulls the next slap.
+- A jab is refused between races, with none in hand, for a name that fits no single rival, and for a
+  rival in the toes. The first of those that applies is the reason given, and nothing changes.
+- `jab` alone picks the rival whom a bulletin would list first just then: the highest, and of those
+  the one who woke the most. Hits don't affect that order.
+- Every tingle enters a race with one jab. It earns another whenever its count of woken patches
+  reaches a multiple of three, and whenever it's slapped. A jab is spent as its beat ends, before any
+  are earned, and any beyond two are lost.
+- Two jabs at one rival score one hit. Jabs at two rivals score two, if the slap lands on both. A
+  tingle scores even if it's slapped too, and its hits last for the race.
+- If either tingle leaves the race before the beat ends, the jab is off and isn't spent, and nobody
+  is told. If one leaves later, the jab still pulls the hand, but scores nothing. Someone who comes
+  back, or takes that name, is a new tingle.
+- A bulletin tells of three jabs at most, just before the hand's line. The one that ends a race has
+  neither.
 - Someone who joins during a race starts in the toes, and is told where they and the hand are. The
   hindmost computer tingle makes way. One that replaces a leaver starts in the toes too.
 - A computer tingle that makes way has left the race. If it's needed again, it starts in the toes,
-  with no patches woken.
+  with one jab, no hits and no patches woken.
 - If the server's machine is held up, the beat waits for it. Each hold-up costs the players a tenth
   of the beat at most.
 - A name is 1 to 12 ASCII letters or digits, and unique in any case. Directions, "here", "you" and
