@@ -71,7 +71,8 @@ pub fn outlook(race: Race, you: Tingle) -> List<Text> {
     .filter(tingle => tingle.name != you.name)
     .sorted_by(tingle => (-tingle.at.level, -tingle.woken))
   leaders = rivals.first_items(max_names).map(rival => "{rival.name} {position(rival)}.")
-  own = "You {position(you)}. {choices(race, you.at)}"
+  jabs = if you.jabs > 0 { " Jabs: {you.jabs}." } else { "" }
+  own = "You {position(you)}. {choices(race, you.at)}{jabs}"
   if leaders.is_empty() { [own] } else { [leaders.join(" "), own] }
 }
 

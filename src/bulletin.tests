@@ -33,7 +33,7 @@ test "a bulletin says where the hand is drifting, and who is there" {
   race = race_after([(:prickle(arch), :prickle(arch)), (:move(:up), :move(:up))])
   expect hand_line(race) == "Hand drifting toward arch. Mina is at arch."
   expect outlook(race, race.tingles[0])
-    == ["Bo (1) second toe.", "You (1) arch. No way open. Slap in 2."]
+    == ["Bo (1) second toe.", "You (1) arch. No way open. Slap in 2. Jabs: 1."]
 }
 
 test "a warning says whether there's a way out" {
@@ -43,33 +43,33 @@ test "a warning says whether there's a way out" {
     (:move(:up), :prickle(arch)),
   ])
   expect hand_line(trapped) == "HAND RAISED over arch! Mina is at arch."
-  expect advice_for_mina(trapped) == "You (1) arch. NO WAY OUT. Brace yourself."
+  expect advice_for_mina(trapped) == "You (1) arch. NO WAY OUT. Brace yourself. Jabs: 1."
 
   free = race_after([
     (:prickle(arch), :prickle(arch)),
     (:move(:up), :prickle(arch)),
     (:move(:up), :prickle(instep)),
   ])
-  expect advice_for_mina(free) == "You (1) arch. MOVE! Way out: right."
+  expect advice_for_mina(free) == "You (1) arch. MOVE! Way out: right. Jabs: 1."
 }
 
 test "a way that leads under the hand isn't offered" {
   race = race_after([(:prickle(arch), :prickle(arch))], tempo: 2)
-  expect advice_for_mina(race) == "You (1) big toe. Open: left, right. DON'T go up!"
+  expect advice_for_mina(race) == "You (1) big toe. Open: left, right. DON'T go up! Jabs: 1."
 }
 
 test "an obstacle overhead is named" {
   var race = Race.new(4, :back, [Obstacle { at: arch, name: "a pebble" }])
   race.enter("Mina")
   expect outlook(race, race.tingles[0])
-    == ["You (0) big toe. Above: a pebble. Open: left, right. Slap in 4."]
+    == ["You (0) big toe. Above: a pebble. Open: left, right. Slap in 4. Jabs: 1."]
 }
 
 expect score_line(Map.of_pairs([("Bo", 1), ("Mina", 2)])) == "Most wins: Mina 2, Bo 1."
 
 test "a slap that's due somewhere else is announced" {
   race = race_after([(:move(:up), :prickle(instep))], tempo: 2)
-  expect advice_for_mina(race) == "You (0) big toe. Open: left, right. Slap now."
+  expect advice_for_mina(race) == "You (0) big toe. Open: left, right. Slap now. Jabs: 1."
 }
 
 // These tingles start in the big toe, the second, the middle, the little, and round again.

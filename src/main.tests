@@ -281,7 +281,7 @@ test "a prickle under the slap pulls the next one, but earns nothing until the p
     expect slapped[bo].contains("You (0)") and slapped[cy].contains("You (1)")
 
     woken = play_beat(names, ["p u u", "p u", "", ""])
-    expect woken[ann].ends_with("\nYou (3) instep. Open: up, right. Slap in 3.\n")
+    expect woken[ann].ends_with("\nYou (3) instep. Open: up, right. Slap in 3. Jabs: 2.\n")
     expect woken[bo].contains("You (1)")
   })
 }

@@ -5,6 +5,10 @@ import ./hand
 import ./leg { Patch, Side, Way, heel, hip, toes }
 
 pub const reach = 2  // How many steps away a tingle can prickle.
+const max_jabs = 2
+const patches_per_jab = 3
+
+pub type JabCount = Int where 0 <= it <= max_jabs
 
 pub type Order = move(Way) | prickle(Patch)
 
@@ -14,8 +18,12 @@ pub data Plan { order: Order, victim: Text? = none }
 pub data Tingle {
   name: Text,
   at: Patch,
-  woken: Size = 0,  // How many patches it has woken, which settles a dead heat.
+  woken: Size = 0,     // How many patches it has woken, which settles a dead heat.
+  jabs: JabCount = 1,  // How many it has in hand.
 }
+
+// A jab that the tingle has no room for is lost.
+fn Tingle.earn_jab(edit self) { @jabs = min(@jabs + 1, max_jabs) }
 
 // Something in the way. The flesh under it never wakes.
 pub data Obstacle { at: Patch, name: Text }
@@ -135,6 +143,7 @@ fn Race.after_order(self, tingle: Tingle, order: Order?) -> Tingle {
   if order is some(:move(way)) and @step(tingle.at, way) is some(next) { after.at = next }
   if @prickled_by(tingle, order) is some(target) and @would_wake(target) {
     after.woken = count.next(after.woken)
+    if after.woken % patches_per_jab == 0 { after.earn_jab() }
   }
 
   after
@@ -236,10 +245,19 @@ fn Race.land_slap(edit self) -> Slap? {
 
   at = try @warning.take()
   victims = @tingles.filter(tingle => tingle.at == at).map(tingle => tingle.name)
-  @tingles =
-    @tingles.map(tingle => if tingle.at == at { Tingle { ..tingle, at: heel } } else { tingle })
+  @tingles = @tingles.map(tingle => after_slap(tingle, at))
   @awake.swap_remove(at)
   Slap { at, victims }
+}
+
+fn after_slap(tingle: Tingle, at: Patch) -> Tingle {
+  var after = tingle
+  if tingle.at == at {
+    after.at = heel
+    after.earn_jab()
+  }
+
+  after
 }
 
 fn Race.take_aim(edit self) {

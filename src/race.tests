@@ -137,3 +137,31 @@ test "when the prickles are on opposite sides, the hand takes each side in turn"
 
   expect sides == [:inside, :front, :outside, :back, :inside]
 }
+
+test "every third patch that a tingle wakes earns a jab, up to two" {
+  var race = race_at(at(3, :back), heel), held = List<Int>()
+  race.tempo = 1000
+  for target in [at(4, :back), at(5, :back), at(2, :back), at(3, :inside), at(3, :front)] {
+    _ = race.play(mina: :prickle(target))
+    held.push(race.entrant("Mina").jabs)
+  }
+
+  expect held == [1, 1, 2, 2, 2]
+  _ = race.play(mina: :prickle(at(3, :outside)))
+  expect race.entrant("Mina").woken == 6 and race.entrant("Mina").jabs == 2
+}
+
+test "a count that stays at a multiple of three earns nothing more" {
+  var race = race_at(at(3, :back), heel)
+  race.tingles[0].woken = each(0, 3)
+  _ = race.play(mina: :prickle(at(3, :back)))
+  expect race.entrant("Mina").jabs == 1
+}
+
+test "a slap earns its victims a jab, as well as any for a third patch on that beat" {
+  var race = warned_race()
+  race.tingles[0] = Tingle { name: "Mina", at: at(5, :back), woken: 2, jabs: 0 }
+  race.tingles[1].jabs = 0
+  _ = race.play(mina: :prickle(at(7, :back)))
+  expect race.tingles.map(tingle => tingle.jabs) == [2, 1]
+}
