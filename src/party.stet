@@ -381,19 +381,19 @@ pub fn Party.end_beat(edit self) -> List<Text> {
 
   // During a race, one beat of it is played.
   claim Race.play_beat.calls.size == if was.phase is :racing(_) { 1 } else { 0 }
-  claim before Race.play_beat(race, _) {
+  claim before Race.play_beat(race, _, _) {
     was.phase is :racing(current) and identical(race, current)
   }
 
   // It's played with the order that each person last had accepted, and no order is used again.
-  claim before Race.play_beat(_, orders) {
+  claim before Race.play_beat(_, orders, _) {
     every name in was.people { orders.get(name) == was.plans.get(name)?.order }
   }
 
   claim @plans.is_empty()
 
   // The computer tingles go by the race and the generator alone, which no order has touched.
-  claim before Race.play_beat(current, orders) {
+  claim before Race.play_beat(current, orders, _) {
     every bot: Bot {
       orders.get(bot.title) == plans_of_bots(current, was.rng).0.get(bot.title)?.order
     }
@@ -403,14 +403,14 @@ pub fn Party.end_beat(edit self) -> List<Text> {
 
   // Nobody is told "Moving" or "Prickling" in vain, and nobody moves unasked, unless it's by a
   // slap.
-  claim every Race.play_beat(played, _) returned _ {
+  claim every Race.play_beat(played, _, _) returned _ {
     was.phase is :racing(current) and every i, tingle in current.tingles {
       is_bot(tingle.name) or has_obeyed(played, current, i, was.plans.get(tingle.name)?.order)
     }
   }
 
   // If the beat brings anyone to the hip, the race ends, and each of its winners gains one win.
-  claim every Race.play_beat(played, _) returned _ {
+  claim every Race.play_beat(played, _, _) returned _ {
     if played.tingles.all(tingle => tingle.at.level < hip) {
       @phase is :racing(race)
         and identical(race, played)
@@ -423,7 +423,7 @@ pub fn Party.end_beat(edit self) -> List<Text> {
     }
   }
 
-  claim every Race.play_beat(played, _) returned slap { tells_of(result, played, slap) }
+  claim every Race.play_beat(played, _, _) returned slap { tells_of(result, played, slap) }
 
   if @people.is_empty() { return [] }
   comings_and_goings = bulletin.comings_and_goings(replace(edit @announced, @people), @people)
@@ -500,7 +500,7 @@ fn Party.start_race(edit self) -> List<Text> {
 
 fn Party.play_beat(edit self) -> List<Text> {
   proved require @phase is :racing(_)
-  claim every Race.play_beat(played, _) returned slap { tells_of(result, played, slap) }
+  claim every Race.play_beat(played, _, _) returned slap { tells_of(result, played, slap) }
 
   :racing(race) = edit @phase else panic("no race is on")
   (computer_plans, rng) = plans_of_bots(race, @rng)

@@ -7,6 +7,7 @@ import ./leg { Patch, Side, Way, heel, hip, toes }
 pub const reach = 2  // How many steps away a tingle can prickle.
 const max_jabs = 2
 const patches_per_jab = 3
+const prickles_per_jab = 10
 
 pub type JabCount = Int where 0 <= it <= max_jabs
 
@@ -25,6 +26,11 @@ pub data Tingle {
 // A jab that the tingle has no room for is lost.
 fn Tingle.earn_jab(edit self) { @jabs = min(@jabs + 1, max_jabs) }
 
+// The toes are never slapped, so they're out of reach.
+pub fn Tingle.can_jab(self, rival: Tingle) -> Bool {
+  @jabs > 0 and rival.name != @name and rival.at.level > toes
+}
+
 // Something in the way. The flesh under it never wakes.
 pub data Obstacle { at: Patch, name: Text }
 
@@ -39,7 +45,7 @@ pub type Race {
   pub readonly tingles: List<Tingle> = [],
   pub readonly awake: Set<Patch>,
   pub readonly beats_played: Size = 0,
-  pub readonly prickles: List<Patch> = [],  // Those since the hand last took aim.
+  pub readonly prickles: List<Patch> = [],  // Since the hand last took aim. A jab adds ten.
   pub readonly warning: Patch? = none,  // Where the hand will land at the end of the coming beat.
   last_side: Side,
 }
@@ -137,10 +143,23 @@ fn Race.prickled_by(self, tingle: Tingle, order: Order?) -> Patch? {
 // Flesh under the raised hand is slapped in the same beat, so a prickle leaves it numb.
 fn Race.would_wake(self, patch: Patch) -> Bool { not @awake.has(patch) and @warning != patch }
 
-// What becomes of one tingle depends on its own order, and on the leg as it was before the beat.
-fn Race.after_order(self, tingle: Tingle, order: Order?) -> Tingle {
+// `jabs` has each jabber's victim, by name. Returns none if this tingle has no jab that it can
+// make.
+pub fn Race.jabbed_by(self, tingle: Tingle, jabs: Map<Text, Text>) -> read Tingle? {
+  @tingles.first_where(rival => jabs.get(tingle.name) == rival.name and tingle.can_jab(rival))
+}
+
+// Where a tingle's order takes it, before any slap.
+fn Race.place_after(self, tingle: Tingle, order: Order?) -> Patch {
+  if order is some(:move(way)) and @step(tingle.at, way) is some(next) { next } else { tingle.at }
+}
+
+// What becomes of one tingle depends on its own order and jab, and on the race as it was before the
+// beat.
+fn Race.after_order(self, tingle: Tingle, order: Order?, jabs: Map<Text, Text>) -> Tingle {
   var after = tingle
-  if order is some(:move(way)) and @step(tingle.at, way) is some(next) { after.at = next }
+  after.at = @place_after(tingle, order)
+  if @jabbed_by(tingle, jabs) is not none { after.jabs -= 1 }
   if @prickled_by(tingle, order) is some(target) and @would_wake(target) {
     after.woken = count.next(after.woken)
     if after.woken % patches_per_jab == 0 { after.earn_jab() }
@@ -155,13 +174,19 @@ pub fn Race.drift(self, extra: [Patch] = []) -> Patch? { hand.aim(@prickles + ex
 // How many more beats end before the hand takes aim. It's 1 if the coming beat is the last.
 pub fn Race.beats_to_warning(self) -> Int { @tempo - (@beats_played + 1) % @tempo }
 
-// Resolves everyone's orders together, and then the hand acts. A tingle with no order, or an
-// impossible one, stays put.
-pub fn Race.play_beat(edit self, orders: Map<Text, Order>) -> Slap? {
+// Resolves everyone's orders and jabs together, and then the hand acts. A tingle with no order, or
+// an impossible one, stays put. An impossible jab isn't spent.
+pub fn Race.play_beat(edit self, orders: Map<Text, Order>, jabs: Map<Text, Text> = Map()) -> Slap? {
   spec before = old self
   spec fresh = before.tingles.filter_map(
     tingle => prickle_of(before.obstacles, tingle.at, orders.get(tingle.name))
   )
+  spec strikes = before.tingles.filter_map(tingle => {
+    victim = try victim_of(before.tingles, tingle, jabs.get(tingle.name))
+    destination(before.awake, victim.at, orders.get(victim.name))
+  })
+
+  spec pulls = before.prickles + fresh + strikes.repeat(10)
 
   // Each tingle goes where its own order takes it, unless that is where the warning said.
   claim @tingles.size == before.tingles.size
@@ -204,17 +229,15 @@ pub fn Race.play_beat(edit self, orders: Map<Text, Order>) -> Slap? {
     every i, tingle in before.tingles { @tingles[i].woken == tingle.woken }
   }
 
-  // Every prickle counts toward one warning, which comes on the beat before each slap is due.
+  // Every prickle and jab counts toward one warning, which comes on the beat before a slap is due.
   claim @beats_played == before.beats_played + 1 and @tempo == before.tempo
   claim if (@beats_played + 1) % @tempo == 0 {
-    @prickles.is_empty()
-      and @warning == hand.aim(before.prickles + fresh, before.last_side)
-      and match @warning {
-        some(target) => hand.is_average(target, before.prickles + fresh)
-        none => (before.prickles + fresh).is_empty()
-      }
+    @prickles.is_empty() and @warning == hand.aim(pulls, before.last_side) and match @warning {
+      some(target) => hand.is_average(target, pulls)
+      none => pulls.is_empty()
+    }
   } else {
-    @warning is none and @prickles == before.prickles + fresh
+    @warning is none and @prickles == pulls
   }
 
   // The hand remembers the side that it last aimed at, so that ties go round the leg.
@@ -223,10 +246,16 @@ pub fn Race.play_beat(edit self, orders: Map<Text, Order>) -> Slap? {
 
   is_time_to_aim = @beats_to_warning() == 1
   prickled = @tingles.filter_map(tingle => @prickled_by(tingle, orders.get(tingle.name)))
-  @tingles = @tingles.map(tingle => @after_order(tingle, orders.get(tingle.name)))
+  struck = @tingles.filter_map(tingle => {
+    victim = try @jabbed_by(tingle, jabs)
+    @place_after(victim, orders.get(victim.name))
+  })
+
+  @tingles = @tingles.map(tingle => @after_order(tingle, orders.get(tingle.name), jabs))
   prove prickled == fresh
   @awake.extend(prickled)
   @prickles.extend(prickled)
+  @prickles.extend(struck.repeat(prickles_per_jab))
   @beats_played = count.next(@beats_played)
 
   slap = @land_slap()
@@ -286,6 +315,16 @@ spec fn prickle_of(obstacles: [Obstacle], from: Patch, order: Order?) -> Patch? 
   } else {
     none
   }
+}
+
+// A jab counts if the tingle has one in hand, and names a rival who is in the race, above the toes.
+spec fn victim_of(tingles: [Tingle], jabber: Tingle, name: Text?) -> Tingle? {
+  tingles.first_where(
+    rival => name == rival.name
+      and jabber.jabs >= 1
+      and rival.name != jabber.name
+      and rival.at.level > 0
+  )
 }
 
 // Those at the hip who woke the most flesh. It's empty until the race is over.

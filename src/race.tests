@@ -10,11 +10,17 @@ fn race_at(mina: Patch, bo: Patch) -> Race {
   race
 }
 
-fn Race.play(edit self, mina: Order? = none, bo: Order? = none) -> Slap? {
+// Each of `jabs` is a jabber and its victim.
+fn Race.play(
+  edit self,
+  mina: Order? = none,
+  bo: Order? = none,
+  jabs: [(Text, Text)] = [],
+) -> Slap? {
   var orders = Map<Text, Order>()
   if mina is some(order) { orders["Mina"] = order }
   if bo is some(order) { orders["Bo"] = order }
-  @play_beat(orders)
+  @play_beat(orders, Map.of_pairs(jabs))
 }
 
 fn Race.places(self) -> List<Patch> { @tingles.map(tingle => tingle.at) }
@@ -164,4 +170,48 @@ test "a slap earns its victims a jab, as well as any for a third patch on that b
   race.tingles[1].jabs = 0
   _ = race.play(mina: :prickle(at(7, :back)))
   expect race.tingles.map(tingle => tingle.jabs) == [2, 1]
+}
+
+test "a jab strikes at any distance, where its victim's order takes them, and wakes nothing" {
+  (order, struck): (Order?, Patch) =
+    each((none, at(7, :front)), (:move(:up), at(8, :front)), (:move(:left), at(7, :front)))
+  var race = race_at(at(0, :back), at(7, :front))
+  race.awake.swap_remove(at(7, :front))
+  race.awake.add(at(8, :front))
+  awake = copy race.awake
+  _ = race.play(bo: order, jabs: [("Mina", "Bo")])
+  expect race.drift() == struck and race.awake == awake
+  expect race.entrant("Mina") == Tingle { name: "Mina", at: at(0, :back), jabs: 0 }
+}
+
+test "a jab weighs as much as ten prickles" {
+  var race = race_at(heel, at(2, :front))
+  _ = race.play(jabs: [("Mina", "Bo")])
+  expect race.drift(List.filled(9, at(2, :back))) == at(2, :front)
+  expect race.drift(List.filled(11, at(2, :back))) == at(2, :back)
+  expect race.drift(List.filled(10, at(8, :front))) == at(5, :front)
+}
+
+test "a jab that can't be made pulls nothing, and isn't spent" {
+  (held, victim): (JabCount, Text) = each((0, "Bo"), (1, "Mina"), (1, "Cy"), (1, "Zed"))
+  var race = race_at(heel, heel)
+  race.enter("Cy")
+  race.tingles[0].jabs = held
+  _ = race.play(jabs: [("Mina", victim)])
+  expect race.drift() is none and race.entrant("Mina").jabs == held
+}
+
+test "a jab after the warning strikes before the slap, and pulls the next one" {
+  var race = warned_race()
+  slap = race.play(mina: :move(:up), jabs: [("Mina", "Bo")])
+  expect slap == Slap { at: at(5, :back), victims: ["Bo"] }
+  expect race.drift() == at(5, :back)
+}
+
+test "a jab is spent before any are earned" {
+  var race = race_at(at(3, :back), heel)
+  race.tingles[0] = Tingle { name: "Mina", at: at(3, :back), woken: 5, jabs: 2 }
+  _ = race.play(mina: :prickle(at(4, :back)), jabs: [("Mina", "Bo")])
+  expect race.entrant("Mina").woken == 6 and race.entrant("Mina").jabs == 2
+  expect race.drift() == heel
 }
