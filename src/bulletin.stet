@@ -48,6 +48,16 @@ pub fn gossip(race: Race, plans: Map<Text, Plan>) -> List<Text> {
   if tugs.is_empty() { [] } else { [tugs.first_items(max_names).join(" ")] }
 }
 
+// Says who jabs whom, in the same way as `gossip`. `race` is as it was before the beat.
+pub fn jab_news(race: Race, jabs: Map<Text, Text>) -> List<Text> {
+  made = race.tingles.filter_map(tingle => {
+    victim = try race.jabbed_by(tingle, jabs)
+    "{tingle.name} jabs {victim.name}."
+  })
+
+  if made.is_empty() { [] } else { [made.first_items(max_names).join(" ")] }
+}
+
 pub fn hand_line(race: Race) -> Text {
   claim if race.warning is some(patch) {
     result.starts_with("HAND RAISED over {patch.name()}!")
@@ -65,11 +75,16 @@ pub fn hand_line(race: Race) -> Text {
 
 fn position(tingle: Tingle) -> Text { "({tingle.woken}) {tingle.at.name()}" }
 
+// This tingle's rivals, in the order that its bulletin lists them.
+pub fn standings(race: Race, name: Str) -> List<Tingle> {
+  race.tingles
+    .filter(tingle => tingle.name != name)
+    .sorted_by(tingle => (-tingle.at.level, -tingle.woken))
+}
+
 // Says where the leading rivals are, and then where this tingle is and what it can do.
 pub fn outlook(race: Race, you: Tingle) -> List<Text> {
-  rivals = race.tingles
-    .filter(tingle => tingle.name != you.name)
-    .sorted_by(tingle => (-tingle.at.level, -tingle.woken))
+  rivals = standings(race, you.name)
   leaders = rivals.first_items(max_names).map(rival => "{rival.name} {position(rival)}.")
   jabs = if you.jabs > 0 { " Jabs: {you.jabs}." } else { "" }
   own = "You {position(you)}. {choices(race, you.at)}{jabs}"

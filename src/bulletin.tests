@@ -119,3 +119,11 @@ test "gossip names three at most, and doesn't show who typed first" {
 
 expect score_line(Map.of_pairs([("A", 1), ("B", 2), ("C", 3), ("D", 4), ("E", 5)]))
   == "Most wins: E 5, D 4, C 3, B 2."
+
+test "a bulletin tells of three jabs at most, and doesn't show who typed first" {
+  var race = race_of(["A", "B", "C", "D", "E"])
+  climb(edit race, ["A"])
+  expect jab_news(race, Map()).is_empty()
+  expect jab_news(race, Map.of_pairs([("E", "A"), ("D", "A"), ("C", "A"), ("B", "A")]))
+    == ["B jabs A. C jabs A. D jabs A."]
+}

@@ -8,6 +8,7 @@ pub type Command =
   | go(Direction)
   | prickle(List<Direction>)  // The route from the tingle to the patch.
   | tug(Text)  // Prickle whatever drags the hand toward the tingle of this name, in lower case.
+  | jab(Text?)  // A name in lower case, or none for the leading rival.
   | stay
   | map
   | help
@@ -58,6 +59,8 @@ pub fn parse(line: [u8]) -> Command? {
   match words {
     ["p" | "prickle", ..] => parse_prickle(words[1..])
     ["pu" | "pl" | "pr" | "pd"] => parse_prickle([words[0][1..]])
+    ["j" | "jab"] => :jab(none)
+    ["j" | "jab", name] => :jab(name)
     ["s" | "stay" | "wait"] => :stay
     ["m" | "map"] => :map
     ["h" | "help" | "?"] => :help

@@ -7,6 +7,9 @@ expect parse("prickle here") == :prickle([])
 expect parse("p down left") == :prickle([:down, :along(:left)])
 expect parse("prickle Mina") == :tug("mina")
 expect is_reserved("Up") and is_reserved("here") and is_reserved("You") and not is_reserved("Mina")
+expect parse("Jab Mina") == :jab("mina")
+expect parse("jab") == :jab(none)
+expect parse("j u") == :jab("u")
 expect parse("wait") == :stay
 
 test "there are several ways to prickle upward" {
@@ -18,6 +21,8 @@ test "each short form means the same as its long one" {
     ("u", "up"),
     ("l", "left"),
     ("r", "right"),
+    ("j", "jab"),
+    ("j mi", "jab mi"),
     ("s", "stay"),
     ("m", "map"),
     ("h", "help"),
@@ -31,7 +36,7 @@ test "each short form means the same as its long one" {
 }
 
 test "anything else is refused" {
-  expect parse(each("", "upp", "up up", "p u u u", "p up sideways", "quit now")) is none
+  expect parse(each("", "upp", "up up", "p u u u", "p up sideways", "quit now", "j a b")) is none
   expect parse([0xff, 0xfe]) is none
 }
 

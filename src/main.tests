@@ -27,7 +27,7 @@ test "a player is asked for a name until they give a good one" {
 }
 
 test "a name may look like help or quit, or be another command" {
-  name = each("Helper", "quit2", "H", "map", "stay", "p")
+  name = each("Helper", "quit2", "H", "map", "stay", "p", "jab", "J")
   with_server(() => {
     _ = receive("a")
     expect send("a", "{name}\n").starts_with("Welcome, {name}.")

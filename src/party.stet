@@ -20,6 +20,7 @@ pub type Party {
   pub readonly people: List<Text> = [],
   phase: Phase = :gathering(gathering_beats),
   plans: Map<Text, Plan> = Map(),  // For the coming beat. They're secret until it ends.
+  jabs: Map<Text, Text> = Map(),   // Each jabber's victim, for the coming beat. They're secret too.
   races_run: Size = 0,
   wins: Map<Text, Int> = Map(),
   announced: List<Text> = [],  // Who was here at the last beat.
@@ -50,6 +51,11 @@ pub type Party {
     @people.has(name) and @phase is :racing(race) and can_carry_out(race, name, plan.order)
   }
 
+  // The same goes for a jab.
+  claim every name, victim in @jabs {
+    @people.has(name) and @phase is :racing(race) and can_jab(race, name, victim)
+  }
+
   // A leaver's wins are gone, so whoever takes their name starts from nothing.
   claim every name, total in @wins { total >= 1 and (@people.has(name) or is_bot(name)) }
 
@@ -64,15 +70,21 @@ spec fn can_carry_out(race: Race, name: Str, order: Order) -> Bool {
   }
 }
 
+spec fn can_jab(race: Race, name: Str, victim: Str) -> Bool {
+  name != victim
+    and race.tingles.any(tingle => tingle.name == name and tingle.jabs >= 1)
+    and race.tingles.any(tingle => tingle.name == victim and tingle.at.level > 0)
+}
+
 // The race holds all of these people, and nobody else but computer tingles.
 spec fn is_field_of(race: Race, people: [Text]) -> Bool {
   (every name in people { race.has_entrant(name) })
     and every tingle in race.tingles { people.has(tingle.name) or is_bot(tingle.name) }
 }
 
-// The two are the same in all but the orders for the coming beat.
+// The two are the same in all but the orders and jabs for the coming beat.
 pub spec fn Party.differs_only_in_orders_from(self, other: Party) -> Bool {
-  identical(self, Party { ..other, plans: @plans })
+  identical(self, Party { ..other, plans: @plans, jabs: @jabs })
 }
 
 pub fn Party.new(seed: Int) -> Party { Party { rng: random.new(seed) } }
@@ -119,6 +131,7 @@ pub fn Party.join(edit self, name: Str) -> Text {
   :racing(race) = edit @phase else return introduction
   race.enter(name)
   fill_places(edit race)
+  @jabs.retain((_, victim) => race.has_entrant(victim))  // A computer tingle may have made way.
   outlook = bulletin.outlook(race, race.entrant(name)).join("\n")
   "{introduction}\nThe race is on! Catch up along the others' paths.\n"
     + "{bulletin.hand_line(race)}\n{outlook}"
@@ -154,6 +167,7 @@ pub fn Party.leave(edit self, name: Str) {
 
   @people.retain(other => other != name)
   @plans.swap_remove(name)
+  @jabs.retain((jabber, victim) => jabber != name and victim != name)
   @wins.swap_remove(name)
   if @people.is_empty() {
     self = Party { rng: @rng }  // The next person to arrive starts afresh, at the wedding.
@@ -227,11 +241,18 @@ fn Party.current_race(self) -> read Race {
   race
 }
 
-// Nothing has changed since `was` but this player's order, which is now this one.
-spec fn Party.has_noted(self, was: Party, name: Str, order: Order?) -> Bool {
+// Nothing has changed since `was` but this player's order and jab, which are now these.
+spec fn Party.has_noted_both(self, was: Party, name: Str, order: Order?, victim: Text?) -> Bool {
   @differs_only_in_orders_from(was)
     and @plans.get(name)?.order == order
     and every other: Text { other == name or @plans.get(other) == was.plans.get(other) }
+    and @jabs.get(name) == victim
+    and every other: Text { other == name or @jabs.get(other) == was.jabs.get(other) }
+}
+
+// Nothing has changed since `was` but this player's order, which is now this one.
+spec fn Party.has_noted(self, was: Party, name: Str, order: Order?) -> Bool {
+  @has_noted_both(was, name, order, was.jabs.get(name))
 }
 
 // This and the other orders return what to tell the player.
@@ -279,7 +300,13 @@ fn Party.prickle(edit self, name: Str, route: [Direction]) -> Text {
   "> Prickling {target.name()}."
 }
 
-// `typed` is a name, or the start of just one rival's.
+// `typed` is a name, or the start of just one rival's, in lower case.
+fn find_rival(race: Race, name: Str, typed: Str) -> Tingle? {
+  rivals =
+    race.tingles.filter(rival => rival.name != name and rival.name.lower_ascii().starts_with(typed))
+  rivals.first_where(rival => rivals.size == 1 or rival.name.size == typed.size)
+}
+
 fn Party.tug(edit self, name: Str, typed: Str) -> Text {
   proved require @people.has(name)
   claim if succeeds {
@@ -289,9 +316,7 @@ fn Party.tug(edit self, name: Str, typed: Str) -> Text {
   }
 
   race = @current_race()
-  rivals =
-    race.tingles.filter(rival => rival.name != name and rival.name.lower_ascii().starts_with(typed))
-  victim = rivals.first_where(rival => rivals.size == 1 or rival.name.size == typed.size)
+  victim = find_rival(race, name, typed)
     else fail Refusal { message: "Prickle where? Give a direction, or one rival's name." }
   target = tug.best_prickle(race, race.entrant(name).at, victim.at)
   reply = "> Prickling {target.name()}, to drag the hand toward {victim.name}."
@@ -305,15 +330,37 @@ spec fn Party.is_tugging_as_told(self, name: Str, reply: Str) -> Bool {
     and reply == "> Prickling {target.name()}, to drag the hand toward {victim}."
 }
 
+fn Party.jab(edit self, name: Str, typed: Text?) -> Text {
+  proved require @people.has(name)
+
+  race = @current_race()
+  jabber = race.entrant(name)
+  if jabber.jabs == 0 { fail Refusal { message: "No jab left. Wake more flesh." } }
+  victim = pick_victim(race, name, typed)
+    else fail Refusal { message: "Jab whom? Give one rival's name." }
+  if not jabber.can_jab(victim) {
+    fail Refusal { message: "{victim.name} is in the toes, out of reach." }
+  }
+
+  @jabs[name] = victim.name
+  "> Jabbing {victim.name}."
+}
+
+fn pick_victim(race: Race, name: Str, typed: Text?) -> Tingle? {
+  if typed is some(start) { return find_rival(race, name, start) }
+  bulletin.standings(race, name).first()
+}
+
 fn refuse_obstacle(race: Race, patch: Patch) {
   obstacle = race.obstacle_at(patch) else return
   fail Refusal { message: "The {patch.name()} is blocked by {obstacle.name}. Go round." }
 }
 
 fn Party.stay(edit self, name: Str) -> Text {
-  claim @has_noted(old self, name, none)
+  claim @has_noted_both(old self, name, none, none)
 
   @plans.swap_remove(name)
+  @jabs.swap_remove(name)
   "> Staying put."
 }
 
@@ -328,8 +375,8 @@ fn Party.map(self, name: Str) -> Text {
 pub fn Party.answer(edit self, name: Str, typed: Command?) -> Text fails nothing {
   proved require @people.has(name)
 
-  // All that a line can change is its own player's order.
-  claim @has_noted(old self, name, @plans.get(name)?.order)
+  // All that a line can change is its own player's order and jab.
+  claim @has_noted_both(old self, name, @plans.get(name)?.order, @jabs.get(name))
 
   // An order that can be carried out replaces the one before it, and any other line leaves that.
   claim if old @phase is :racing(race) {
@@ -342,6 +389,7 @@ pub fn Party.answer(edit self, name: Str, typed: Command?) -> Text fails nothing
         if command.follow(from, route) is some(target) and race.can_prickle(from, target) =>
           order == :prickle(target) and result == "> Prickling {target.name()}."
       some(:tug(_)) if not identical(self, old self) => @is_tugging_as_told(name, result)
+      some(:jab(_)) if not identical(self, old self) => identical(@plans, old @plans)
       some(:stay) => order is none
       else => identical(self, old self)
     }
@@ -351,6 +399,7 @@ pub fn Party.answer(edit self, name: Str, typed: Command?) -> Text fails nothing
     some(:go(direction)) => @go(name, direction)
     some(:prickle(route)) => @prickle(name, route)
     some(:tug(victim)) => @tug(name, victim)
+    some(:jab(victim)) => @jab(name, victim)
     some(:stay) => @stay(name)
     some(:map) => @map(name)
     some(:help) => command.help
@@ -506,8 +555,9 @@ fn Party.play_beat(edit self) -> List<Text> {
   (computer_plans, rng) = plans_of_bots(race, @rng)
   @rng = rng
   plans = merge(replace(edit @plans, Map()), computer_plans)
-  gossip = bulletin.gossip(race, plans)
-  slap = race.play_beat(orders_in(plans))
+  jabs = replace(edit @jabs, Map())
+  gossip = bulletin.gossip(race, plans) + bulletin.jab_news(race, jabs)
+  slap = race.play_beat(orders_in(plans), jabs)
 
   var lines: List<Text> = ["", "-- beat {race.beats_played} --"]
   if slap is some(landed) { lines.push(bulletin.slap_line(landed)) }

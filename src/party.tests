@@ -97,12 +97,18 @@ fn Party.play_lines(edit self, lines: [Str]) -> Text {
   @end_beat().join("\n")
 }
 
-test "a prickle under the slap doesn't settle a dead heat" {
+// Bo, Ann, Cy and Di are at the wedding, and start in that order from the big toe to the little
+// one.
+fn wedding_party() -> Party {
   var party = racing_party(["Bo", "Ann", "Cy", "Di"])
   var race = Race.new(4, :back, occasion.for_race(0).obstacles)
-  for name in party.people { race.enter(name) }  // From the big toe to the little one.
+  for name in party.people { race.enter(name) }
   party.phase = :racing(race)
+  party
+}
 
+test "a prickle under the slap doesn't settle a dead heat" {
+  var party = wedding_party()
   _ = party.play_lines(["l", "r", "p u", "l"])
   _ = party.play_lines(["s", "s", "u", "s"])
   _ = party.play_lines(["s", "s", "p u u", "s"])
@@ -158,6 +164,7 @@ type Event =
   | go(Guest, Direction)
   | prickle(Guest, Direction, Direction?)
   | tug(Guest, Guest)
+  | jab(Guest, Guest?)
   | beat
 
 // A refusal is a proper answer, and so is nothing at all for a guest who isn't here.
@@ -169,6 +176,7 @@ fn Party.apply(edit self, event: Event) {
     :prickle(guest, first, second) if @people.has(guest.name) =>
       @prickle(guest.name, if second is some(next) { [first, next] } else { [first] })
     :tug(guest, victim) if @people.has(guest.name) => @tug(guest.name, victim.name)
+    :jab(guest, victim) if @people.has(guest.name) => @jab(guest.name, victim?.name)
     :beat => @end_beat().join("")
     else => ""
   } catch refusal {
@@ -313,4 +321,112 @@ test "a tug goes for where the rival is" {
     else panic("each toe has a tingle")
   above = party.place_of(victim).toward(:up) else panic("the toes are below the hip")
   expect party.tug("ann", victim).starts_with("> Prickling {above.name()}, ")
+}
+
+fn Party.say(edit self, name: Str, line: Str) -> Text { @answer(name, command.parse(line)) }
+
+fn Party.own_line(self, name: Str) -> Text { @outlook(name)[1] }
+
+// Plays two beats at the wedding, after which Ann is on the instep, and can step up to the ankle.
+fn party_before_the_warning() -> Party {
+  var party = wedding_party()
+  _ = party.play_lines(["p r u", "p u u", "p u", "s"])
+  _ = party.play_lines(["s", "u", "s", "s"])
+  party
+}
+
+test "a jab needs one rival who is above the toes, and a refused one leaves the order standing" {
+  var party = wedding_party()
+  for (name, line) in [("Ann", "p u u"), ("Bo", "p r u"), ("Cy", "p u")] {
+    _ = party.say(name, line)
+  }
+
+  expect party.say("Bo", "jab Ann") == "Ann is in the toes, out of reach."
+  expect party.say("Bo", "jab") == "Ann is in the toes, out of reach."
+  expect party.say("Bo", "jab Bo") == "Jab whom? Give one rival's name."
+  expect party.say("Bo", "jab Zed") == "Jab whom? Give one rival's name."
+  _ = party.end_beat()
+  expect party.own_line("Bo") == "You (1) big toe. Open: left, right. Slap in 3. Jabs: 1."
+}
+
+test "nobody can jab between races" {
+  var party = Party.new(1)
+  _ = party.join("Mina")
+  expect party.say("Mina", each("j", "jab Zed")) == "Not yet! The race hasn't started."
+}
+
+test "a jab goes alongside an order, in secret, and strikes where its victim steps" {
+  var party = party_before_the_warning()
+  _ = party.say("Ann", "u")
+  map = party.say("Ann", "map")
+  for line in each(["j", "p u"], ["p u", "j"]) {
+    expect party.say("Bo", line) == if line == "j" { "> Jabbing Ann." } else { "> Prickling arch." }
+  }
+
+  expect party.say("Ann", "map") == map
+  expect party.end_beat()[2..]
+    == ["Bo jabs Ann.", "HAND RAISED over front of ankle! Ann is at front of ankle."]
+  expect party.own_line("Bo") == "You (2) big toe. Open: up, left, right. Slap now."
+  expect party.say("Bo", each("j an", "j zed", "j di")) == "No jab left. Wake more flesh."
+}
+
+// Ann has typed her step up to the ankle, and Bo a jab at her and a prickle.
+fn party_with_a_jab() -> Party {
+  var party = party_before_the_warning()
+  for (name, line) in [("Ann", "u"), ("Bo", "j"), ("Bo", "p u")] { _ = party.say(name, line) }
+  party
+}
+
+test "stay takes back a jab as well as the order" {
+  var party = party_with_a_jab()
+  _ = party.say("Bo", "stay")
+  expect party.end_beat()[2..] == ["HAND RAISED over instep!"]
+  expect party.own_line("Bo") == "You (1) big toe. Open: left, right. Slap now. Jabs: 1."
+}
+
+test "only the last accepted jab counts" {
+  var party = wedding_party()
+  _ = party.play_lines(["s", "p u", "p u", "s"])
+  _ = party.play_lines(["s", "u", "u", "s"])
+  for line in ["jab ANN", "j c", "j di", "j zed"] { _ = party.say("Bo", line) }
+  expect party.end_beat()[2..]
+    == ["Bo jabs Cy.", "HAND RAISED over edge of foot! Cy is at edge of foot."]
+}
+
+test "a bare jab picks the rival whom the bulletin lists first" {
+  var party = wedding_party()
+  _ = party.play_lines(["s", "p u", "p u", "s"])
+  _ = party.play_lines(["s", "u", "u", "s"])
+  expect party.say("Bo", "j") == "> Jabbing Ann."
+  _ = party.play_lines(["s", "s", "p u", "s"])
+  expect party.outlook("Bo")[0].starts_with("Cy ") and party.say("Bo", "j") == "> Jabbing Cy."
+  expect party.say("Cy", "j") == "> Jabbing Ann."
+}
+
+test "a jab is off, and isn't spent, if its victim leaves and someone takes their name" {
+  var party = party_with_a_jab()
+  party.leave("Ann")
+  _ = party.join("Ann")
+  expect party.end_beat()[2..] == ["HAND RAISED over instep!"]
+  expect party.own_line("Bo") == "You (2) big toe. Open: up, left, right. Slap now. Jabs: 1."
+  expect party.level_of("Ann") == 0 and party.own_line("Ann").ends_with(" Jabs: 1.")
+}
+
+test "a jab is off if the jabber leaves and someone takes their name" {
+  var party = party_with_a_jab()
+  party.leave("Bo")
+  expect party.join("Bo").ends_with(" Jabs: 1.")
+  expect party.end_beat()[2..] == ["HAND RAISED over instep!"]
+  expect party.own_line("Bo").ends_with(" Jabs: 1.")
+}
+
+test "a jab at a computer tingle is off if it makes way" {
+  var party = racing_party(["Mina", "Bo", "Cy"])
+  bot = bots_in(party.current_race())[0].title
+  while party.level_of(bot) == 0 { _ = party.end_beat() }
+  expect party.say("Mina", "j") == "> Jabbing {bot}."
+  _ = party.join("Di")
+  expect party.jabs.is_empty()
+  expect not party.end_beat().join("\n").contains(" jabs ")
+  expect party.own_line("Mina").ends_with(" Jabs: 1.")
 }
