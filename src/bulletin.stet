@@ -34,7 +34,8 @@ pub fn slap_line(slap: Slap) -> Text {
     "{subject(slap.victims, "drops", "drop")} to the heel."
   }
 
-  "SLAP on {slap.at.name()}! It goes numb. {harm}"
+  hits = if slap.scorers.is_empty() { "" } else { " Hit for {list_names(slap.scorers)}." }
+  "SLAP on {slap.at.name()}! It goes numb. {harm}{hits}"
 }
 
 // Says who had it in for whom, in one line or none. It goes by the order of the tingles, so that
@@ -73,7 +74,10 @@ pub fn hand_line(race: Race) -> Text {
   "Hand drifting toward {patch.name()}.{who_is_at(race, patch)}"
 }
 
-fn position(tingle: Tingle) -> Text { "({tingle.woken}) {tingle.at.name()}" }
+fn position(tingle: Tingle) -> Text {
+  hits = if tingle.hits > 0 { ", {tingle.hits.with_noun("hit", "hits")}" } else { "" }
+  "({tingle.woken}{hits}) {tingle.at.name()}"
+}
 
 // This tingle's rivals, in the order that its bulletin lists them.
 pub fn standings(race: Race, name: Str) -> List<Tingle> {

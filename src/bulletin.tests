@@ -127,3 +127,15 @@ test "a bulletin tells of three jabs at most, and doesn't show who typed first" 
   expect jab_news(race, Map.of_pairs([("E", "A"), ("D", "A"), ("C", "A"), ("B", "A")]))
     == ["B jabs A. C jabs A. D jabs A."]
 }
+
+test "a slap that scores names the scorers, and shortens a crowd" {
+  (scorers, ending): (List<Text>, Str) = each(
+    (["Bo"], "Hit for Bo."),
+    (["Bo", "Cy"], "Hit for Bo and Cy."),
+    (["A", "B", "C", "D", "E"], "Hit for A, B, C and 2 others."),
+  )
+  expect slap_line(Slap { at: arch, victims: ["Ann"], scorers })
+    == "SLAP on arch! It goes numb. Ann drops to the heel. {ending}"
+}
+
+expect position(Tingle { name: "Bo", at: heel, woken: 5, hits: 2 }) == "(5, 2 hits) heel"

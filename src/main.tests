@@ -378,3 +378,26 @@ test "a player who types nothing for a quarter of an hour gives up their place" 
     expect receive("Mina").ends_with("You have faded away. Goodbye.\n")
   })
 }
+
+test "players who jab at once hear nothing of it until the beat ends, and each scores a hit" {
+  with_server(() => {
+    names = start_race_of_four()
+    (bo, ann, cy) = (0, 1, 2)
+    _ = play_beat(names, ["", "p u u", "", ""])
+    _ = play_beat(names, ["", "p u", "", ""])
+    _ = play_beat(names, ["", "u", "", ""])
+    _ = play_beat(names, ["", "p u", "", ""])
+
+    map = send(names[ann], "map\n")
+    replies = simulate(only: [], () => tasks.map([bo, cy], player => send(names[player], "j\n")))
+    expect replies.all(reply => reply == "> Jabbing {names[ann]}.\n")
+    expect send(names[ann], "map\n") == map
+    jabbed = play_beat(names, ["", "", "", ""])[ann]
+    for player in [bo, cy] { expect jabbed.contains("{names[player]} jabs {names[ann]}.") }
+
+    for _ in 0..2 { _ = play_beat(names, ["", "", "", ""]) }
+    slapped = play_beat(names, ["", "", "", ""])
+    expect slapped[ann].contains("{names[ann]} drops to the heel. Hit for ")
+    for player in [bo, cy] { expect slapped[player].contains("You (0, 1 hit)") }
+  })
+}

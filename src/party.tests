@@ -430,3 +430,28 @@ test "a jab at a computer tingle is off if it makes way" {
   expect not party.end_beat().join("\n").contains(" jabs ")
   expect party.own_line("Mina").ends_with(" Jabs: 1.")
 }
+
+test "a slap on a jab's victim scores a hit, and earns them a jab to strike back with" {
+  var party = party_with_a_jab()
+  _ = party.end_beat()
+  expect party.say("Bo", "j an") == "No jab left. Wake more flesh."
+  expect party.end_beat()[2..]
+    == ["SLAP on front of ankle! It goes numb. Ann drops to the heel. Hit for Bo.", "Hand at rest."]
+  expect party.own_line("Ann") == "You (1) heel. Open: left, right. Slap in 4. Jabs: 2."
+  expect party.outlook("Ann")[0].starts_with("Bo (2, 1 hit) big toe.")
+
+  _ = party.play_lines(["u", "s", "s", "s"])
+  expect party.play_lines(["p r u", "jab Bo", "s", "s"])
+    .ends_with("\nHand drifting toward arch. Bo is at arch.")
+  expect party.own_line("Bo").starts_with("You (3, 1 hit) arch.")
+  expect party.own_line("Bo").ends_with(" Jabs: 1.")
+  expect party.play_lines(["s", "jab Bo", "s", "s"]).contains("\nHAND RAISED over arch!")
+
+  (order, outcome, bo_jabs, ann): (Str, Str, Int, Str) =
+    each(("s", "Bo drops to the heel. Hit for Ann.", 2, "(1, 1 hit)"), ("r", "Missed!", 1, "(1)"))
+  expect party.play_lines([order, "s", "s", "s"])
+    .contains("SLAP on arch! It goes numb. {outcome}\n")
+  expect party.own_line("Bo").ends_with(" Jabs: {bo_jabs}.")
+  expect party.own_line("Ann").starts_with("You {ann} heel.")
+  expect not party.own_line("Ann").contains("Jabs")
+}

@@ -21,6 +21,7 @@ pub data Tingle {
   at: Patch,
   woken: Size = 0,     // How many patches it has woken, which settles a dead heat.
   jabs: JabCount = 1,  // How many it has in hand.
+  hits: Size = 0,
 }
 
 // A jab that the tingle has no room for is lost.
@@ -34,7 +35,9 @@ pub fn Tingle.can_jab(self, rival: Tingle) -> Bool {
 // Something in the way. The flesh under it never wakes.
 pub data Obstacle { at: Patch, name: Text }
 
-pub data Slap { at: Patch, victims: List<Text> }
+pub data Jab { jabber: Text, victim: Text }
+
+pub data Slap { at: Patch, victims: List<Text>, scorers: List<Text> = [] }
 
 // The beats from one slap to the next. There has to be one for prickling and one for dodging.
 pub type Tempo = Int where it >= 2
@@ -48,6 +51,10 @@ pub type Race {
   pub readonly prickles: List<Patch> = [],  // Since the hand last took aim. A jab adds ten.
   pub readonly warning: Patch? = none,  // Where the hand will land at the end of the coming beat.
   last_side: Side,
+
+  // The jabs that may yet score: those among `prickles`, and those that the warning was aimed by.
+  pub readonly jabs_since_aim: Set<Jab> = Set(),
+  pub readonly jabs_behind_warning: Set<Jab> = Set(),
 }
   // The toes are never slapped, so dropping to the heel is never a way up.
   claim every prickle in @prickles { prickle.level >= heel.level }
@@ -95,9 +102,14 @@ pub spec fn Race.is_untouched(self) -> Bool {
     and every patch: Patch { @awake.has(patch) == (patch.level == toes) }
 }
 
-// The flesh, the hand and all else but the tingles are the same in both.
+// The flesh, the hand and all else are the same in both, but for the tingles and who may score.
 pub spec fn Race.has_same_leg_as(self, other: Race) -> Bool {
-  identical(self, Race { ..other, tingles: @tingles })
+  identical(self, Race {
+    ..other,
+    tingles: @tingles,
+    jabs_since_aim: @jabs_since_aim,
+    jabs_behind_warning: @jabs_behind_warning,
+  })
 }
 
 // A newcomer starts in the toe on the side of the leg that has the fewest tingles.
@@ -113,12 +125,15 @@ pub fn Race.enter(edit self, name: Str) {
   @tingles.push(Tingle { name, at: Patch { level: toes, side } })
 }
 
+// Jabs by the leaver, or at them, still pull the hand, but can't score, even for a namesake.
 pub fn Race.withdraw(edit self, name: Str) {
   claim @tingles == (old @tingles).filter(tingle => tingle.name != name)
   claim if (old self).has_entrant(name) { @tingles.size == (old @tingles).size - 1 }
   claim @has_same_leg_as(old self)
 
   @tingles.retain(tingle => tingle.name != name)
+  @jabs_since_aim.retain(jab => jab.jabber != name and jab.victim != name)
+  @jabs_behind_warning.retain(jab => jab.jabber != name and jab.victim != name)
 }
 
 // Where a move that way would lead, or none if the flesh there isn't awake.
@@ -251,11 +266,17 @@ pub fn Race.play_beat(edit self, orders: Map<Text, Order>, jabs: Map<Text, Text>
     @place_after(victim, orders.get(victim.name))
   })
 
+  made = @tingles.filter_map(tingle => Jab {
+    jabber: tingle.name,
+    victim: (try @jabbed_by(tingle, jabs)).name,
+  })
+
   @tingles = @tingles.map(tingle => @after_order(tingle, orders.get(tingle.name), jabs))
   prove prickled == fresh
   @awake.extend(prickled)
   @prickles.extend(prickled)
   @prickles.extend(struck.repeat(prickles_per_jab))
+  @jabs_since_aim.extend(made)
   @beats_played = count.next(@beats_played)
 
   slap = @land_slap()
@@ -274,13 +295,20 @@ fn Race.land_slap(edit self) -> Slap? {
 
   at = try @warning.take()
   victims = @tingles.filter(tingle => tingle.at == at).map(tingle => tingle.name)
-  @tingles = @tingles.map(tingle => after_slap(tingle, at))
+  scorers = @tingles.filter(tingle => @hits_for(tingle, victims) > 0).map(tingle => tingle.name)
+  @tingles = @tingles.map(tingle => @after_slap(tingle, at, victims))
   @awake.swap_remove(at)
-  Slap { at, victims }
+  @jabs_behind_warning.clear()
+  Slap { at, victims, scorers }
 }
 
-fn after_slap(tingle: Tingle, at: Patch) -> Tingle {
+fn Race.hits_for(self, tingle: Tingle, victims: [Text]) -> Size {
+  victims.count(victim => @jabs_behind_warning.has(Jab { jabber: tingle.name, victim }))
+}
+
+fn Race.after_slap(self, tingle: Tingle, at: Patch, victims: [Text]) -> Tingle {
   var after = tingle
+  after.hits = count.add(after.hits, @hits_for(tingle, victims))
   if tingle.at == at {
     after.at = heel
     after.earn_jab()
@@ -294,6 +322,7 @@ fn Race.take_aim(edit self) {
   @warning = target
   @last_side = target.side
   @prickles.clear()
+  @jabs_behind_warning = replace(edit @jabs_since_aim, Set())
 }
 
 // A tingle goes the way that it asked to if the flesh there is awake, and otherwise stays.

@@ -215,3 +215,67 @@ test "a jab is spent before any are earned" {
   expect race.entrant("Mina").woken == 6 and race.entrant("Mina").jabs == 2
   expect race.drift() == heel
 }
+
+// Mina, Bo and Cy are at the back of the knee with two jabs each, and can step up.
+fn crowded_race() -> Race {
+  var race = race_at(at(5, :back), at(6, :back))
+  race.tingles = ["Mina", "Bo", "Cy"].map(name => Tingle { name, at: at(5, :back), jabs: 2 })
+  race
+}
+
+fn Race.hits(self) -> List<Int> { @tingles.map(tingle => Int(tingle.hits)) }
+
+fn Race.play_to_slap(edit self) -> Slap {
+  for _ in 0..@tempo {
+    if @play() is some(slap) { return slap }
+  }
+
+  panic("no slap came")
+}
+
+test "two jabs at one rival score once, jabs at two score twice, and bystanders score nothing" {
+  (second_victim, hits): (Text, Int) = each(("Bo", 1), ("Cy", 2))
+  var race = crowded_race()
+  _ = race.play(jabs: [("Mina", "Bo")])
+  _ = race.play(jabs: [("Mina", second_victim)])
+  expect race.play_to_slap()
+    == Slap { at: at(5, :back), victims: ["Mina", "Bo", "Cy"], scorers: ["Mina"] }
+  expect race.hits() == [hits, 0, 0]
+}
+
+test "a jab scores nothing if its victim dodges, whoever else is slapped, then or later" {
+  var race = crowded_race()
+  _ = race.play(jabs: [("Mina", "Bo"), ("Cy", "Mina")])
+  while race.warning is none { _ = race.play() }
+  expect race.play(bo: :move(:up))?.scorers == ["Cy"]
+  _ = race.play(bo: :prickle(at(6, :back)))
+  expect race.play_to_slap() == Slap { at: at(6, :back), victims: ["Bo"] }
+  expect race.hits() == [0, 0, 1]
+}
+
+test "a jab after the warning scores with the next slap, and not with this one" {
+  var race = race_at(at(3, :back), heel)
+  _ = race.play(bo: :prickle(heel))
+  while race.warning is none { _ = race.play() }
+  expect race.play(jabs: [("Mina", "Bo")]) == Slap { at: heel, victims: ["Bo"] }
+  expect race.play_to_slap() == Slap { at: heel, victims: ["Bo"], scorers: ["Mina"] }
+}
+
+test "if either tingle leaves after the beat, the jab pulls the hand, but no namesake scores" {
+  var race = crowded_race()
+  _ = race.play(jabs: [("Mina", "Bo"), ("Cy", "Mina"), ("Bo", "Cy")])
+  for _ in 0..each(0, 2) { _ = race.play() }  // Bo leaves before the warning, or after it.
+  race.withdraw("Bo")
+  race.enter("Bo")
+  race.tingles[2].at = at(5, :back)
+  expect race.play_to_slap()
+    == Slap { at: at(5, :back), victims: ["Mina", "Cy", "Bo"], scorers: ["Cy"] }
+  expect race.hits() == [0, 1, 0]
+}
+
+test "a leaver's jab still draws a slap" {
+  var race = crowded_race()
+  _ = race.play(jabs: [("Mina", "Bo")])
+  race.withdraw("Mina")
+  expect race.play_to_slap() == Slap { at: at(5, :back), victims: ["Bo", "Cy"] }
+}
