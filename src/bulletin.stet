@@ -121,8 +121,11 @@ pub fn finish_line(race: Race) -> Text {
   names = winners.map(winner => winner.name)
   arrivals = race.tingles.filter(tingle => tingle.at.level == hip).map(tingle => tingle.name)
   if arrivals.size == 1 { return "{list_names(names)} reaches the hip and WINS!" }
+
+  best = winners[0]
+  hits = if best.hits > 0 { "{best.hits.with_noun("hit", "hits")} and " } else { "" }
   "{list_names(arrivals)} reach the hip together!\n"
-    + "{subject(names, "WINS", "WIN")}, with {winners[0].woken.with_noun("patch", "patches")} woken."
+    + "{subject(names, "WINS", "WIN")}, with {hits}{best.woken.with_noun("patch", "patches")} woken."
 }
 
 pub fn score_line(wins: Map<Text, Int>) -> Text {

@@ -19,7 +19,7 @@ pub data Plan { order: Order, victim: Text? = none }
 pub data Tingle {
   name: Text,
   at: Patch,
-  woken: Size = 0,     // How many patches it has woken, which settles a dead heat.
+  woken: Size = 0,     // How many patches it has woken.
   jabs: JabCount = 1,  // How many it has in hand.
   hits: Size = 0,
 }
@@ -239,7 +239,7 @@ pub fn Race.play_beat(edit self, orders: Map<Text, Order>, jabs: Map<Text, Text>
     @tingles[i].woken == tingle.woken + if has_woken { 1 } else { 0 }
   }
 
-  // Nobody gains an edge in a dead heat from a beat that opens no flesh.
+  // Nobody is credited for a beat that opens no flesh.
   claim if (every patch in @awake { before.awake.has(patch) }) {
     every i, tingle in before.tingles { @tingles[i].woken == tingle.woken }
   }
@@ -356,7 +356,8 @@ spec fn victim_of(tingles: [Tingle], jabber: Tingle, name: Text?) -> Tingle? {
   )
 }
 
-// Those at the hip who woke the most flesh. It's empty until the race is over.
+// Those at the hip with the most hits, and of those the ones who woke the most flesh. It's empty
+// until the race is over.
 pub fn Race.winners(self) -> List<Tingle> {
   claim result.is_empty() == @tingles.all(tingle => tingle.at.level < hip)
   claim result.all_distinct(winner => winner.name)
@@ -364,11 +365,15 @@ pub fn Race.winners(self) -> List<Tingle> {
   claim every tingle in @tingles {
     if tingle.at.level == hip {
       result.has(tingle)
-        == @tingles.all(rival => rival.at.level < hip or rival.woken <= tingle.woken)
+        == @tingles.all(rival => rival.at.level < hip or not outdoes(rival, tingle))
     }
   }
 
   arrivals = @tingles.filter(tingle => tingle.at.level == hip)
-  best = arrivals.max_by(tingle => tingle.woken) else return []
-  arrivals.filter(tingle => tingle.woken == best.woken)
+  best = arrivals.max_by(tingle => (tingle.hits, tingle.woken)) else return []
+  arrivals.filter(tingle => tingle.hits == best.hits and tingle.woken == best.woken)
+}
+
+spec fn outdoes(one: Tingle, other: Tingle) -> Bool {
+  one.hits > other.hits or (one.hits == other.hits and one.woken > other.woken)
 }

@@ -1,3 +1,4 @@
+import ./bulletin
 import ./leg { Level }
 
 fn at(level: Level, side: Side) -> Patch { Patch { level, side } }
@@ -61,7 +62,7 @@ test "the first to the hip wins, however little it woke" {
   expect race.winners().map(winner => winner.name) == ["Bo"]
 }
 
-test "a dead heat goes to whoever woke the most, or else is shared" {
+test "without hits, a dead heat goes to whoever woke the most, or else is shared" {
   does_bo_help = each(false, true)
   var race = race_at(at(8, :back), at(8, :back))
   prickle = Order.prickle(at(9, :back))
@@ -278,4 +279,32 @@ test "a leaver's jab still draws a slap" {
   _ = race.play(jabs: [("Mina", "Bo")])
   race.withdraw("Mina")
   expect race.play_to_slap() == Slap { at: at(5, :back), victims: ["Bo", "Cy"] }
+}
+
+test "a hit from the last beat's slap settles a dead heat" {
+  var race = race_at(at(8, :back), at(8, :back))
+  race.tingles.push(Tingle { name: "Cy", at: heel })
+  race.tingles[1].woken = 7
+  race.awake.add(at(9, :back))
+  _ = race.play(jabs: [("Mina", "Cy")])
+  while race.warning is none { _ = race.play() }
+  _ = race.play(mina: :move(:up), bo: :move(:up))
+  expect race.winners().map(winner => winner.name) == ["Mina"]
+}
+
+// Ann has 1 hit and 4 patches woken, and is at the hip unless she's late.
+test "the first to the hip wins, and a dead heat goes to the most hits, and then patches" {
+  (is_ann_late, hits, woken, line): (Bool, Size, Size, Str) = each(
+    (false, 0, 7, "Ann WINS, with 1 hit and 4 patches woken."),
+    (false, 1, 7, "Bo WINS, with 1 hit and 7 patches woken."),
+    (false, 2, 1, "Bo WINS, with 2 hits and 1 patch woken."),
+    (false, 1, 4, "Ann and Bo WIN, with 1 hit and 4 patches woken."),
+    (true, 0, 7, "Bo reaches the hip and WINS!"),
+  )
+  var race = Race.new(4, :back)
+  race.tingles = [
+    Tingle { name: "Ann", at: at(if is_ann_late { 8 } else { hip }, :back), woken: 4, hits: 1 },
+    Tingle { name: "Bo", at: at(hip, :back), woken, hits },
+  ]
+  expect bulletin.finish_line(race).lines().last() == line
 }
