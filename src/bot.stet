@@ -9,10 +9,11 @@ import ./tug
 // - caution: of opening a way out before stepping into a dead end
 // - daze: of losing a beat
 // - fright: of freezing at a warning, when the hand is overhead
-pub table Bot | title: Str | spite: Int | caution: Int | daze: Int | fright: Int {
-  pins        | "Pins"     | 25         | 5            | 4         | 45
-  needles     | "Needles"  | 95         | 20           | 2         | 25
-  fizz        | "Fizz"     | 50         | 60           | 8         | 25
+// - zeal: of jabbing, when the hand is about to take aim
+pub table Bot | title: Str | spite: Int | caution: Int | daze: Int | fright: Int | zeal: Int {
+  pins        | "Pins"     | 25         | 5            | 4         | 45          | 30
+  needles     | "Needles"  | 95         | 20           | 2         | 25          | 90
+  fizz        | "Fizz"     | 50         | 60           | 8         | 25          | 50
 }
 
 // Returns none to stay put.
@@ -47,6 +48,20 @@ pub fn Bot.plan(self, race: Race, edit rng: random.Rng) -> Plan? {
   }
 
   Plan { order: :move(way) }
+}
+
+// Names the highest rival, to be jabbed alongside the plan, or returns none. It waits until the
+// hand is about to take aim, when the victim has just one move left, and spares anyone on its own
+// patch.
+pub fn Bot.jab(self, race: Race, edit rng: random.Rng) -> Text? {
+  proved require race.has_entrant(@title)
+  claim never panics
+  claim terminates
+
+  if race.beats_to_warning() != 1 or rng.below(100) >= @zeal { return none }
+  jabber = race.entrant(@title)
+  rivals = race.tingles.filter(rival => jabber.can_jab(rival) and rival.at != jabber.at)
+  rivals.max_by(rival => rival.at.level)?.name
 }
 
 // A prickle that would put the hand where a rival who is level or ahead will want to be next. If

@@ -8,17 +8,30 @@ fn is_legal(race: Race, from: Patch, order: Order) -> Bool {
   }
 }
 
-data Tally { beats: Int = 0, drops: Int = 0, dodges: Int = 0, winners: List<Text> = [] }
+data Tally {
+  beats: Int = 0,
+  drops: Int = 0,
+  dodges: Int = 0,
+  winners: List<Text> = [],
+  jabbers: List<Text> = [],
+  scorers: List<Text> = [],
+}
 
-// Has the computer tingles race each other, and checks each of their orders.
+// Has the computer tingles race each other, and checks each of their orders and jabs.
 fn Tally.add_race(edit self, races_run: Size, seed: Int) {
   setting = occasion.for_race(races_run)
   var race = Race.new(setting.tempo, :back, setting.obstacles), rng = random.new(seed)
   for bot in rng.sample(Bot.all, Bot.all.size) { race.enter(bot.title) }
   while race.winners().is_empty() {
     expect race.beats_played < 200
-    var orders = Map<Text, Order>()
+    var orders = Map<Text, Order>(), jabs = Map<Text, Text>()
     for bot in Bot.all {
+      if bot.jab(race, edit rng) is some(victim) {
+        jabs[bot.title] = victim
+        expect race.jabbed_by(race.entrant(bot.title), jabs)?.name == victim
+        @jabbers.push(bot.title)
+      }
+
       plan = bot.plan(race, edit rng) else continue
       expect is_legal(race, race.entrant(bot.title).at, plan.order)
       orders[bot.title] = plan.order
@@ -27,7 +40,10 @@ fn Tally.add_race(edit self, races_run: Size, seed: Int) {
     @dodges += race.tingles.count(
       tingle => race.warning == tingle.at and orders.get(tingle.name) is some(:move(_))
     )
-    if race.play_beat(orders) is some(slap) { @drops += slap.victims.size }
+    if race.play_beat(orders, jabs) is some(slap) {
+      @drops += slap.victims.size
+      @scorers.extend(slap.scorers)
+    }
   }
 
   @beats += race.beats_played
@@ -47,4 +63,14 @@ test "every occasion makes a short race with some drops and dodges, that any of 
   expect 18 <= tally.beats / 40 <= 30
   expect tally.drops >= 20 and tally.dodges >= 20
   expect Bot.all.all(bot => tally.winners.has(bot.title))
+}
+
+test "they all jab and score, and Needles jabs the most" {
+  races_run = each(0..occasion.all.size)
+  var tally = Tally {}
+  for seed in 0..40 { tally.add_race(races_run, seed) }
+
+  expect Bot.all.all(bot => tally.scorers.has(bot.title))
+  jabs = Bot.all.map(bot => tally.jabbers.count(name => name == bot.title))
+  expect jabs[Int(Bot.needles)] > max(jabs[Int(Bot.pins)], jabs[Int(Bot.fizz)])
 }

@@ -338,8 +338,9 @@ test "a player who falls too far behind is told so and dropped, and their name i
     expect reply.is_closed()
     expect reply.bytes().ends_with("\nYou fell too far behind. Goodbye.\n")
 
-    // The simulated network holds 64 KB, and so does the outbox.
-    expect 128 << 10 <= reply.bytes().size <= 130 << 10
+    // The simulated network holds 64 KB, and so does the outbox. The part of a bulletin that
+    // doesn't fit is left out whole, so the outbox may fall short by that much.
+    expect (128 << 10) - 256 <= reply.bytes().size <= 130 << 10
     expect send_until("next", "Bo\n", "Welcome").contains("Welcome, Bo.")
   })
 }

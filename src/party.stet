@@ -442,13 +442,14 @@ pub fn Party.end_beat(edit self) -> List<Text> {
   claim @plans.is_empty()
 
   // The computer tingles go by the race and the generator alone, which no order has touched.
-  claim before Race.play_beat(current, orders, _) {
+  claim before Race.play_beat(current, orders, jabs) {
     every bot: Bot {
-      orders.get(bot.title) == plans_of_bots(current, was.rng).0.get(bot.title)?.order
+      orders.get(bot.title) == choices_of_bots(current, was.rng).plans.get(bot.title)?.order
+        and jabs.get(bot.title) == choices_of_bots(current, was.rng).jabs.get(bot.title)
     }
   }
 
-  claim if was.phase is :racing(current) { @rng == plans_of_bots(current, was.rng).1 }
+  claim if was.phase is :racing(current) { @rng == choices_of_bots(current, was.rng).rng }
 
   // Nobody is told "Moving" or "Prickling" in vain, and nobody moves unasked, unless it's by a
   // slap.
@@ -552,10 +553,10 @@ fn Party.play_beat(edit self) -> List<Text> {
   claim every Race.play_beat(played, _, _) returned slap { tells_of(result, played, slap) }
 
   :racing(race) = edit @phase else panic("no race is on")
-  (computer_plans, rng) = plans_of_bots(race, @rng)
-  @rng = rng
-  plans = merge(replace(edit @plans, Map()), computer_plans)
-  jabs = replace(edit @jabs, Map())
+  bots = choices_of_bots(race, @rng)
+  @rng = bots.rng
+  plans = merge(replace(edit @plans, Map()), bots.plans)
+  jabs = merge(replace(edit @jabs, Map()), bots.jabs)
   gossip = bulletin.gossip(race, plans) + bulletin.jab_news(race, jabs)
   slap = race.play_beat(orders_in(plans), jabs)
 
@@ -572,25 +573,29 @@ fn Party.play_beat(edit self) -> List<Text> {
   lines
 }
 
-// Also returns the generator, as their choices left it.
-fn plans_of_bots(race: Race, take rng: random.Rng) -> (Map<Text, Plan>, random.Rng) {
-  claim every name, _ in result.0 { is_bot(name) }
+// What the computer tingles will do in a beat, and the generator as their choices left it.
+data Choices { plans: Map<Text, Plan>, jabs: Map<Text, Text>, rng: random.Rng }
 
-  var plans = Map<Text, Plan>()
+fn choices_of_bots(race: Race, take rng: random.Rng) -> Choices {
+  claim every name, _ in result.plans { is_bot(name) }
+  claim every name, _ in result.jabs { is_bot(name) }
+
+  var plans = Map<Text, Plan>(), jabs = Map<Text, Text>()
   for bot in bots_in(race) {
     if bot.plan(race, edit rng) is some(plan) { plans[bot.title] = plan }
+    if bot.jab(race, edit rng) is some(victim) { jabs[bot.title] = victim }
   }
 
-  (plans, rng)
+  Choices { plans, jabs, rng }
 }
 
-fn merge(take plans: Map<Text, Plan>, others: Map<Text, Plan>) -> Map<Text, Plan> {
+fn merge<T: Equal + Copy>(take chosen: Map<Text, T>, others: Map<Text, T>) -> Map<Text, T> {
   claim every name: Text {
-    result.get(name) == (others.get(name) else (old plans).get(name))
+    result.get(name) == (others.get(name) else (old chosen).get(name))
   }
 
-  for name, plan in others { plans[name] = plan }
-  plans
+  for name, choice in others { chosen[name] = choice }
+  chosen
 }
 
 fn orders_in(plans: Map<Text, Plan>) -> Map<Text, Order> {

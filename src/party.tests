@@ -455,3 +455,9 @@ test "a slap on a jab's victim scores a hit, and earns them a jab to strike back
   expect party.own_line("Ann").starts_with("You {ann} heel.")
   expect not party.own_line("Ann").contains("Jabs")
 }
+
+test "the computer tingles' jabs are played, and told of" {
+  var party = racing_party(["Mina"]), news = ""
+  while party.phase is :racing(_) { news.add(party.end_beat().join("\n")) }
+  expect news.contains("Needles jabs ") and news.contains(" Hit for ")
+}
