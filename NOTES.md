@@ -61,6 +61,7 @@ None.
 - If either tingle leaves the race before the beat ends, the jab is off and isn't spent, and nobody
   is told. If one leaves later, the jab still pulls the hand, but scores nothing. Someone who comes
   back, or takes that name, is a new tingle.
+- A computer tingle jabs only at "Slap in 2", and picks the highest rival who isn't on its own patch.
 - A bulletin tells of three jabs at most, just before the hand's line. The one that ends a race has
   neither.
 - Someone who joins during a race starts in the toes, and is told where they and the hand are. The

@@ -25,7 +25,8 @@ Type one order each beat. The last one counts, and everyone's resolve together.
 | `prickle up` | `p u`, `pu`, `p` | wake the patch above. There's also `left`, `right`, `down` and `here` |
 | `prickle up left` | `p u l` | prickle two steps away |
 | `prickle Needles` | `p ne` | prickle whatever drags the hand nearest to that rival |
-| `stay` | `s` | take back your order |
+| `jab Needles` | `j ne`, `j` | jab that rival, as well as your order. With no name, it's the first one in your bulletin |
+| `stay` | `s` | take back your order and your jab |
 | `map`, `help`, `quit` | `m`, `?` | see the leg, read the rules, or leave |
 
 The leg has ten levels and four sides: inside, front, outside and back. Left and right lead round
@@ -34,12 +35,20 @@ lands. Anyone underneath drops to the heel, and the patch goes numb. Tingles can
 don't be caught in a dead end.
 
     -- beat 11 --
+    Needles jabs Mina.
     HAND RAISED over inside of knee! Mina is at inside of knee.
-    Needles (6) back of knee. Pins (5) inside of calf. Fizz (4) back of calf.
-    You (5) inside of knee. MOVE! Way out: up, left.
+    Needles (6, 1 hit) back of knee. Pins (5) inside of calf. Fizz (4) back of calf.
+    You (5) inside of knee. MOVE! Way out: up, left. Jabs: 2.
 
-The first to the hip wins. The number after a name counts the patches that tingle has woken, and
-settles a dead heat. So following a rival's path is quick, but to get past them you need the hand.
+A jab doesn't use your beat. It strikes a rival anywhere above the toes, on the patch where their own
+order takes them, and pulls the hand as hard as ten prickles. Jabs work best when your bulletin says
+"Slap in 2", since the hand takes aim as that beat ends. If the slap lands on the rival you jabbed,
+you score a hit. You start with one jab, and can hold two. You earn another for every third patch
+that you wake, and whenever you're slapped.
+
+The first to the hip wins. The number after a name counts the patches that tingle has woken. A dead
+heat goes to the most hits, and then to the most patches. So following a rival's path is quick, but
+to get past them you need the hand.
 
 After the wedding come a tea ceremony, the reading of a will, a silent retreat and an auction. Each
 has its own tempo of slaps and its own obstacles. NOTES.md has the finer rules.

@@ -20,11 +20,16 @@ pub const help = """
     prickle up (p u, pu, p)   wake a patch: up, down, left, right or here,
                               or two steps away, as in "p up left"
     prickle Mina (p mi)       prickle so as to drag the hand toward Mina
+    jab Mina (j mi)           as well as your order, pull the hand onto Mina as
+                              hard as ten prickles. "j" alone jabs the leader
     stay, map (m), help, quit
   Every few beats a hand slaps the AVERAGE of the prickles, after one beat's
   warning. Under it, you drop to the heel. You can't step down, so keep a way
-  out. First to the hip wins. A dead heat goes to whoever woke the most
-  patches, which is the (number) after each name.
+  out. Jabs work best when your bulletin says "Slap in 2", and score a hit if
+  the slap lands on that rival. You start with one, earn one for every third
+  patch you wake and whenever you're slapped, and can hold two.
+  First to the hip wins. A dead heat goes to the most hits, and then to whoever
+  woke the most patches, which is the (number) after each name.
   """
 
 fn parse_direction(word: Str) -> Direction? {

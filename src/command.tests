@@ -45,3 +45,5 @@ test "no line upsets the parser" (line: List<u8>) { _ = parse(line) }
 expect follow(heel, [:along(:up), :along(:right)])?.name() == "inside of ankle"
 expect follow(heel, [:down])?.name() == "little toe"
 expect follow(heel, [:down, :down]) is none
+
+expect help.contains("jab Mina (j mi)") and help.contains("bulletin says \"Slap in 2\"")

@@ -8,10 +8,10 @@ import tasks
 const max_players = 100
 
 // A refused order leaves the one before it standing, so this moves if it can, and else prickles.
-// Now and then it dawdles, so that the crowd spreads out.
+// Now and then it dawdles, so that the crowd spreads out. Otherwise it jabs the leader if it can.
 fn orders_for(outlook: Str) -> Text {
   if Random.below(5) == 0 { return "map\n" }
-  if outlook.contains("Above:") { "p l\nl\n" } else { "p u\nu\n" }
+  if outlook.contains("Above:") { "j\np l\nl\n" } else { "j\np u\nu\n" }
 }
 
 // Plays until the race ends, and returns the line that names the winner.
