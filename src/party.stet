@@ -8,7 +8,7 @@ import ./command { Command, Direction }
 import ./count
 import ./leg { Patch, Side, heel, hip }
 import ./occasion
-import ./race { Order, Plan, Race, Slap, Tingle, is_at_start }
+import ./race { Order, Plan, Race, Slap, Tingle, is_at_start, kept_twice }
 import ./tug
 
 const gathering_beats = 5
@@ -121,6 +121,15 @@ pub fn Party.join(edit self, name: Str) -> Text {
     }
   }
 
+  // Jabs stand, in this beat and from earlier ones, unless one of their tingles has made way.
+  claim if old @phase is :racing(before) and @phase is :racing(after) {
+    after.has_kept_jabs_of(before) and every jabber: Text {
+      victim = (old @jabs).get(jabber)
+      @jabs.get(jabber)
+        == if victim is some(rival) and after.has_entrant(rival) { victim } else { none }
+    }
+  }
+
   // They've missed the last bulletin, and mustn't walk under the hand unwarned.
   claim if @phase is :racing(race) and race.warning is some(patch) {
     result.contains("HAND RAISED over {patch.name()}!")
@@ -130,7 +139,9 @@ pub fn Party.join(edit self, name: Str) -> Text {
   introduction = occasion.for_race(@races_run).introduction().join("\n")
   :racing(race) = edit @phase else return introduction
   race.enter(name)
+  prove is_field_of(race, @people)
   fill_places(edit race)
+  prove is_field_of(race, @people)
   @jabs.retain((_, victim) => race.has_entrant(victim))  // A computer tingle may have made way.
   outlook = bulletin.outlook(race, race.entrant(name)).join("\n")
   "{introduction}\nThe race is on! Catch up along the others' paths.\n"
@@ -165,6 +176,16 @@ pub fn Party.leave(edit self, name: Str) {
       and before.tingles.all(tingle => after.tingles.has(tingle) or tingle.name == name)
   }
 
+  // Jabs stand, in this beat and from earlier ones, unless they're the leaver's or at the leaver.
+  claim every jabber: Text {
+    victim = (old @jabs).get(jabber)
+    @jabs.get(jabber) == if jabber == name or victim == name { none } else { victim }
+  }
+
+  claim if old @phase is :racing(before) and @phase is :racing(after) {
+    after.has_kept_jabs_of(before)
+  }
+
   @people.retain(other => other != name)
   @plans.swap_remove(name)
   @jabs.retain((jabber, victim) => jabber != name and victim != name)
@@ -172,15 +193,37 @@ pub fn Party.leave(edit self, name: Str) {
   if @people.is_empty() {
     self = Party { rng: @rng }  // The next person to arrive starts afresh, at the wedding.
   } else if edit @phase is :racing(race) {
+    spec earlier = race
     race.withdraw(name)
+    spec between = race
 
     // These steps keep the proof quick.
     prove is_field_of(race, @people)
-    prove every other, plan in @plans { can_carry_out(race, other, plan.order) }
     fill_places(edit race)
     prove is_field_of(race, @people)
-    prove every other, plan in @plans { can_carry_out(race, other, plan.order) }
+    prove every tingle in earlier.tingles { tingle.name == name or race.tingles.has(tingle) }
+    prove every other, plan in @plans { can_carry_out(race, other, plan.order) } by {
+      order_stands(earlier, race, other, plan.order)
+    }
+
+    prove every jabber, victim in @jabs { can_jab(race, jabber, victim) } by {
+      jab_stands(earlier, race, jabber, victim, name)
+    }
+
+    prove race.has_kept_jabs_of(earlier) by { kept_twice(earlier, between, race) }
   }
+}
+
+proof fn order_stands(before: Race, after: Race, name: Str, order: Order) {
+  require can_carry_out(before, name, order) and after.has_same_leg_as(before)
+  require every tingle in before.tingles { tingle.name != name or after.tingles.has(tingle) }
+  claim can_carry_out(after, name, order)
+}
+
+proof fn jab_stands(before: Race, after: Race, jabber: Str, victim: Str, leaver: Str) {
+  require can_jab(before, jabber, victim) and jabber != leaver and victim != leaver
+  require every tingle in before.tingles { tingle.name == leaver or after.tingles.has(tingle) }
+  claim can_jab(after, jabber, victim)
 }
 
 fn bots_in(race: Race) -> List<Bot> { Bot.all.filter(bot => race.has_entrant(bot.title)) }
@@ -189,7 +232,7 @@ fn bots_in(race: Race) -> List<Bot> { Bot.all.filter(bot => race.has_entrant(bot
 fn fill_places(edit race: Race) {
   spec before = old race
   proved require race.tingles.size >= 3 and race.tingles.any(tingle => not is_bot(tingle.name))
-  claim race.has_same_leg_as(before)
+  claim race.has_same_leg_as(before) and race.has_kept_jabs_of(before)
   claim if before.tingles.size <= 4 {
     race.tingles.size == 4
   } else if before.tingles.any(tingle => is_bot(tingle.name)) {
@@ -211,6 +254,8 @@ fn fill_places(edit race: Race) {
     // Only one place can be empty. While it is, each computer tingle tried so far is already
     // racing.
     invariant race.has_same_leg_as(before)
+    invariant identical(race.jabs_since_aim, before.jabs_since_aim)
+    invariant identical(race.jabs_behind_warning, before.jabs_behind_warning)
     invariant if race.tingles.size == before.tingles.size {
       race.tingles == before.tingles
         and (race.tingles.size >= 4 or every i in 0..tried { race.has_entrant(Bot.all[i].title) })
@@ -332,6 +377,11 @@ spec fn Party.is_tugging_as_told(self, name: Str, reply: Str) -> Bool {
 
 fn Party.jab(edit self, name: Str, typed: Text?) -> Text {
   proved require @people.has(name)
+  claim if old @phase is :racing(race) and allowed_victim(race, name, typed) is some(victim) {
+    succeeds and @has_noted_jab(old self, name, victim) and result == "> Jabbing {victim}."
+  } else {
+    fails and identical(self, old self)
+  }
 
   race = @current_race()
   jabber = race.entrant(name)
@@ -346,7 +396,21 @@ fn Party.jab(edit self, name: Str, typed: Text?) -> Text {
   "> Jabbing {victim.name}."
 }
 
+// A jab is taken just if the player has one in hand, and picks out a rival who is above the toes.
+spec fn allowed_victim(race: Race, name: Str, typed: Text?) -> Text? {
+  victim = try pick_victim(race, name, typed)
+  has_one = race.tingles.any(tingle => tingle.name == name and tingle.jabs >= 1)
+  if has_one and victim.at.level > 0 { victim.name } else { none }
+}
+
+// Nothing has changed since `was` but this player's jab, which is now at this victim.
+spec fn Party.has_noted_jab(self, was: Party, name: Str, victim: Str) -> Bool {
+  @has_noted_both(was, name, was.plans.get(name)?.order, victim)
+}
+
 fn pick_victim(race: Race, name: Str, typed: Text?) -> Tingle? {
+  claim if result is some(victim) { race.tingles.has(victim) and victim.name != name }
+
   if typed is some(start) { return find_rival(race, name, start) }
   bulletin.standings(race, name).first()
 }
@@ -379,6 +443,7 @@ pub fn Party.answer(edit self, name: Str, typed: Command?) -> Text fails nothing
   claim @has_noted_both(old self, name, @plans.get(name)?.order, @jabs.get(name))
 
   // An order that can be carried out replaces the one before it, and any other line leaves that.
+  // The same goes for a jab.
   claim if old @phase is :racing(race) {
     from = race.entrant(name).at
     order = @plans.get(name)?.order
@@ -389,11 +454,15 @@ pub fn Party.answer(edit self, name: Str, typed: Command?) -> Text fails nothing
         if command.follow(from, route) is some(target) and race.can_prickle(from, target) =>
           order == :prickle(target) and result == "> Prickling {target.name()}."
       some(:tug(_)) if not identical(self, old self) => @is_tugging_as_told(name, result)
-      some(:jab(_)) if not identical(self, old self) => identical(@plans, old @plans)
-      some(:stay) => order is none
+      some(:jab(whom)) if allowed_victim(race, name, whom) is some(victim) =>
+        @has_noted_jab(old self, name, victim) and result == "> Jabbing {victim}."
+      some(:stay) => order is none and not @jabs.has(name)
       else => identical(self, old self)
     }
   }
+
+  // No order replaces a jab.
+  claim typed is some(:jab(_) | :stay) or @jabs.get(name) == (old @jabs).get(name)
 
   match typed {
     some(:go(direction)) => @go(name, direction)
@@ -439,7 +508,14 @@ pub fn Party.end_beat(edit self) -> List<Text> {
     every name in was.people { orders.get(name) == was.plans.get(name)?.order }
   }
 
-  claim @plans.is_empty()
+  // So is each person's last accepted jab. Nobody is told "Jabbing" in vain.
+  claim before Race.play_beat(race, _, jabs) {
+    every tingle in race.tingles {
+      is_bot(tingle.name) or race.jabbed_by(tingle, jabs)?.name == was.jabs.get(tingle.name)
+    }
+  }
+
+  claim @plans.is_empty() and @jabs.is_empty()
 
   // The computer tingles go by the race and the generator alone, which no order has touched.
   claim before Race.play_beat(current, orders, jabs) {

@@ -52,7 +52,7 @@ pub type Race {
   pub readonly warning: Patch? = none,  // Where the hand will land at the end of the coming beat.
   last_side: Side,
 
-  // The jabs that may yet score: those among `prickles`, and those that the warning was aimed by.
+  // Who may score: the jabs among `prickles`, and those that the hand last took aim by.
   pub readonly jabs_since_aim: Set<Jab> = Set(),
   pub readonly jabs_behind_warning: Set<Jab> = Set(),
 }
@@ -65,6 +65,15 @@ pub type Race {
 
   // Orders are given by name, so no two tingles share one.
   claim @tingles.all_distinct(tingle => tingle.name)
+
+  // No jab of a leaver's, or at one, is left to score for or against a namesake.
+  claim every jab in @jabs_since_aim { is_among(@tingles, jab) }
+  claim every jab in @jabs_behind_warning { is_among(@tingles, jab) }
+
+spec fn is_among(tingles: [Tingle], jab: Jab) -> Bool {
+  tingles.any(tingle => tingle.name == jab.jabber)
+    and tingles.any(tingle => tingle.name == jab.victim)
+}
 
 // No obstacle is where a tingle starts or drops to, and no two are on one level. So a tingle can
 // always go round one.
@@ -92,13 +101,16 @@ pub fn Race.entrant(self, name: Str) -> read Tingle {
   @tingles.first_where(tingle => tingle.name == name) else panic("no such tingle is racing")
 }
 
-pub spec fn is_at_start(tingle: Tingle) -> Bool { tingle.at.level == toes and tingle.woken == 0 }
+pub spec fn is_at_start(tingle: Tingle) -> Bool {
+  tingle.at.level == toes and tingle.woken == 0 and tingle.jabs == 1 and tingle.hits == 0
+}
 
 // Only the toes are awake, and the hand is at rest.
 pub spec fn Race.is_untouched(self) -> Bool {
   @beats_played == 0
     and @prickles.is_empty()
     and @warning is none
+    and @jabs_since_aim.is_empty()
     and every patch: Patch { @awake.has(patch) == (patch.level == toes) }
 }
 
@@ -112,13 +124,34 @@ pub spec fn Race.has_same_leg_as(self, other: Race) -> Bool {
   })
 }
 
+// The jabs that could score in `earlier` still can, just if both of their tingles are still racing.
+pub spec fn Race.has_kept_jabs_of(self, earlier: Race) -> Bool {
+  opaque
+  every jab: Jab {
+    @jabs_since_aim.has(jab) == (earlier.jabs_since_aim.has(jab) and is_among(@tingles, jab))
+      and @jabs_behind_warning.has(jab)
+        == (earlier.jabs_behind_warning.has(jab) and is_among(@tingles, jab))
+  }
+}
+
+// The second change keeps the same jabs, if nobody leaves in it and no leaver comes back.
+pub proof fn kept_twice(first: Race, second: Race, third: Race) {
+  require second.has_kept_jabs_of(first) and third.has_kept_jabs_of(second)
+  require every tingle in second.tingles { third.tingles.has(tingle) }
+  require every tingle in third.tingles {
+    second.tingles.has(tingle) or not first.has_entrant(tingle.name)
+  }
+
+  claim third.has_kept_jabs_of(first)
+}
+
 // A newcomer starts in the toe on the side of the leg that has the fewest tingles.
 pub fn Race.enter(edit self, name: Str) {
   proved require not @has_entrant(name)
   claim @tingles.size == (old @tingles).size + 1
   claim @tingles[..@tingles.size - 1] == old @tingles
   claim @tingles.last() is some(newcomer) and newcomer.name == name and is_at_start(newcomer)
-  claim @has_same_leg_as(old self)
+  claim identical(self, Race { ..old self, tingles: @tingles })
 
   side = Side.all.min_by(side => @tingles.count(tingle => tingle.at.side == side))
     else panic("a leg has sides")
@@ -128,8 +161,9 @@ pub fn Race.enter(edit self, name: Str) {
 // Jabs by the leaver, or at them, still pull the hand, but can't score, even for a namesake.
 pub fn Race.withdraw(edit self, name: Str) {
   claim @tingles == (old @tingles).filter(tingle => tingle.name != name)
+  claim every tingle in old @tingles { tingle.name == name or @tingles.has(tingle) }
   claim if (old self).has_entrant(name) { @tingles.size == (old @tingles).size - 1 }
-  claim @has_same_leg_as(old self)
+  claim @has_same_leg_as(old self) and @has_kept_jabs_of(old self)
 
   @tingles.retain(tingle => tingle.name != name)
   @jabs_since_aim.retain(jab => jab.jabber != name and jab.victim != name)
@@ -161,6 +195,8 @@ fn Race.would_wake(self, patch: Patch) -> Bool { not @awake.has(patch) and @warn
 // `jabs` has each jabber's victim, by name. Returns none if this tingle has no jab that it can
 // make.
 pub fn Race.jabbed_by(self, tingle: Tingle, jabs: Map<Text, Text>) -> read Tingle? {
+  claim result == victim_of(@tingles, tingle, jabs.get(tingle.name))
+
   @tingles.first_where(rival => jabs.get(tingle.name) == rival.name and tingle.can_jab(rival))
 }
 
@@ -172,6 +208,8 @@ fn Race.place_after(self, tingle: Tingle, order: Order?) -> Patch {
 // What becomes of one tingle depends on its own order and jab, and on the race as it was before the
 // beat.
 fn Race.after_order(self, tingle: Tingle, order: Order?, jabs: Map<Text, Text>) -> Tingle {
+  claim has_obeyed(self, tingle, result, order, jabs)
+
   var after = tingle
   after.at = @place_after(tingle, order)
   if @jabbed_by(tingle, jabs) is not none { after.jabs -= 1 }
@@ -196,12 +234,7 @@ pub fn Race.play_beat(edit self, orders: Map<Text, Order>, jabs: Map<Text, Text>
   spec fresh = before.tingles.filter_map(
     tingle => prickle_of(before.obstacles, tingle.at, orders.get(tingle.name))
   )
-  spec strikes = before.tingles.filter_map(tingle => {
-    victim = try victim_of(before.tingles, tingle, jabs.get(tingle.name))
-    destination(before.awake, victim.at, orders.get(victim.name))
-  })
-
-  spec pulls = before.prickles + fresh + strikes.repeat(10)
+  spec pulls = before.prickles + strikes_of(before, orders, jabs) + fresh
 
   // Each tingle goes where its own order takes it, unless that is where the warning said.
   claim @tingles.size == before.tingles.size
@@ -244,6 +277,39 @@ pub fn Race.play_beat(edit self, orders: Map<Text, Order>, jabs: Map<Text, Text>
     every i, tingle in before.tingles { @tingles[i].woken == tingle.woken }
   }
 
+  // A jab is spent just if it's one of those that pull the hand. Then the tingle earns one if its
+  // count has reached a multiple of three, and one if it's slapped, and keeps two at most.
+  claim every i, tingle in before.tingles {
+    spent = if strike_of(before, tingle, orders, jabs) is none { 0 } else { 1 }
+    is_third = @tingles[i].woken > tingle.woken and @tingles[i].woken % 3 == 0
+    is_slapped = before.warning == destination(before.awake, tingle.at, orders.get(tingle.name))
+    earned = (if is_third { 1 } else { 0 }) + (if is_slapped { 1 } else { 0 })
+    spent <= tingle.jabs and @tingles[i].jabs == min(tingle.jabs - spent + earned, 2)
+  }
+
+  // Hits come only from the slap, and the jabs that it was aimed by. It names those who scored.
+  claim every i, tingle in before.tingles {
+    @tingles[i].hits == tingle.hits + hits_of(before.jabs_behind_warning, tingle.name, result)
+  }
+
+  claim if result is some(slap) {
+    slap.victims.all_distinct(name => name)
+      and slap.scorers.all_distinct(name => name)
+      and every i, tingle in before.tingles {
+        slap.scorers.has(tingle.name) == (@tingles[i].hits > tingle.hits)
+      }
+  }
+
+  // A warning has behind it just the jabs that were made since the hand last took aim.
+  claim every jab: Jab {
+    is_pulling = before.jabs_since_aim.has(jab) or is_made(before.tingles, jabs, jab)
+    if (@beats_played + 1) % @tempo == 0 {
+      @jabs_behind_warning.has(jab) == is_pulling and not @jabs_since_aim.has(jab)
+    } else {
+      @jabs_since_aim.has(jab) == is_pulling
+    }
+  }
+
   // Every prickle and jab counts toward one warning, which comes on the beat before a slap is due.
   claim @beats_played == before.beats_played + 1 and @tempo == before.tempo
   claim if (@beats_played + 1) % @tempo == 0 {
@@ -260,23 +326,8 @@ pub fn Race.play_beat(edit self, orders: Map<Text, Order>, jabs: Map<Text, Text>
   claim @obstacles == before.obstacles
 
   is_time_to_aim = @beats_to_warning() == 1
-  prickled = @tingles.filter_map(tingle => @prickled_by(tingle, orders.get(tingle.name)))
-  struck = @tingles.filter_map(tingle => {
-    victim = try @jabbed_by(tingle, jabs)
-    @place_after(victim, orders.get(victim.name))
-  })
-
-  made = @tingles.filter_map(tingle => Jab {
-    jabber: tingle.name,
-    victim: (try @jabbed_by(tingle, jabs)).name,
-  })
-
-  @tingles = @tingles.map(tingle => @after_order(tingle, orders.get(tingle.name), jabs))
-  prove prickled == fresh
-  @awake.extend(prickled)
-  @prickles.extend(prickled)
-  @prickles.extend(struck.repeat(prickles_per_jab))
-  @jabs_since_aim.extend(made)
+  @pull_hand(orders, jabs)
+  @carry_out(orders, jabs)
   @beats_played = count.next(@beats_played)
 
   slap = @land_slap()
@@ -284,7 +335,97 @@ pub fn Race.play_beat(edit self, orders: Map<Text, Order>, jabs: Map<Text, Text>
   slap
 }
 
+// Adds the beat's jabs to what pulls the hand. This goes by where the tingles were, so it has to
+// come before they move.
+fn Race.pull_hand(edit self, orders: Map<Text, Order>, jabs: Map<Text, Text>) {
+  spec before = old self
+  claim identical(self, Race { ..before, prickles: @prickles, jabs_since_aim: @jabs_since_aim })
+  claim @prickles == before.prickles + strikes_of(before, orders, jabs)
+  claim every jab: Jab {
+    @jabs_since_aim.has(jab)
+      == (before.jabs_since_aim.has(jab) or is_made(before.tingles, jabs, jab))
+  }
+
+  struck = @tingles.filter_map(tingle => @struck_by(tingle, orders, jabs))
+  made = @tingles.filter_map(tingle => Jab {
+    jabber: tingle.name,
+    victim: (try @jabbed_by(tingle, jabs)).name,
+  })
+
+  prove struck == before.tingles.filter_map(tingle => strike_of(before, tingle, orders, jabs))
+  @prickles.extend(struck.flat_map(patch => List.filled(prickles_per_jab, patch)))
+  @jabs_since_aim.extend(made)
+}
+
+fn Race.struck_by(self, tingle: Tingle, orders: Map<Text, Order>, jabs: Map<Text, Text>) -> Patch? {
+  claim result == strike_of(self, tingle, orders, jabs)
+  claim if result is some(patch) { patch.level > toes }
+
+  victim = try @jabbed_by(tingle, jabs)
+  @place_after(victim, orders.get(victim.name))
+}
+
+// Moves the tingles, wakes what they prickle, and settles how many jabs that leaves them.
+fn Race.carry_out(edit self, orders: Map<Text, Order>, jabs: Map<Text, Text>) {
+  spec before = old self
+  spec fresh = before.tingles.filter_map(
+    tingle => prickle_of(before.obstacles, tingle.at, orders.get(tingle.name))
+  )
+  claim identical(self, Race { ..before, tingles: @tingles, awake: @awake, prickles: @prickles })
+  claim @prickles == before.prickles + fresh
+  claim every patch: Patch {
+    @awake.has(patch) == (before.awake.has(patch) or fresh.has(patch))
+  }
+
+  claim @tingles.size == before.tingles.size
+  claim every i, tingle in before.tingles {
+    has_obeyed(before, tingle, @tingles[i], orders.get(tingle.name), jabs)
+  }
+
+  prickled = @tingles.filter_map(tingle => @prickled_by(tingle, orders.get(tingle.name)))
+  @tingles = @tingles.map(tingle => @after_order(tingle, orders.get(tingle.name), jabs))
+  prove prickled == fresh
+  @awake.extend(prickled)
+  @prickles.extend(prickled)
+}
+
+spec fn has_obeyed(
+  race: Race,
+  tingle: Tingle,
+  after: Tingle,
+  order: Order?,
+  jabs: Map<Text, Text>,
+) -> Bool {
+  has_woken = prickle_of(race.obstacles, tingle.at, order) is some(patch)
+    and not race.awake.has(patch)
+    and race.warning != patch
+  spent = if victim_of(race.tingles, tingle, jabs.get(tingle.name)) is none { 0 } else { 1 }
+  after.name == tingle.name
+    and after.hits == tingle.hits
+    and after.at == destination(race.awake, tingle.at, order)
+    and after.woken == tingle.woken + (if has_woken { 1 } else { 0 })
+    and after.jabs
+      == min(tingle.jabs - spent + (if has_woken and after.woken % 3 == 0 { 1 } else { 0 }), 2)
+}
+
 fn Race.land_slap(edit self) -> Slap? {
+  spec before = old self
+  claim identical(self, Race { ..before, tingles: @tingles, awake: @awake, warning: none })
+  claim result?.at == before.warning
+  claim every patch: Patch {
+    @awake.has(patch) == (before.awake.has(patch) and before.warning != patch)
+  }
+
+  claim @tingles.size == before.tingles.size
+  claim every i, tingle in before.tingles {
+    is_slapped = before.warning == tingle.at
+    @tingles[i].name == tingle.name
+      and @tingles[i].woken == tingle.woken
+      and @tingles[i].at == (if is_slapped { heel } else { tingle.at })
+      and @tingles[i].jabs == (if is_slapped { min(tingle.jabs + 1, 2) } else { tingle.jabs })
+      and @tingles[i].hits == tingle.hits + hits_of(before.jabs_behind_warning, tingle.name, result)
+  }
+
   // Those who are said to have been slapped are just those who were under the hand.
   claim if result is some(slap) {
     every name: Text {
@@ -293,12 +434,19 @@ fn Race.land_slap(edit self) -> Slap? {
     }
   }
 
+  claim if result is some(slap) {
+    slap.victims.all_distinct(name => name)
+      and slap.scorers.all_distinct(name => name)
+      and every i, tingle in before.tingles {
+        slap.scorers.has(tingle.name) == (@tingles[i].hits > tingle.hits)
+      }
+  }
+
   at = try @warning.take()
   victims = @tingles.filter(tingle => tingle.at == at).map(tingle => tingle.name)
   scorers = @tingles.filter(tingle => @hits_for(tingle, victims) > 0).map(tingle => tingle.name)
   @tingles = @tingles.map(tingle => @after_slap(tingle, at, victims))
   @awake.swap_remove(at)
-  @jabs_behind_warning.clear()
   Slap { at, victims, scorers }
 }
 
@@ -318,11 +466,11 @@ fn Race.after_slap(self, tingle: Tingle, at: Patch, victims: [Text]) -> Tingle {
 }
 
 fn Race.take_aim(edit self) {
+  @jabs_behind_warning = replace(edit @jabs_since_aim, Set())
   target = hand.aim(@prickles, @last_side) else return
   @warning = target
   @last_side = target.side
   @prickles.clear()
-  @jabs_behind_warning = replace(edit @jabs_since_aim, Set())
 }
 
 // A tingle goes the way that it asked to if the flesh there is awake, and otherwise stays.
@@ -354,6 +502,40 @@ spec fn victim_of(tingles: [Tingle], jabber: Tingle, name: Text?) -> Tingle? {
       and rival.name != jabber.name
       and rival.at.level > 0
   )
+}
+
+// A jab strikes where its victim's own order takes them.
+spec fn strike_of(
+  race: Race,
+  jabber: Tingle,
+  orders: Map<Text, Order>,
+  jabs: Map<Text, Text>,
+) -> Patch? {
+  victim = try victim_of(race.tingles, jabber, jabs.get(jabber.name))
+  destination(race.awake, victim.at, orders.get(victim.name))
+}
+
+// The prickles that the jabs count as, which is ten for each.
+spec fn strikes_of(race: Race, orders: Map<Text, Order>, jabs: Map<Text, Text>) -> [Patch] {
+  race.tingles
+    .filter_map(tingle => strike_of(race, tingle, orders, jabs))
+    .flat_map(patch => List.filled(10, patch))
+}
+
+spec fn is_made(tingles: [Tingle], jabs: Map<Text, Text>, jab: Jab) -> Bool {
+  any tingle in tingles {
+    tingle.name == jab.jabber
+      and victim_of(tingles, tingle, jabs.get(tingle.name))?.name == jab.victim
+  }
+}
+
+// A slap scores a tingle one hit for each victim that it jabbed.
+spec fn hits_of(jabs: Set<Jab>, jabber: Text, slap: Slap?) -> Int {
+  if slap is some(landed) {
+    landed.victims.count(victim => jabs.has(Jab { jabber, victim }))
+  } else {
+    0
+  }
 }
 
 // Those at the hip with the most hits, and of those the ones who woke the most flesh. It's empty
