@@ -286,7 +286,9 @@ test "no reply during a beat depends on the others' orders" (seed: Int, secret: 
   var told = racing_party(["ann", "ben", "cat"], seed), untold = copy told
   _ = told.answer("ann", command.parse("prickle up"))
   _ = told.answer("cat", secret)
-  for line in ["map", "help", "eh", "up", "left", "down", "p", "p u u", "p ann", "p zed", "stay"] {
+  for line in [
+    "map", "help", "eh", "up", "left", "down", "p", "p u u", "p ann", "p zed", "j", "stay",
+  ] {
     expect told.answer("ben", command.parse(line)) == untold.answer("ben", command.parse(line))
   }
 
@@ -460,4 +462,96 @@ test "the computer tingles' jabs are played, and told of" {
   var party = racing_party(["Mina"]), news = ""
   while party.phase is :racing(_) { news.add(party.end_beat().join("\n")) }
   expect news.contains("Needles jabs ") and news.contains(" Hit for ")
+}
+
+test "a jab's reply shows nothing of its victim's order or jab" {
+  var told = party_before_the_warning()
+  _ = told.play_lines(["s", "s", "u", "s"])
+  var untold = copy told
+  expect told.say("Ann", each("u", "r", "p", "j cy")).starts_with("> ")
+  for line in ["j", "j ann", "j cy", "map"] {
+    expect told.say("Bo", line) == untold.say("Bo", line)
+  }
+
+  expect told.join("Ed") == untold.join("Ed")
+}
+
+// A slow account of jabs and hits. It numbers the tingles, and a leaver's number is never used
+// again.
+data Account { name: Text, jabs: Int = 1, hits: Int = 0, woken: Int = 0, is_racing: Bool = true }
+
+// A jab that was spent on this beat.
+data Entry { jabber: Int, victim: Int, beat: Int }
+
+fn number_of(accounts: [Account], name: Str) -> Int {
+  accounts.find_where(account => account.is_racing and account.name == name)
+    else panic("it has left")
+}
+
+// Plays most of a race at the wedding, at random, and returns how many hits were scored.
+fn audit_race(seed: Int) -> Int {
+  var party = wedding_party(), rng = random.new(seed), entries = List<Entry>()
+  var accounts = party.people.map(name => Account { name })
+  names = copy party.people
+  for beat in 1..=32 {
+    var accepted = Map<Int, Int>()
+    for _ in 0..12 {
+      (name, rival) = (names[rng.below(4)], names[rng.below(4)])
+      number = number_of(accounts, name)
+      if rng.below(60) == 0 {
+        party.leave(name)
+        _ = party.join(name)
+        accounts[number].is_racing = false
+        accounts.push(Account { name })
+        continue
+      }
+
+      lines: List<Text> = ["u", "u", "l", "r", "p u", "p u", "p l", "j {rival}", "j {rival}", "s"]
+      reply = party.say(name, lines[rng.below(lines.size)])
+      if reply.starts_with("> Jabbing") { accepted[number] = number_of(accounts, rival) }
+      if reply == "> Staying put." { accepted.swap_remove(number) }
+    }
+
+    news = party.end_beat().join("\n")
+    if party.phase is not :racing(_) { break }
+    for jabber, victim in accepted {
+      if not (accounts[jabber].is_racing and accounts[victim].is_racing) { continue }
+      accounts[jabber].jabs -= 1
+      expect accounts[jabber].jabs >= 0
+      entries.push(Entry { jabber, victim, beat })
+    }
+
+    // The wedding's slaps land on every fourth beat, and go by the four beats before that.
+    dropped = news.cut_text("It goes numb. ").1?.cut_text(" to the heel").0 else ""
+    slapped = names.filter(name => news.contains(" to the heel") and dropped.contains(name))
+    for name in names {
+      number = number_of(accounts, name)
+      hits = slapped.count(victim => {
+        entries.any(entry => {
+          entry.jabber == number
+            and entry.victim == number_of(accounts, victim)
+            and beat - 4 <= entry.beat < beat
+        })
+      })
+
+      tingle = party.current_race().entrant(name)
+      edit account = accounts[number]
+      if tingle.woken > account.woken and tingle.woken % 3 == 0 { account.jabs += 1 }
+      if slapped.has(name) { account.jabs += 1 }
+      account = Account {
+        name,
+        jabs: min(account.jabs, 2),
+        hits: account.hits + hits,
+        woken: tingle.woken,
+      }
+
+      expect tingle.jabs == account.jabs and tingle.hits == account.hits
+    }
+  }
+
+  accounts.sum(account => account.hits)
+}
+
+test "over whole races, with comings and goings, jabs and hits match a slow account of them" {
+  expect seeds.sum(seed => audit_race(seed)) >= seeds.size
 }
