@@ -11,13 +11,15 @@ const key = "@ you  * rival  o awake  . numb  # blocked  ( ) hand drifting  ! ! 
 pub fn draw(race: Race, you: Tingle) -> Text {
   headings = Side.all.map(side => side.name.pad_end(cell_width)).join("")
   var lines: List<Text> = [" ".repeat(label_width) + headings.trim_end()]
-  for level in reverse toes..=hip { lines.push(row(race, you, level)) }
+  drift = race.drift()  // A crowd's jabs make this too slow to work out for each cell.
+  for level in reverse toes..=hip { lines.push(row(race, you, level, drift)) }
   lines.push(key)
   lines.join("\n")
 }
 
-fn row(race: Race, you: Tingle, level: Level) -> Text {
-  cells = Side.all.map(side => " {cell(race, you, Patch { level, side })}".pad_end(cell_width))
+fn row(race: Race, you: Tingle, level: Level, drift: Patch?) -> Text {
+  cells =
+    Side.all.map(side => " {cell(race, you, Patch { level, side }, drift)}".pad_end(cell_width))
 
   // Rivals are named from left to right, as their marks are.
   rivals = race.tingles
@@ -27,10 +29,10 @@ fn row(race: Race, you: Tingle, level: Level) -> Text {
   "{leg.level_name(level).pad_end(label_width)}{cells.join("")}{names}".trim_end()
 }
 
-fn cell(race: Race, you: Tingle, patch: Patch) -> Text {
+fn cell(race: Race, you: Tingle, patch: Patch, drift: Patch?) -> Text {
   mark = mark_for(race, you, patch)
   if race.warning == patch { return "!{mark}!" }
-  if race.warning is none and race.drift() == patch { "({mark})" } else { " {mark} " }
+  if race.warning is none and drift == patch { "({mark})" } else { " {mark} " }
 }
 
 fn mark_for(race: Race, you: Tingle, patch: Patch) -> Text {
