@@ -22,8 +22,8 @@ None.
     numb before the beat, and awake after it. Otherwise it stays the same throughout my race. That
     goes for computer tingles too.
 11. Nobody is in the game, or changes it, until a name of theirs has been accepted.
-12. A jab is spent just when it pulls the hand. Nobody spends one that they don't have, or holds more
-    than two.
+12. A jab is spent just when it pulls the hand. Nobody spends one that they don't have, or holds
+    more than two.
 13. I score a hit just when a slap that my jab pulled lands on the rival I jabbed.
 14. Until the beat ends, nobody can learn of my jab, and jabbing tells me nothing of anyone's order.
 
@@ -54,8 +54,8 @@ None.
 - `jab` alone picks the rival whom a bulletin would list first just then: the highest, and of those
   the one who woke the most. Hits don't affect that order.
 - Every tingle enters a race with one jab. It earns another whenever its count of woken patches
-  reaches a multiple of three, and whenever it's slapped. A jab is spent as its beat ends, before any
-  are earned, and any beyond two are lost.
+  reaches a multiple of three, and whenever it's slapped. A jab is spent as its beat ends, before
+  any are earned, and any beyond two are lost.
 - Two jabs at one rival score one hit. Jabs at two rivals score two, if the slap lands on both. A
   tingle scores even if it's slapped too, and its hits last for the race.
 - If either tingle leaves the race before the beat ends, the jab is off and isn't spent, and nobody

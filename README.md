@@ -40,11 +40,11 @@ don't be caught in a dead end.
     Needles (6, 1 hit) back of knee. Pins (5) inside of calf. Fizz (4) back of calf.
     You (5) inside of knee. MOVE! Way out: up, left. Jabs: 2.
 
-A jab doesn't use your beat. It strikes a rival anywhere above the toes, on the patch where their own
-order takes them, and pulls the hand as hard as ten prickles. Jabs work best when your bulletin says
-"Slap in 2", since the hand takes aim as that beat ends. If the slap lands on the rival you jabbed,
-you score a hit. You start with one jab, and can hold two. You earn another for every third patch
-that you wake, and whenever you're slapped.
+A jab doesn't use your beat. It strikes a rival anywhere above the toes, on the patch where their
+own order takes them, and pulls the hand as hard as ten prickles. Jabs work best when your bulletin
+says "Slap in 2", since the hand takes aim as that beat ends. If the slap lands on the rival you
+jabbed, you score a hit. You start with one jab, and can hold two. You earn another for every third
+patch that you wake, and whenever you're slapped.
 
 The first to the hip wins. The number after a name counts the patches that tingle has woken. A dead
 heat goes to the most hits, and then to the most patches. So following a rival's path is quick, but
@@ -62,25 +62,37 @@ For one beat of any race, whatever the orders:
 - The slap lands on the patch that the beat before warned of, and there's no slap otherwise. That
   patch goes numb, no other does, and only prickled flesh wakes. The flesh under an obstacle never
   does. Its victims are just those who were under it.
-- The hand takes aim on the occasion's tempo, at the average of every prickle since it last did. It
-  never aims above them all, below them all, or at the toes. A half level rounds up, and a tie
-  between sides goes to the first to the right of where it last aimed.
+- The hand takes aim on the occasion's tempo, at the average of every prickle since it last did. A
+  jab counts as ten, on the patch where its victim's own order takes them. The hand never aims above
+  them all, below them all, or at the toes. A half level rounds up, and a tie between sides goes to
+  the first to the right of where it last aimed.
 - A tingle's count of patches goes up by one just if the patch that it prickled was numb before the
   beat and is awake after it. Otherwise the count stays the same.
-- The winners are those at the hip who woke the most flesh, and there's one as soon as anyone is
-  there.
+- A jab is spent just if it pulls the hand, and only by a tingle that has one. After that, a tingle
+  earns one if its count has reached a multiple of three, and one if it's slapped. It keeps two at
+  most.
+- A slap gives a tingle one hit for each victim that it jabbed, if that jab was among those that the
+  slap was aimed by. Nothing else changes its hits.
+- The winners are those at the hip with the most hits, and then the most flesh woken. There's one as
+  soon as anyone is there.
 
 For any players, whatever they type and however they come and go:
 - **Orders.** A move or a prickle in a direction is accepted just if it can be carried out, and the
   reply names the patch, as it does for a prickle at a rival. A refusal changes nothing. Each
   player's last accepted order is carried out at the next beat, and never again.
+- **Jabs.** During a race, a jab is accepted just if the player has one, and the rival that it picks
+  is above the toes. The reply names that rival. A jab and an order never replace each other, and
+  `stay` takes back both. Each player's last accepted jab is made at the next beat, and never again,
+  unless either tingle leaves first. If one leaves later, the jab still pulls the hand, but can't
+  score, even for a namesake. Nobody else's jab is affected.
 - **Secrecy.** Until a beat ends, nothing that's put in a player's outbox depends on anyone else's
-  order, whether it's a reply, a refusal, a map or a welcome. Nor does what a computer tingle
+  order or jab, whether it's a reply, a refusal, a map or a welcome. Nor does what a computer tingle
   chooses. The proof is in src/secrecy.stet, and the compiler refuses any way to the game that isn't
   listed in src/main.stet. It says nothing about how long a reply takes.
 - **The field.** Everyone who has joined is in the race once. Computer tingles bring it up to four,
-  and no further. A newcomer starts in the toes, and only a computer tingle that's lowest on the leg
-  makes way. Otherwise, joining or leaving changes nothing about the others, the flesh or the hand.
+  and no further. Each tingle starts in the toes, with one jab and no hits. Only a computer tingle
+  that's lowest on the leg makes way. Otherwise, joining or leaving changes nothing about the
+  others' places and counts, the flesh or the hand.
 - **Races.** While anyone is there, a countdown leads to a race, with the obstacles and tempo of the
   occasion whose turn it is. Only the toes start awake, and no occasion walls a tingle in. The race
   ends on the beat that brings someone to the hip, and each winner gains one win. A leaver's wins go
@@ -90,7 +102,7 @@ For any players, whatever they type and however they come and go:
   and someone who joins while the hand is raised has the warning in their welcome.
 - **Slow readers.** An outbox never holds more than 64 KB and a goodbye.
 - **Crashes.** Working out a beat and filling the outboxes can't panic, unless a count of beats,
-  patches or races reaches 2^56. Nor can parsing a line, or answering a player who has joined.
+  patches, hits or races reaches 2^56. Nor can parsing a line, or answering a player who has joined.
 
 For any connection:
 - It joins only under a name that it has just typed: 1 to 12 letters or digits, and not `help` or
@@ -105,11 +117,13 @@ assume that memory doesn't run out.
 - Which words mean which order, which other names are refused, and that the rest are welcomed.
 - The answers to `help`, `?` and `quit` at the name prompt.
 - Which rival and which patch `prickle NAME` picks, and that toes are handed out at random.
+- Which rival a jab picks, and which reason a refused one is given.
+- That a bulletin tells of jabs, and how it shows hits and the jabs in hand.
 - The rest of the bulletins' words, the names of patches, the announcement of each occasion and the
   map, and the lines that tell each player where they and their rivals are.
 - The clock: a warning leaves a whole beat, or nine tenths of one if the server is held up. A silent
   or slow player holds nobody up.
-- The computer tingles give legal orders and finish their races.
+- The computer tingles give legal orders and jabs, and finish their races. Needles jabs the most.
 - A race of 100 players on real sockets.
 
 That a connection's name belongs to someone who has joined is checked at run time. A bug there would
@@ -117,8 +131,8 @@ end only that connection.
 
 ## The code
 - The rules are in src/leg.stet, src/hand.stet and src/race.stet, and the occasions in
-  src/occasion.stet. src/count.stet adds one to a count.
-- src/party.stet runs one race after another. src/bot.stet and src/tug.stet choose orders.
+  src/occasion.stet. src/count.stet adds to a count.
+- src/party.stet runs one race after another. src/bot.stet and src/tug.stet choose orders and jabs.
 - src/command.stet reads what players type, and src/bulletin.stet and src/chart.stet write to them.
 - src/room.stet keeps the beat and each player's outbox (src/outbox.stet), and src/talk.stet handles
   each connection.
