@@ -1,7 +1,10 @@
 # Notes
 
 ## Open questions about the spec
-None.
+- Is it right that a jab's forecast goes by where the victim stands now? The ticket puts the jab "on
+  the patch that it strikes", but that's where the victim's order takes them, so the reply would give
+  their move away, against rules 2 and 14. Those rules were kept. The two patches differ only when
+  the victim has ordered a move in that beat, and the jab itself still strikes where they step.
 
 ## What must always hold
 1. I only ever move one step, onto woken flesh, and because I asked to. Only a slap moves me
@@ -26,6 +29,9 @@ None.
     more than two.
 13. I score a hit just when a slap that my jab pulled lands on the rival I jabbed.
 14. Until the beat ends, nobody can learn of my jab, and jabbing tells me nothing of anyone's order.
+15. If my jab is the last thing that I type in a beat, and no rival acts or leaves in that beat, its
+    bulletin has the hand where my forecast said, unless the race ends.
+16. A forecast changes nothing in the race, however many I ask for.
 
 ## Other rules that a player would notice
 - Tingles can't move down. A warning leaves time for a move, though not always a place to go.
@@ -51,6 +57,12 @@ None.
   It strikes at any distance and wakes nothing. One made after a warning pulls the next slap.
 - A jab is refused between races, with none in hand, for a name that fits no single rival, and for a
   rival in the toes. The first of those that applies is the reason given, and nothing changes.
+- The reply to an accepted jab has a forecast: the hand's usual average of the prickles and jabs of
+  earlier beats since it last took aim, the player's own prickle if that's their order so far, and
+  this jab's ten prickles, on the patch where its victim stands now. What was replaced or taken back
+  doesn't count, and nor does anything that a rival has typed in this beat.
+- While the hand is raised, a forecast is for the next slap. It may name a blocked patch, and isn't
+  corrected afterwards. Jabbing again in the same beat gives a fresh one, and costs nothing more.
 - `jab` alone picks the rival whom a bulletin would list first just then: the highest, and of those
   the one who woke the most. Hits don't affect that order.
 - Every tingle enters a race with one jab. It earns another whenever its count of woken patches
