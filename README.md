@@ -44,7 +44,8 @@ A jab doesn't use your beat. It strikes a rival anywhere above the toes, on the 
 own order takes them, and pulls the hand as hard as ten prickles. Jabs work best when your bulletin
 says "Slap in 2", since the hand takes aim as that beat ends. If the slap lands on the rival you
 jabbed, you score a hit. You start with one jab, and can hold two. You earn another for every third
-patch that you wake, and whenever you're slapped.
+patch that you wake, and whenever you're slapped. The reply to your jab forecasts where it would pull
+the hand if no rival acts, while you can still change your mind.
 
 The first to the hip wins. The number after a name counts the patches that tingle has woken. A dead
 heat goes to the most hits, and then to the most patches. So following a rival's path is quick, but

@@ -28,6 +28,7 @@ pub const help = """
   out. Jabs work best when your bulletin says "Slap in 2", and score a hit if
   the slap lands on that rival. You start with one, earn one for every third
   patch you wake and whenever you're slapped, and can hold two.
+  The reply to your jab forecasts where it would pull the hand if no rival acts.
   First to the hip wins. A dead heat goes to the most hits, and then to whoever
   woke the most patches, which is the (number) after each name.
   """

@@ -47,3 +47,4 @@ expect follow(heel, [:down])?.name() == "little toe"
 expect follow(heel, [:down, :down]) is none
 
 expect help.contains("jab Mina (j mi)") and help.contains("bulletin says \"Slap in 2\"")
+expect help.contains("your jab forecasts where it would pull the hand")

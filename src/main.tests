@@ -391,7 +391,8 @@ test "players who jab at once hear nothing of it until the beat ends, and each s
 
     map = send(names[ann], "map\n")
     replies = simulate(only: [], () => tasks.map([bo, cy], player => send(names[player], "j\n")))
-    expect replies.all(reply => reply == "> Jabbing {names[ann]}.\n")
+    jabbing = "> Jabbing {names[ann]}. That would pull the hand to instep.\n"
+    expect replies.all(reply => reply == jabbing)
     expect send(names[ann], "map\n") == map
     jabbed = play_beat(names, ["", "", "", ""])[ann]
     for player in [bo, cy] { expect jabbed.contains("{names[player]} jabs {names[ann]}.") }
@@ -400,5 +401,45 @@ test "players who jab at once hear nothing of it until the beat ends, and each s
     slapped = play_beat(names, ["", "", "", ""])
     expect slapped[ann].contains("{names[ann]} drops to the heel. Hit for ")
     for player in [bo, cy] { expect slapped[player].contains("You (0, 1 hit)") }
+  })
+}
+
+test "each accepted jab is answered with where it would pull the hand" {
+  with_server(() => {
+    names = start_race_of_four()
+    [bo, ann, cy, di] = names else panic("four are racing")
+    at_ann = "> Jabbing {ann}. That would pull the hand to front of ankle.\n"
+    at_cy = "> Jabbing {cy}. That would pull the hand to"
+    expect send(bo, "jab {ann}\n") == "{ann} is in the toes, out of reach.\n"
+    _ = play_beat(names, ["p r u", "p u u", "p u", ""])
+    _ = play_beat(names, ["", "u", "u", ""])
+    expect play_beat(names, ["", "u", "", ""])[0].contains("\nHAND RAISED over instep!\n")
+
+    // While the hand is raised, the forecast is for the next slap.
+    expect send(bo, "j\n") == at_ann
+    fourth = play_beat(names, ["", "", "", ""])[0]
+    expect fourth.contains("-- beat 4 --\nSLAP on instep!")
+    expect fourth.contains("\nHand drifting toward front of ankle. {ann} is at front of ankle.\n")
+
+    expect send(di, "j {ann}\n") == at_ann
+    expect send(di, "j {cy}\n") == "{at_cy} outside of ankle.\n"
+    expect send(di, "p u\nj {cy}\n") == "> Prickling heel.\n{at_cy} edge of foot.\n"
+    stops_there = each(true, false)
+    if stops_there {
+      expect play_beat(names, ["", "", "", ""])[0]
+        .contains("\nHand drifting toward edge of foot. {cy} is at edge of foot.\n")
+      return
+    }
+
+    expect send(di, "stay\nj {cy}\n") == "> Staying put.\n{at_cy} outside of ankle.\n"
+    expect play_beat(names, ["", "", "", ""])[0]
+      .contains("-- beat 5 --\n{di} jabs {cy}.\nHand drifting toward outside of ankle.\n")
+
+    expect send(bo, "j\n") == "No jab left. Wake more flesh.\n"
+    _ = play_beat(names, ["", "", "", ""])
+
+    expect send(cy, "j\n") == at_ann
+    expect play_beat(names, ["", "", "", ""])[0]
+      .contains("\nHAND RAISED over front of ankle! {ann} is at front of ankle.\n")
   })
 }

@@ -392,8 +392,10 @@ fn Party.jab(edit self, name: Str, typed: Text?) -> Text {
     fail Refusal { message: "{victim.name} is in the toes, out of reach." }
   }
 
+  // This goes by where the victim stands, since where the jab will strike would show their order.
+  forecast = race.forecast(victim.at, @plans.get(name)?.order)
   @jabs[name] = victim.name
-  "> Jabbing {victim.name}."
+  "> Jabbing {victim.name}. That would pull the hand to {forecast.name()}."
 }
 
 // A jab is taken just if the player has one in hand, and picks out a rival who is above the toes.

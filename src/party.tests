@@ -361,8 +361,9 @@ test "a jab goes alongside an order, in secret, and strikes where its victim ste
   var party = party_before_the_warning()
   _ = party.say("Ann", "u")
   map = party.say("Ann", "map")
+  jabbing = "> Jabbing Ann. That would pull the hand to instep."
   for line in each(["j", "p u"], ["p u", "j"]) {
-    expect party.say("Bo", line) == if line == "j" { "> Jabbing Ann." } else { "> Prickling arch." }
+    expect party.say("Bo", line) == if line == "j" { jabbing } else { "> Prickling arch." }
   }
 
   expect party.say("Ann", "map") == map
@@ -399,10 +400,11 @@ test "a bare jab picks the rival whom the bulletin lists first" {
   var party = wedding_party()
   _ = party.play_lines(["s", "p u", "p u", "s"])
   _ = party.play_lines(["s", "u", "u", "s"])
-  expect party.say("Bo", "j") == "> Jabbing Ann."
+  expect party.say("Bo", "j") == "> Jabbing Ann. That would pull the hand to instep."
   _ = party.play_lines(["s", "s", "p u", "s"])
-  expect party.outlook("Bo")[0].starts_with("Cy ") and party.say("Bo", "j") == "> Jabbing Cy."
-  expect party.say("Cy", "j") == "> Jabbing Ann."
+  expect party.outlook("Bo")[0].starts_with("Cy ")
+  expect party.say("Bo", "j") == "> Jabbing Cy. That would pull the hand to edge of foot."
+  expect party.say("Cy", "j") == "> Jabbing Ann. That would pull the hand to instep."
 }
 
 test "a jab is off, and isn't spent, if its victim leaves and someone takes their name" {
@@ -426,7 +428,8 @@ test "a jab at a computer tingle is off if it makes way" {
   var party = racing_party(["Mina", "Bo", "Cy"])
   bot = bots_in(party.current_race())[0].title
   while party.level_of(bot) == 0 { _ = party.end_beat() }
-  expect party.say("Mina", "j") == "> Jabbing {bot}."
+  place = party.place_of(bot).name()
+  expect party.say("Mina", "j") == "> Jabbing {bot}. That would pull the hand to {place}."
   _ = party.join("Di")
   expect party.jabs.is_empty()
   expect not party.end_beat().join("\n").contains(" jabs ")
@@ -554,4 +557,50 @@ fn audit_race(seed: Int) -> Int {
 
 test "over whole races, with comings and goings, jabs and hits match a slow account of them" {
   expect seeds.sum(seed => audit_race(seed)) >= seeds.size
+}
+
+// It's beat 5. Ann is at front of ankle, where Bo has jabbed her, and Cy is at edge of foot. So a
+// jab at Cy makes a tie, which one prickle can tip.
+fn party_in_the_balance() -> Party {
+  var party = wedding_party()
+  _ = party.play_lines(["p r u", "p u u", "p u", "s"])
+  _ = party.play_lines(["s", "u", "u", "s"])
+  _ = party.play_lines(["s", "u", "s", "s"])
+  _ = party.play_lines(["j", "s", "s", "s"])
+  party
+}
+
+test "a forecast counts the player's own prickle, just while that's their order" {
+  cases: List<(List<Text>, Text)> = [
+    (["j an"], "outside of ankle"),
+    (["p u"], "edge of foot"),
+    (["p cy"], "edge of foot"),
+    (["p u", "down"], "edge of foot"),
+    (["p u", "p u u"], "outside of ankle"),
+    (["p u", "left"], "outside of ankle"),
+    (["p u", "stay"], "outside of ankle"),
+  ]
+  for (lines, place) in cases {
+    var party = party_in_the_balance()
+    for line in lines { _ = party.say("Di", line) }
+    expect party.say("Di", "j cy") == "> Jabbing Cy. That would pull the hand to {place}."
+  }
+}
+
+test "a forecast shows nothing of the victim's move, or of a rival's prickle or jab" {
+  var party = party_in_the_balance()
+  (rival, line): (Str, Str) = each(("Cy", "l"), ("Bo", "p u"), ("Cy", "j an"))
+  _ = party.play_lines(["s", "p d", "p u", "s"])  // This opens the instep, and keeps the tie.
+  forecast = party.say("Di", "j cy")
+  expect forecast.ends_with(" outside of ankle.")
+  expect party.say(rival, line).starts_with("> ")
+  expect party.say("Di", "j cy") == forecast
+  expect not party.end_beat().join("\n").contains("outside of ankle")
+}
+
+test "a forecast may name a blocked patch" {
+  var party = party_in_the_balance()
+  _ = party.play_lines(["p u", "p u", "s", "s"])
+  _ = party.play_lines(["u", "p u l", "s", "s"])
+  expect party.say("Di", "j bo") == "> Jabbing Bo. That would pull the hand to inside of ankle."
 }

@@ -224,6 +224,14 @@ fn Race.after_order(self, tingle: Tingle, order: Order?, jabs: Map<Text, Text>) 
 // Where the hand would aim if these prickles were added to those so far.
 pub fn Race.drift(self, extra: [Patch] = []) -> Patch? { hand.aim(@prickles + extra, @last_side) }
 
+// Where the hand would aim if a jab at this patch, and the jabber's own order, were all that
+// happened in the coming beat.
+pub fn Race.forecast(self, struck: Patch, order: Order?) -> Patch {
+  var pulls = List.filled(prickles_per_jab, struck)
+  if order is some(:prickle(target)) { pulls.push(target) }
+  @drift(pulls) else panic("one jab is enough to aim at")
+}
+
 // How many more beats end before the hand takes aim. It's 1 if the coming beat is the last.
 pub fn Race.beats_to_warning(self) -> Int { @tempo - (@beats_played + 1) % @tempo }
 
