@@ -87,6 +87,8 @@ pub spec fn Party.differs_only_in_orders_from(self, other: Party) -> Bool {
   identical(self, Party { ..other, plans: @plans, jabs: @jabs })
 }
 
+pub fn Party.order_of(self, name: Str) -> Order? { @plans.get(name)?.order }
+
 pub fn Party.new(seed: Int) -> Party { Party { rng: random.new(seed) } }
 
 pub fn Party.is_name_free(self, name: Str) -> Bool {
@@ -378,7 +380,9 @@ spec fn Party.is_tugging_as_told(self, name: Str, reply: Str) -> Bool {
 fn Party.jab(edit self, name: Str, typed: Text?) -> Text {
   proved require @people.has(name)
   claim if old @phase is :racing(race) and allowed_victim(race, name, typed) is some(victim) {
-    succeeds and @has_noted_jab(old self, name, victim) and result == "> Jabbing {victim}."
+    succeeds
+      and @has_noted_jab(old self, name, victim.name)
+      and tells_of_jab(result, victim, race.forecast(victim.at, @order_of(name)))
   } else {
     fails and identical(self, old self)
   }
@@ -393,16 +397,20 @@ fn Party.jab(edit self, name: Str, typed: Text?) -> Text {
   }
 
   // This goes by where the victim stands, since where the jab will strike would show their order.
-  forecast = race.forecast(victim.at, @plans.get(name)?.order)
+  forecast = race.forecast(victim.at, @order_of(name))
   @jabs[name] = victim.name
   "> Jabbing {victim.name}. That would pull the hand to {forecast.name()}."
 }
 
 // A jab is taken just if the player has one in hand, and picks out a rival who is above the toes.
-spec fn allowed_victim(race: Race, name: Str, typed: Text?) -> Text? {
+spec fn allowed_victim(race: Race, name: Str, typed: Text?) -> Tingle? {
   victim = try pick_victim(race, name, typed)
   has_one = race.tingles.any(tingle => tingle.name == name and tingle.jabs >= 1)
-  if has_one and victim.at.level > 0 { victim.name } else { none }
+  if has_one and victim.at.level > 0 { victim } else { none }
+}
+
+spec fn tells_of_jab(reply: Str, victim: Tingle, forecast: Patch) -> Bool {
+  reply == "> Jabbing {victim.name}. That would pull the hand to {forecast.name()}."
 }
 
 // Nothing has changed since `was` but this player's jab, which is now at this victim.
@@ -456,8 +464,11 @@ pub fn Party.answer(edit self, name: Str, typed: Command?) -> Text fails nothing
         if command.follow(from, route) is some(target) and race.can_prickle(from, target) =>
           order == :prickle(target) and result == "> Prickling {target.name()}."
       some(:tug(_)) if not identical(self, old self) => @is_tugging_as_told(name, result)
-      some(:jab(whom)) if allowed_victim(race, name, whom) is some(victim) =>
-        @has_noted_jab(old self, name, victim) and result == "> Jabbing {victim}."
+      some(:jab(whom)) if allowed_victim(race, name, whom) is some(victim) => @has_noted_jab(
+        old self,
+        name,
+        victim.name,
+      ) and tells_of_jab(result, victim, race.forecast(victim.at, order))
       some(:stay) => order is none and not @jabs.has(name)
       else => identical(self, old self)
     }

@@ -8,6 +8,7 @@ import ./command { Command }
 import ./count
 import ./outbox { Outbox }
 import ./party { Party }
+import ./race { Order }
 
 const output_added = tasks.Notify.new()
 
@@ -78,6 +79,11 @@ pub fn Room.obey(edit self, edit tx: Tx, name: Str, typed: Command?) {
   require @outboxes.has(name)
   claim never panics
   claim @party.differs_only_in_orders_from((old self).party)
+  claim @party.order_of(name) == order_after(old @party, name, typed)
+  claim every other: Text {
+    other == name or @party.order_of(other) == (old @party).order_of(other)
+  }
+
   claim every other: Text {
     other == name or identical(@outboxes.get(other), (old self).outboxes.get(other))
   }
