@@ -62,6 +62,8 @@ pub fn jab_news(race: Race, jabs: Map<Text, Text>) -> List<Text> {
 pub fn hand_line(race: Race) -> Text {
   claim if race.warning is some(patch) {
     result.starts_with("HAND RAISED over {patch.name()}!")
+  } else if race.drift() is some(patch) {
+    result.starts_with("Hand drifting toward {patch.name()}.")
   } else {
     result.starts_with("Hand ")
   }

@@ -575,6 +575,14 @@ pub fn Party.end_beat(edit self) -> List<Text> {
   comings_and_goings + news
 }
 
+// No other person has an order or a jab for the coming beat, and nor will any computer tingle.
+spec fn Party.has_idle_rivals(self, race: Race, name: Str) -> Bool {
+  bots = choices_of_bots(race, @rng)
+  bots.plans.is_empty()
+    and bots.jabs.is_empty()
+    and every other: Text { other == name or not (@plans.has(other) or @jabs.has(other)) }
+}
+
 // In the beat from `earlier` to `race`, the tingle at this index did as it was ordered.
 spec fn has_obeyed(race: Race, earlier: Race, index: Int, order: Order?) -> Bool {
   tingle = earlier.tingles.get(index) else return false
@@ -638,8 +646,19 @@ fn Party.start_race(edit self) -> List<Text> {
 }
 
 fn Party.play_beat(edit self) -> List<Text> {
+  spec was = old self
   proved require @phase is :racing(_)
   claim every Race.play_beat(played, _, _) returned slap { tells_of(result, played, slap) }
+
+  // If no rival acts, the hand ends up where a jab's forecast puts it.
+  claim every Race.play_beat(played, _, _) returned _ {
+    was.phase is :racing(current) and every name, victim in was.jabs {
+      if was.has_idle_rivals(current, name) {
+        (played.warning else played.drift())
+          == current.forecast(current.entrant(victim).at, was.order_of(name))
+      }
+    }
+  }
 
   :racing(race) = edit @phase else panic("no race is on")
   bots = choices_of_bots(race, @rng)
@@ -647,7 +666,16 @@ fn Party.play_beat(edit self) -> List<Text> {
   plans = merge(replace(edit @plans, Map()), bots.plans)
   jabs = merge(replace(edit @jabs, Map()), bots.jabs)
   gossip = bulletin.gossip(race, plans) + bulletin.jab_news(race, jabs)
-  slap = race.play_beat(orders_in(plans), jabs)
+  orders = orders_in(plans)
+  prove every name, victim in was.jabs {
+    if was.has_idle_rivals(race, name) {
+      race.acts_alone(race.entrant(name), orders, jabs)
+        and race.jabbed_by(race.entrant(name), jabs) == race.entrant(victim)
+        and orders.get(name) == was.order_of(name)
+    }
+  }
+
+  slap = race.play_beat(orders, jabs)
 
   var lines: List<Text> = ["", "-- beat {race.beats_played} --"]
   if slap is some(landed) { lines.push(bulletin.slap_line(landed)) }

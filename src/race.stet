@@ -227,9 +227,15 @@ pub fn Race.drift(self, extra: [Patch] = []) -> Patch? { hand.aim(@prickles + ex
 // Where the hand would aim if a jab at this patch, and the jabber's own order, were all that
 // happened in the coming beat.
 pub fn Race.forecast(self, struck: Patch, order: Order?) -> Patch {
+  claim result == hand.aim(@prickles + List.filled(10, struck) + prickles_in(order), @last_side)
+
   var pulls = List.filled(prickles_per_jab, struck)
   if order is some(:prickle(target)) { pulls.push(target) }
   @drift(pulls) else panic("one jab is enough to aim at")
+}
+
+spec fn prickles_in(order: Order?) -> [Patch] {
+  if order is some(:prickle(target)) { [target] } else { [] }
 }
 
 // How many more beats end before the hand takes aim. It's 1 if the coming beat is the last.
@@ -333,6 +339,22 @@ pub fn Race.play_beat(edit self, orders: Map<Text, Order>, jabs: Map<Text, Text>
   claim @last_side == (@warning?.side else before.last_side)
   claim @obstacles == before.obstacles
 
+  // If a jabber is the only tingle to act, the hand ends up where the forecast said.
+  claim every jabber in before.tingles {
+    if before.acts_alone(jabber, orders, jabs) and before.jabbed_by(jabber, jabs) is some(victim) {
+      (@warning else @drift()) == before.forecast(victim.at, orders.get(jabber.name))
+    }
+  }
+
+  prove every i, jabber in before.tingles {
+    if before.acts_alone(jabber, orders, jabs) and before.jabbed_by(jabber, jabs) is some(victim) {
+      strikes_of(before, orders, jabs) == List.filled(10, victim.at)
+        and fresh == prickles_in(orders.get(jabber.name))
+    }
+  } by {
+    pulls_alone(before, i, orders, jabs)
+  }
+
   is_time_to_aim = @beats_to_warning() == 1
   @pull_hand(orders, jabs)
   @carry_out(orders, jabs)
@@ -341,6 +363,50 @@ pub fn Race.play_beat(edit self, orders: Map<Text, Order>, jabs: Map<Text, Text>
   slap = @land_slap()
   if is_time_to_aim { @take_aim() }
   slap
+}
+
+// No other tingle has an order or a jab, and any prickle of this one's can be made.
+pub spec fn Race.acts_alone(
+  self,
+  tingle: Tingle,
+  orders: Map<Text, Order>,
+  jabs: Map<Text, Text>,
+) -> Bool {
+  (if orders.get(tingle.name) is some(:prickle(target)) { @can_prickle(tingle.at, target) })
+    and every rival in @tingles {
+      rival.name == tingle.name
+        or (orders.get(rival.name) is none and @jabbed_by(rival, jabs) is none)
+    }
+}
+
+proof fn pulls_alone(race: Race, index: Int, orders: Map<Text, Order>, jabs: Map<Text, Text>) {
+  require 0 <= index < race.tingles.size
+
+  spec jabber = race.tingles[index]
+  claim if race.acts_alone(jabber, orders, jabs) and race.jabbed_by(jabber, jabs) is some(victim) {
+    strikes_of(race, orders, jabs) == List.filled(10, victim.at)
+      and race.tingles.filter_map(
+        tingle => prickle_of(race.obstacles, tingle.at, orders.get(tingle.name))
+      ) == prickles_in(orders.get(jabber.name))
+  }
+
+  if race.acts_alone(jabber, orders, jabs) {
+    only_one_gives(race.tingles, index, tingle => strike_of(race, tingle, orders, jabs))
+    only_one_gives(
+      race.tingles,
+      index,
+      tingle => prickle_of(race.obstacles, tingle.at, orders.get(tingle.name)),
+    )
+  }
+}
+
+proof fn only_one_gives(tingles: [Tingle], index: Int, pull: fn(Tingle) -> Patch?) {
+  require 0 <= index < tingles.size
+  require every i, tingle in tingles { i == index or pull(tingle) is none }
+  claim match pull(tingles[index]) {
+    some(patch) => tingles.filter_map(pull) == [patch]
+    none => tingles.filter_map(pull).is_empty()
+  }
 }
 
 // Adds the beat's jabs to what pulls the hand. This goes by where the tingles were, so it has to
