@@ -604,3 +604,42 @@ test "a forecast may name a blocked patch" {
   _ = party.play_lines(["u", "p u l", "s", "s"])
   expect party.say("Di", "j bo") == "> Jabbing Bo. That would pull the hand to inside of ankle."
 }
+
+// Plays a race at random. Before each beat, each player tries a jab in a copy of the party, where
+// no rival acts. Returns how many forecasts were checked.
+fn audit_forecasts(seed: Int) -> Int {
+  var party = wedding_party(), rng = random.new(seed), checked = 0
+  names = copy party.people
+  lines: List<Text> = ["u", "u", "l", "r", "p u", "p u", "p l u", "p ann", "j", "j cy", "s"]
+  for _ in 0..24 {
+    for name in names {
+      var alone = copy party
+      for _ in 0..3 { _ = alone.say(name, lines[rng.below(lines.size)]) }
+      var curious = copy alone
+      jab = "j {names[rng.below(4)]}"
+      place = alone.say(name, jab).cut_text("pull the hand to ").1?.cut('.').0 else continue
+
+      for rival in names { _ = curious.say(name, "j {rival}") }
+      _ = curious.say(name, jab)
+      news = alone.end_beat().join("\n")
+      expect curious.end_beat().join("\n") == news and curious.phase == alone.phase
+      if alone.phase is not :racing(_) { continue }
+
+      expect news.contains("HAND RAISED over {place}!")
+        or news.contains("Hand drifting toward {place}.")
+      checked += 1
+    }
+
+    for _ in 0..8 {
+      _ = party.say(names[rng.below(4)], lines[rng.below(lines.size)])
+    }
+
+    _ = party.end_beat()
+  }
+
+  checked
+}
+
+test "a forecast comes true if no rival acts, and asking for more of them changes nothing" {
+  expect seeds.sum(seed => audit_forecasts(seed)) >= 10 * seeds.size
+}
