@@ -86,10 +86,14 @@ For any players, whatever they type and however they come and go:
   `stay` takes back both. Each player's last accepted jab is made at the next beat, and never again,
   unless either tingle leaves first. If one leaves later, the jab still pulls the hand, but can't
   score, even for a namesake. Nobody else's jab is affected.
+- **Forecasts.** The reply to an accepted jab names the hand's average of the earlier beats'
+  prickles and jabs, the player's own prickle so far, and ten prickles where the victim stands now.
+  If that jab and order stand and no rival acts or leaves, the bulletin has the hand on that patch,
+  unless the race ends. Until the beat ends, jabbing changes nothing but whom that player will jab.
 - **Secrecy.** Until a beat ends, nothing that's put in a player's outbox depends on anyone else's
-  order or jab, whether it's a reply, a refusal, a map or a welcome. Nor does what a computer tingle
-  chooses. The proof is in src/secrecy.stet, and the compiler refuses any way to the game that isn't
-  listed in src/main.stet. It says nothing about how long a reply takes.
+  order or jab, whether it's a reply, a forecast, a refusal, a map or a welcome. Nor does what a
+  computer tingle chooses. The proof is in src/secrecy.stet, and the compiler refuses any way to the
+  game that isn't listed in src/main.stet. It says nothing about how long a reply takes.
 - **The field.** Everyone who has joined is in the race once. Computer tingles bring it up to four,
   and no further. Each tingle starts in the toes, with one jab and no hits. Only a computer tingle
   that's lowest on the leg makes way. Otherwise, joining or leaving changes nothing about the
