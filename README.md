@@ -56,8 +56,8 @@ has its own tempo of slaps and its own obstacles. NOTES.md has the finer rules.
 
 ## What's proved
 For one beat of any race, whatever the orders:
-- A tingle ends where its own order takes it, going by the flesh as it was before the beat: one step
-  onto woken flesh, or nowhere. If that's the patch that was warned of, it ends at the heel instead.
+- A tingle moves one step if it asked to and that flesh was awake before the beat. Otherwise it stays
+  put. If that leaves it on the patch that was warned of, it drops to the heel.
   So neither the others' orders nor the order of their arrival can change where it ends.
 - Nobody climbs more than one level, and nobody loses height without a warning.
 - The slap lands on the patch that the beat before warned of, and there's no slap otherwise. That
@@ -65,31 +65,33 @@ For one beat of any race, whatever the orders:
   does. Its victims are just those who were under it.
 - The hand takes aim on the occasion's tempo, at the average of every prickle since it last did. A
   jab counts as ten, on the patch where its victim's own order takes them. The hand never aims above
-  them all, below them all, or at the toes. A half level rounds up, and a tie between sides goes to
-  the first to the right of where it last aimed.
-- A tingle's count of patches goes up by one just if the patch that it prickled was numb before the
+  the highest prickle, below the lowest, or at the toes. A half level rounds up, and a tie between
+  sides goes to the first to the right of where it last aimed.
+- A tingle's count of patches goes up by one if the patch that it prickled was numb before the
   beat and is awake after it. Otherwise the count stays the same.
-- A jab is spent just if it pulls the hand, and only by a tingle that has one. After that, a tingle
-  earns one if its count has reached a multiple of three, and one if it's slapped. It keeps two at
-  most.
-- A slap gives a tingle one hit for each victim that it jabbed, if that jab was among those that the
-  slap was aimed by. Nothing else changes its hits.
+- A jab is spent exactly when it pulls the hand, and only by a tingle that has one. After that, a
+  tingle earns one for every third patch that it wakes, and one if it's slapped. It keeps two at most.
+- A tingle scores a hit when a slap that its jab pulled lands on the rival it jabbed, once for each
+  such rival. Nothing else changes its hits.
 - The winners are those at the hip with the most hits, and then the most flesh woken. There's one as
   soon as anyone is there.
 
-For any players, whatever they type and however they come and go:
-- **Orders.** A move or a prickle in a direction is accepted just if it can be carried out, and the
-  reply names the patch, as it does for a prickle at a rival. A refusal changes nothing. Each
-  player's last accepted order is carried out at the next beat, and never again.
-- **Jabs.** During a race, a jab is accepted just if the player has one, and the rival that it picks
-  is above the toes. The reply names that rival. A jab and an order never replace each other, and
-  `stay` takes back both. Each player's last accepted jab is made at the next beat, and never again,
-  unless either tingle leaves first. If one leaves later, the jab still pulls the hand, but can't
-  score, even for a namesake. Nobody else's jab is affected.
+Each player has an outbox, which holds the lines that are waiting to be sent to them. For any
+players, whatever they type and however they come and go:
+- **Orders.** A move, or a prickle in a direction, is accepted exactly when it can be carried out.
+  The reply to any accepted move or prickle names its patch. A refusal changes nothing. Each player's
+  last accepted order is carried out when the beat ends, and never again.
+- **Jabs.** During a race, once the rival that a player means has been found, the jab is accepted
+  exactly when the player has one and that rival is above the toes. The reply names the rival. A jab
+  and an order never replace each other, and `stay` takes back both. Each player's last accepted jab
+  is made once, when the beat ends, unless either tingle leaves first. If one leaves later, the jab
+  still pulls the hand, but can't score, even if someone takes the leaver's name. Nobody else's jab
+  is affected.
 - **Forecasts.** The reply to an accepted jab names the hand's average of the earlier beats'
   prickles and jabs, the player's own prickle so far, and ten prickles where the victim stands now.
-  If that jab and order stand and no rival acts or leaves, the bulletin has the hand on that patch,
-  unless the race ends. Until the beat ends, jabbing changes nothing but whom that player will jab.
+  The next bulletin has the hand on that patch if the player keeps that jab and order, the race goes
+  on, and no rival acts or leaves, not even a computer tingle. Until the beat ends, jabbing changes
+  nothing but whom that player will jab.
 - **Secrecy.** Until a beat ends, nothing that's put in a player's outbox depends on anyone else's
   order or jab, whether it's a reply, a forecast, a refusal, a map or a welcome. Nor does what a
   computer tingle chooses. The proof is in src/secrecy.stet, and the compiler refuses any way to the
@@ -106,8 +108,9 @@ For any players, whatever they type and however they come and go:
   the race ends on that beat. The bulletin goes in the outbox of everyone who isn't being dropped,
   and someone who joins while the hand is raised has the warning in their welcome.
 - **Slow readers.** An outbox never holds more than 64 KB and a goodbye.
-- **Crashes.** Working out a beat and filling the outboxes can't panic, unless a count of beats,
-  patches, hits or races reaches 2^56. Nor can parsing a line, or answering a player who has joined.
+- **Crashes.** Working out a beat and putting its bulletin in the outboxes can't crash, unless a
+  count of beats, patches, hits or races reaches 2^56. Nor can parsing or answering a line from a
+  player who has joined.
 
 For any connection:
 - It joins only under a name that it has just typed: 1 to 12 letters or digits, and not `help` or
@@ -121,8 +124,9 @@ assume that memory doesn't run out.
   who quits, hangs up, idles or falls behind is dropped, and nobody else is.
 - Which words mean which order, which other names are refused, and that the rest are welcomed.
 - The answers to `help`, `?` and `quit` at the name prompt.
-- Which rival and which patch `prickle NAME` picks, and that toes are handed out at random.
-- Which rival a jab picks, and which reason a refused one is given.
+- Finding the rival that a jab or `prickle NAME` means, and which patch `prickle NAME` picks.
+- What a player is told when an order or a jab is refused.
+- That toes are handed out at random.
 - That a bulletin tells of jabs, and how it shows hits and the jabs in hand.
 - The rest of the bulletins' words, the names of patches, the announcement of each occasion and the
   map, and the lines that tell each player where they and their rivals are.
