@@ -89,6 +89,11 @@ pub spec fn Party.differs_only_in_orders_from(self, other: Party) -> Bool {
 
 pub fn Party.order_of(self, name: Str) -> Order? { @plans.get(name)?.order }
 
+// Where the victim of this player's jab for the coming beat stands now, or none if there's no jab.
+fn Party.jabbed_patch(self, race: Race, name: Str) -> Patch? {
+  race.tingles.first_where(rival => @jabs.get(name) == rival.name)?.at
+}
+
 pub fn Party.new(seed: Int) -> Party { Party { rng: random.new(seed) } }
 
 pub fn Party.is_name_free(self, name: Str) -> Bool {
@@ -397,7 +402,7 @@ fn Party.jab(edit self, name: Str, typed: Text?) -> Text {
   }
 
   // This goes by where the victim stands, since where the jab will strike would show their order.
-  forecast = race.forecast(victim.at, @order_of(name))
+  forecast = race.forecast(victim.at, @order_of(name)) else panic("one jab is enough to aim at")
   @jabs[name] = victim.name
   "> Jabbing {victim.name}. That would pull the hand to {forecast.name()}."
 }
@@ -409,8 +414,9 @@ spec fn allowed_victim(race: Race, name: Str, typed: Text?) -> Tingle? {
   if has_one and victim.at.level > 0 { victim } else { none }
 }
 
-spec fn tells_of_jab(reply: Str, victim: Tingle, forecast: Patch) -> Bool {
-  reply == "> Jabbing {victim.name}. That would pull the hand to {forecast.name()}."
+spec fn tells_of_jab(reply: Str, victim: Tingle, forecast: Patch?) -> Bool {
+  forecast is some(patch)
+    and reply == "> Jabbing {victim.name}. That would pull the hand to {patch.name()}."
 }
 
 // Nothing has changed since `was` but this player's jab, which is now at this victim.
@@ -650,12 +656,12 @@ fn Party.play_beat(edit self) -> List<Text> {
   proved require @phase is :racing(_)
   claim every Race.play_beat(played, _, _) returned slap { tells_of(result, played, slap) }
 
-  // If no rival acts, the hand ends up where a jab's forecast puts it.
+  // If no rival acts, the hand ends up where the forecast for a player's order and jab puts it.
   claim every Race.play_beat(played, _, _) returned _ {
-    was.phase is :racing(current) and every name, victim in was.jabs {
+    was.phase is :racing(current) and every name in was.people {
       if was.has_idle_rivals(current, name) {
         (played.warning else played.drift())
-          == current.forecast(current.entrant(victim).at, was.order_of(name))
+          == current.forecast(was.jabbed_patch(current, name), was.order_of(name))
       }
     }
   }
@@ -667,10 +673,10 @@ fn Party.play_beat(edit self) -> List<Text> {
   jabs = merge(replace(edit @jabs, Map()), bots.jabs)
   gossip = bulletin.gossip(race, plans) + bulletin.jab_news(race, jabs)
   orders = orders_in(plans)
-  prove every name, victim in was.jabs {
+  prove every name in was.people {
     if was.has_idle_rivals(race, name) {
       race.acts_alone(race.entrant(name), orders, jabs)
-        and race.jabbed_by(race.entrant(name), jabs) == race.entrant(victim)
+        and race.jabbed_by(race.entrant(name), jabs)?.at == was.jabbed_patch(race, name)
         and orders.get(name) == was.order_of(name)
     }
   }

@@ -224,14 +224,23 @@ fn Race.after_order(self, tingle: Tingle, order: Order?, jabs: Map<Text, Text>) 
 // Where the hand would aim if these prickles were added to those so far.
 pub fn Race.drift(self, extra: [Patch] = []) -> Patch? { hand.aim(@prickles + extra, @last_side) }
 
-// Where the hand would aim if a jab at this patch, and the jabber's own order, were all that
-// happened in the coming beat.
-pub fn Race.forecast(self, struck: Patch, order: Order?) -> Patch {
-  claim result == hand.aim(@prickles + List.filled(10, struck) + prickles_in(order), @last_side)
+// Where the hand would aim if one tingle's order, and any jab of theirs at `struck`, were all that
+// happened in the coming beat. Returns none if nothing would be pulling it.
+pub fn Race.forecast(self, struck: Patch?, order: Order?) -> Patch? {
+  claim result == hand.aim(@prickles + prickles_for(struck) + prickles_in(order), @last_side)
 
-  var pulls = List.filled(prickles_per_jab, struck)
+  var pulls = if struck is some(patch) {
+    List.filled(prickles_per_jab, patch)
+  } else {
+    List<Patch>()
+  }
+
   if order is some(:prickle(target)) { pulls.push(target) }
-  @drift(pulls) else panic("one jab is enough to aim at")
+  @drift(pulls)
+}
+
+spec fn prickles_for(struck: Patch?) -> [Patch] {
+  if struck is some(patch) { List.filled(10, patch) } else { [] }
 }
 
 spec fn prickles_in(order: Order?) -> [Patch] {
@@ -339,17 +348,18 @@ pub fn Race.play_beat(edit self, orders: Map<Text, Order>, jabs: Map<Text, Text>
   claim @last_side == (@warning?.side else before.last_side)
   claim @obstacles == before.obstacles
 
-  // If a jabber is the only tingle to act, the hand ends up where the forecast said.
-  claim every jabber in before.tingles {
-    if before.acts_alone(jabber, orders, jabs) and before.jabbed_by(jabber, jabs) is some(victim) {
-      (@warning else @drift()) == before.forecast(victim.at, orders.get(jabber.name))
+  // If no tingle acts but one, the hand ends up where that one's forecast said.
+  claim every actor in before.tingles {
+    if before.acts_alone(actor, orders, jabs) {
+      (@warning else @drift())
+        == before.forecast(before.jabbed_by(actor, jabs)?.at, orders.get(actor.name))
     }
   }
 
-  prove every i, jabber in before.tingles {
-    if before.acts_alone(jabber, orders, jabs) and before.jabbed_by(jabber, jabs) is some(victim) {
-      strikes_of(before, orders, jabs) == List.filled(10, victim.at)
-        and fresh == prickles_in(orders.get(jabber.name))
+  prove every i, actor in before.tingles {
+    if before.acts_alone(actor, orders, jabs) {
+      strikes_of(before, orders, jabs) == prickles_for(before.jabbed_by(actor, jabs)?.at)
+        and fresh == prickles_in(orders.get(actor.name))
     }
   } by {
     pulls_alone(before, i, orders, jabs)
@@ -382,15 +392,15 @@ pub spec fn Race.acts_alone(
 proof fn pulls_alone(race: Race, index: Int, orders: Map<Text, Order>, jabs: Map<Text, Text>) {
   require 0 <= index < race.tingles.size
 
-  spec jabber = race.tingles[index]
-  claim if race.acts_alone(jabber, orders, jabs) and race.jabbed_by(jabber, jabs) is some(victim) {
-    strikes_of(race, orders, jabs) == List.filled(10, victim.at)
+  spec actor = race.tingles[index]
+  claim if race.acts_alone(actor, orders, jabs) {
+    strikes_of(race, orders, jabs) == prickles_for(race.jabbed_by(actor, jabs)?.at)
       and race.tingles.filter_map(
         tingle => prickle_of(race.obstacles, tingle.at, orders.get(tingle.name))
-      ) == prickles_in(orders.get(jabber.name))
+      ) == prickles_in(orders.get(actor.name))
   }
 
-  if race.acts_alone(jabber, orders, jabs) {
+  if race.acts_alone(actor, orders, jabs) {
     only_one_gives(race.tingles, index, tingle => strike_of(race, tingle, orders, jabs))
     only_one_gives(
       race.tingles,
