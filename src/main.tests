@@ -443,3 +443,41 @@ test "each accepted jab is answered with where it would pull the hand" {
       .contains("\nHAND RAISED over front of ankle! {ann} is at front of ankle.\n")
   })
 }
+
+// Plays six beats, after which Ann has stepped up to front of ankle, and Di's jab is still pulling
+// the hand toward the instep. Returns the names from the big toe to the little one.
+fn race_with_ann_a_step_ahead_of_the_hand() -> List<Text> {
+  names = start_race_of_four()
+  _ = play_beat(names, ["p r u", "p u u", "", "p u"])
+  _ = play_beat(names, ["", "u", "", "p u"])
+  _ = play_beat(names, ["", "", "", "p u"])
+  _ = play_beat(names, ["", "", "", ""])
+  _ = play_beat(names, ["", "", "", "j {names[1]}"])
+  _ = play_beat(names, ["", "u", "", ""])
+  names
+}
+
+// Plays a beat in which nobody types anything more, and returns the first player's bulletin.
+fn next_bulletin(names: [Text]) -> Text { play_beat(names, ["", "", "", ""])[0] }
+
+test "a prickle at a rival counts the player's own jab" {
+  with_server(() => {
+    names = race_with_ann_a_step_ahead_of_the_hand()
+    [_, ann, cy, di] = names else panic("four are racing")
+    expect send(cy, "j {ann}\n").ends_with(" That would pull the hand to front of ankle.\n")
+    expect send(cy, "p {ann}\n") == "> Prickling outside of ankle, to drag the hand toward {ann}.\n"
+    expect next_bulletin(names)
+      .contains("\nHAND RAISED over front of ankle! {ann} is at front of ankle.\n")
+    expect next_bulletin(names).contains(" {ann} drops to the heel. Hit for {cy} and {di}.\n")
+  })
+}
+
+test "a prickle at a rival doesn't count a jab that was taken back" {
+  with_server(() => {
+    names = race_with_ann_a_step_ahead_of_the_hand()
+    [_, ann, cy, _] = names else panic("four are racing")
+    _ = send(cy, "j {ann}\nstay\n")
+    expect send(cy, "p {ann}\n") == "> Prickling instep, to drag the hand toward {ann}.\n"
+    expect next_bulletin(names).contains("\nHAND RAISED over instep!\n")
+  })
+}
