@@ -367,6 +367,20 @@ fn Party.tug(edit self, name: Str, typed: Str) -> Text {
     identical(self, old self)
   }
 
+  // No other prickle would bring the hand nearer to the rival. This goes by the forecast, which
+  // `play_beat` shows to come true if no rival acts.
+  claim if succeeds
+      and old @phase is :racing(race)
+      and find_rival(race, name, typed) is some(rival) {
+    struck = (old self).jabbed_patch(race, name)
+    hand = race.forecast(struck, @order_of(name))
+    every patch: Patch {
+      if race.can_prickle(race.entrant(name).at, patch) {
+        not is_nearer(race.forecast(struck, :prickle(patch)), hand, rival.at)
+      }
+    }
+  }
+
   race = @current_race()
   victim = find_rival(race, name, typed)
     else fail Refusal { message: "Prickle where? Give a direction, or one rival's name." }
@@ -374,6 +388,11 @@ fn Party.tug(edit self, name: Str, typed: Str) -> Text {
   reply = "> Prickling {target.name()}, to drag the hand toward {victim.name}."
   @plans[name] = Plan { order: :prickle(target), victim: victim.name }
   reply
+}
+
+// A hand that's at rest is neither nearer nor further than another.
+spec fn is_nearer(hand: Patch?, other: Patch?, rival: Patch) -> Bool {
+  hand is some(here) and other is some(there) and here.steps_to(rival) < there.steps_to(rival)
 }
 
 spec fn Party.is_tugging_as_told(self, name: Str, reply: Str) -> Bool {

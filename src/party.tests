@@ -643,3 +643,56 @@ fn audit_forecasts(seed: Int) -> Int {
 test "a forecast comes true if no rival acts, and asking for more of them changes nothing" {
   expect seeds.sum(seed => audit_forecasts(seed)) >= 10 * seeds.size
 }
+
+// Plays the beat in a copy of the party, and returns how many steps that leaves the hand from this
+// patch. Returns none if the hand is at rest, or the race is over.
+fn Party.miss_after_beat(self, patch: Patch) -> Int? {
+  var party = copy self
+  _ = party.end_beat()
+  :racing(race) = party.phase else return none
+  (try (race.warning else race.drift())).steps_to(patch)
+}
+
+// Between them, these prickle every patch within two steps.
+const every_prickle: List<Text> = [
+  "p here", "p u", "p d", "p l", "p r", "p u u", "p d d", "p l l", "p u l", "p u r", "p d l",
+  "p d r",
+]
+
+// Plays a race at random. Before each beat, one player types a few lines in a copy of the party,
+// where no rival acts, and ends by prickling at a rival. Returns how many of those were checked.
+fn audit_tugs(seed: Int) -> Int {
+  var party = wedding_party(), rng = random.new(seed), checked = 0
+  names = copy party.people
+  lines: List<Text> = ["u", "u", "l", "r", "p u", "p u", "p l u", "p ann", "j", "j cy", "j di", "s"]
+  for _ in 0..24 {
+    for _ in 0..8 {
+      _ = party.say(names[rng.below(4)], lines[rng.below(lines.size)])
+    }
+
+    _ = party.end_beat()
+    if party.phase is not :racing(_) { break }
+
+    [name, rival] = rng.sample(names, 2) else panic("four are racing")
+    stood = party.place_of(rival)
+    var skipped = copy party
+    for _ in 0..3 { _ = skipped.say(name, lines[rng.below(lines.size)]) }
+    var tugged = copy skipped
+    expect tugged.say(name, "p {rival}").ends_with(", to drag the hand toward {rival}.")
+    miss = tugged.miss_after_beat(stood) else panic("a prickle pulls the hand")
+
+    for line in every_prickle {
+      var other = copy skipped
+      if not other.say(name, line).starts_with("> ") { continue }
+      expect other.miss_after_beat(stood) is some(other_miss) and miss <= other_miss
+    }
+
+    checked += 1
+  }
+
+  checked
+}
+
+test "if no rival acts, nothing would have left the hand nearer than a prickle at a rival does" {
+  expect seeds.sum(seed => audit_tugs(seed)) >= 20 * seeds.size
+}
