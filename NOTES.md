@@ -1,10 +1,7 @@
 # Notes
 
 ## Open questions about the spec
-- Is it right that a jab's forecast goes by where the victim stands now? The ticket puts the jab "on
-  the patch that it strikes", but that's where the victim's order takes them, so the reply would give
-  their move away, against rules 2 and 14. Those rules were kept. The two patches differ only when
-  the victim has ordered a move in that beat, and the jab itself still strikes where they step.
+None.
 
 ## What must always hold
 1. I only ever move one step, onto woken flesh, and because I asked to. Only a slap moves me
@@ -28,7 +25,8 @@
 12. A jab is spent just when it pulls the hand. Nobody spends one that they don't have, or holds
     more than two.
 13. I score a hit just when a slap that my jab pulled lands on the rival I jabbed.
-14. Until the beat ends, nobody can learn of my jab, and jabbing tells me nothing of anyone's order.
+14. Until the beat ends, nobody can learn of my jab. No reply or refusal tells me anything of anyone
+    else's order or jab.
 15. If my jab is the last thing that I type in a beat, and no rival acts or leaves in that beat, its
     bulletin has the hand where my forecast said, unless the race ends.
 16. A forecast changes nothing in the race, however many I ask for.
@@ -63,6 +61,11 @@
   doesn't count, and nor does anything that a rival has typed in this beat.
 - While the hand is raised, a forecast is for the next slap. It may name a blocked patch, and isn't
   corrected afterwards. Jabbing again in the same beat gives a fresh one, and costs nothing more.
+- `prickle NAME` picks the patch within reach whose forecast is fewest steps from where that rival
+  stands. That counts the player's standing jab, whoever it's at, but not one that was replaced,
+  taken back or called off. A tie goes to the patch nearest the rival, and then to one that's awake.
+  The patch is picked as the order is typed, and a later jab doesn't change it. A computer tingle
+  doesn't count its jab.
 - `jab` alone picks the rival whom a bulletin would list first just then: the highest, and of those
   the one who woke the most. Hits don't affect that order.
 - Every tingle enters a race with one jab. It earns another whenever its count of woken patches

@@ -87,7 +87,10 @@ pub spec fn Party.differs_only_in_orders_from(self, other: Party) -> Bool {
   identical(self, Party { ..other, plans: @plans, jabs: @jabs })
 }
 
-pub fn Party.order_of(self, name: Str) -> Order? { @plans.get(name)?.order }
+fn Party.order_of(self, name: Str) -> Order? { @plans.get(name)?.order }
+
+// This player's order for the coming beat, and the victim of their jab.
+pub fn Party.choices_of(self, name: Str) -> (Order?, Text?) { (@order_of(name), @jabs.get(name)) }
 
 // Where the victim of this player's jab for the coming beat stands now, or none if there's no jab.
 fn Party.jabbed_patch(self, race: Race, name: Str) -> Patch? {
@@ -384,7 +387,7 @@ fn Party.tug(edit self, name: Str, typed: Str) -> Text {
   race = @current_race()
   victim = find_rival(race, name, typed)
     else fail Refusal { message: "Prickle where? Give a direction, or one rival's name." }
-  target = tug.best_prickle(race, race.entrant(name).at, victim.at)
+  target = tug.best_prickle(race, race.entrant(name).at, victim.at, @jabbed_patch(race, name))
   reply = "> Prickling {target.name()}, to drag the hand toward {victim.name}."
   @plans[name] = Plan { order: :prickle(target), victim: victim.name }
   reply

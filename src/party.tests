@@ -467,12 +467,12 @@ test "the computer tingles' jabs are played, and told of" {
   expect news.contains("Needles jabs ") and news.contains(" Hit for ")
 }
 
-test "a jab's reply shows nothing of its victim's order or jab" {
+test "the reply to a jab, or to a prickle at a rival, shows nothing of that rival's order or jab" {
   var told = party_before_the_warning()
   _ = told.play_lines(["s", "s", "u", "s"])
   var untold = copy told
   expect told.say("Ann", each("u", "r", "p", "j cy")).starts_with("> ")
-  for line in ["j", "j ann", "j cy", "map"] {
+  for line in ["p ann", "j", "p cy", "j ann", "j cy", "p ann", "map"] {
     expect told.say("Bo", line) == untold.say("Bo", line)
   }
 
@@ -695,4 +695,32 @@ fn audit_tugs(seed: Int) -> Int {
 
 test "if no rival acts, nothing would have left the hand nearer than a prickle at a rival does" {
   expect seeds.sum(seed => audit_tugs(seed)) >= 20 * seeds.size
+}
+
+test "a prickle at a rival counts the jab that's standing, whoever it's at" {
+  (lines, place): (List<Str>, Str) = each(
+    ([], "edge of foot"),
+    (["j cy"], "arch"),
+    (["j ann", "j cy"], "arch"),
+    (["j cy", "j ann"], "edge of foot"),
+    (["j cy", "stay"], "edge of foot"),
+  )
+  var party = party_in_the_balance()
+  for line in lines { _ = party.say("Di", line) }
+  expect party.say("Di", "p ann") == "> Prickling {place}, to drag the hand toward Ann."
+}
+
+test "a prickle at a rival doesn't count a jab that was called off" {
+  var party = party_in_the_balance()
+  _ = party.say("Di", "j cy")
+  party.leave("Cy")
+  _ = party.join("Cy")
+  expect party.say("Di", "p ann") == "> Prickling edge of foot, to drag the hand toward Ann."
+}
+
+test "a later jab doesn't change the patch that was picked" {
+  var party = party_in_the_balance()
+  _ = party.say("Di", "p ann")
+  _ = party.say("Di", "j cy")
+  expect party.end_beat().has("Hand drifting toward edge of foot. Cy is at edge of foot.")
 }

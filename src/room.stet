@@ -79,9 +79,9 @@ pub fn Room.obey(edit self, edit tx: Tx, name: Str, typed: Command?) {
   require @outboxes.has(name)
   claim never panics
   claim @party.differs_only_in_orders_from((old self).party)
-  claim @party.order_of(name) == order_after(old @party, name, typed)
+  claim @party.choices_of(name) == choices_after(old @party, name, typed)
   claim every other: Text {
-    other == name or @party.order_of(other) == (old @party).order_of(other)
+    other == name or @party.choices_of(other) == (old @party).choices_of(other)
   }
 
   claim every other: Text {

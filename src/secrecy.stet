@@ -3,11 +3,11 @@
 // which src/main.stet lists. Each acts in two rooms that look alike, and finds that they still do.
 part of room
 
-// The rooms may differ in the jabs and the other players' orders for the coming beat, and in what
-// other players have been told.
+// The rooms may differ in the other players' orders and jabs for the coming beat, and in what other
+// players have been told.
 spec fn look_alike(one: Room, other: Room, viewer: Str) -> Bool {
   one.party.differs_only_in_orders_from(other.party)
-    and one.party.order_of(viewer) == other.party.order_of(viewer)
+    and one.party.choices_of(viewer) == other.party.choices_of(viewer)
     and identical(one.outboxes.get(viewer), other.outboxes.get(viewer))
 }
 
@@ -21,22 +21,22 @@ fn reply_of(party: Party, name: Str, typed: Command?) -> Text {
   draft.answer(name, typed)
 }
 
-// The order that this line would leave its player with. A later forecast could show it.
-fn order_after(party: Party, name: Str, typed: Command?) -> Order? {
+// The order and the jab that this line would leave its player with. A later reply could show them.
+fn choices_after(party: Party, name: Str, typed: Command?) -> (Order?, Text?) {
   proved require party.people.has(name)
   claim never panics
   claim terminates
 
   var draft = copy party
   _ = draft.answer(name, typed)
-  draft.order_of(name)
+  draft.choices_of(name)
 }
 
 proof fn replies_show_no_order(one: Party, other: Party, name: Str, typed: Command?) {
   require one.differs_only_in_orders_from(other) and one.people.has(name)
-  require one.order_of(name) == other.order_of(name)
+  require one.choices_of(name) == other.choices_of(name)
   claim reply_of(one, name, typed) == reply_of(other, name, typed)
-  claim order_after(one, name, typed) == order_after(other, name, typed)
+  claim choices_after(one, name, typed) == choices_after(other, name, typed)
 }
 
 // The viewer types the same in both rooms, but a rival may type anything in each.
@@ -55,7 +55,7 @@ pub fn typing_shows_no_order(
 
   prove if typist == viewer and one.party.people.has(typist) {
     reply_of(one.party, typist, line) == reply_of(other.party, typist, line)
-      and order_after(one.party, typist, line) == order_after(other.party, typist, line)
+      and choices_after(one.party, typist, line) == choices_after(other.party, typist, line)
   } by {
     replies_show_no_order(one.party, other.party, typist, line)
   }

@@ -3,9 +3,16 @@ import ./leg { Patch }
 import ./race { Race }
 
 // The patch within reach that brings the hand nearest to `victim`, going by the prickles of earlier
-// beats. Other things being equal it's one that is awake already, so that it opens no path.
-pub fn best_prickle(race: Race, from: Patch, victim: Patch) -> Patch {
+// beats, and any jab at `struck`. Other things being equal it's one that is awake already, so that
+// it opens no path.
+pub fn best_prickle(race: Race, from: Patch, victim: Patch, struck: Patch? = none) -> Patch {
   claim race.can_prickle(from, result)
+  claim every patch: Patch {
+    if race.can_prickle(from, patch) {
+      miss(race, struck, result, victim) <= miss(race, struck, patch, victim)
+    }
+  }
+
   claim never panics
 
   // A level has one obstacle at most, so one of these two is clear.
@@ -16,11 +23,16 @@ pub fn best_prickle(race: Race, from: Patch, victim: Patch) -> Patch {
   leg.all_patches()
       .filter(patch => race.can_prickle(from, patch))
       .min_by(
-        patch => (miss(race, patch, victim), patch.steps_to(victim), not race.awake.has(patch))
+        patch => (
+          miss(race, struck, patch, victim),
+          patch.steps_to(victim),
+          not race.awake.has(patch),
+        )
       )
     else panic("no occasion walls a tingle in")
 }
 
-fn miss(race: Race, prickle: Patch, victim: Patch) -> Int {
-  (race.drift([prickle]) else panic("one prickle is enough to aim at")).steps_to(victim)
+fn miss(race: Race, struck: Patch?, prickle: Patch, victim: Patch) -> Int {
+  hand = race.forecast(struck, :prickle(prickle)) else panic("one prickle is enough to aim at")
+  hand.steps_to(victim)
 }
