@@ -481,3 +481,41 @@ test "a prickle at a rival doesn't count a jab that was taken back" {
     expect next_bulletin(names).contains("\nHAND RAISED over instep!\n")
   })
 }
+
+// Plays six beats, after which the hand is drifting toward Ann, far above the others. Returns the
+// names from the big toe to the little one.
+fn race_with_the_hand_drifting_toward_ann() -> List<Text> {
+  names = start_race_of_four()
+  _ = play_beat(names, ["p r u", "p u u", "p u", ""])
+  for line in ["u", "u", "p u", "u"] { _ = play_beat(names, ["", line, "", ""]) }
+  expect next_bulletin(names)
+    .contains("\nHand drifting toward front of shin. {names[1]} is at front of shin.\n")
+  names
+}
+
+test "a prickle at a rival is refused if it would save them, and the order before it stands" {
+  with_server(() => {
+    names = race_with_the_hand_drifting_toward_ann()
+    [_, ann, _, di] = names else panic("four are racing")
+    expect send(di, "l\n") == "> Moving to middle toe.\n"
+    expect send(di, "p {ann}\n") == "Any prickle from here would pull the hand away from {ann}.\n"
+
+    bulletins = play_beat(names, ["", "", "", ""])
+    for bulletin in bulletins {
+      expect bulletin.starts_with("\n-- beat 7 --\nHAND RAISED over front of shin!")
+    }
+
+    expect bulletins[3].contains("\nYou (0) middle toe.")
+    expect next_bulletin(names).contains(" {ann} drops to the heel.\n")
+  })
+}
+
+test "a prickle at a rival is accepted if the player's jab keeps the hand just as near" {
+  with_server(() => {
+    names = race_with_the_hand_drifting_toward_ann()
+    [_, ann, _, di] = names else panic("four are racing")
+    _ = send(di, "j {ann}\n")
+    expect send(di, "p {ann}\n") == "> Prickling edge of foot, to drag the hand toward {ann}.\n"
+    expect next_bulletin(names).contains("\nHAND RAISED over front of shin!")
+  })
+}
