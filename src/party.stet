@@ -370,16 +370,25 @@ fn Party.tug(edit self, name: Str, typed: Str) -> Text {
     identical(self, old self)
   }
 
-  // No other prickle would bring the hand nearer to the rival. This goes by the forecast, which
-  // `play_beat` shows to come true if no rival acts.
-  claim if succeeds
-      and old @phase is :racing(race)
-      and find_rival(race, name, typed) is some(rival) {
+  // These go by the forecast, which `play_beat` shows to come true if no rival acts.
+  claim if old @phase is :racing(race) and find_rival(race, name, typed) is some(rival) {
+    from = race.entrant(name).at
     struck = (old self).jabbed_patch(race, name)
-    hand = race.forecast(struck, @order_of(name))
-    every patch: Patch {
-      if race.can_prickle(race.entrant(name).at, patch) {
-        not is_nearer(race.forecast(struck, :prickle(patch)), hand, rival.at)
+    unprickled = race.forecast(struck, none)
+    if succeeds {
+      // Neither another prickle nor none at all would leave the hand nearer to the rival.
+      hand = race.forecast(struck, @order_of(name))
+      not is_nearer(unprickled, hand, rival.at) and every patch: Patch {
+        if race.can_prickle(from, patch) {
+          not is_nearer(race.forecast(struck, :prickle(patch)), hand, rival.at)
+        }
+      }
+    } else {
+      // It's only refused if every prickle would do worse than none.
+      every patch: Patch {
+        if race.can_prickle(from, patch) {
+          is_nearer(unprickled, race.forecast(struck, :prickle(patch)), rival.at)
+        }
       }
     }
   }

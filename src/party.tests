@@ -660,9 +660,10 @@ const every_prickle: List<Text> = [
 ]
 
 // Plays a race at random. Before each beat, one player types a few lines in a copy of the party,
-// where no rival acts, and ends by prickling at a rival. Returns how many of those were checked.
-fn audit_tugs(seed: Int) -> Int {
-  var party = wedding_party(), rng = random.new(seed), checked = 0
+// where no rival acts, and ends by prickling at a rival. Returns how many of those were accepted,
+// and how many refused.
+fn audit_tugs(seed: Int) -> (Int, Int) {
+  var party = wedding_party(), rng = random.new(seed), accepted = 0, refused = 0
   names = copy party.people
   lines: List<Text> = ["u", "u", "l", "r", "p u", "p u", "p l u", "p ann", "j", "j cy", "j di", "s"]
   for _ in 0..24 {
@@ -677,24 +678,34 @@ fn audit_tugs(seed: Int) -> Int {
     stood = party.place_of(rival)
     var skipped = copy party
     for _ in 0..3 { _ = skipped.say(name, lines[rng.below(lines.size)]) }
-    var tugged = copy skipped
-    expect tugged.say(name, "p {rival}").ends_with(", to drag the hand toward {rival}.")
-    miss = tugged.miss_after_beat(stood) else panic("a prickle pulls the hand")
-
-    for line in every_prickle {
+    misses = every_prickle.filter_map(line => {
       var other = copy skipped
-      if not other.say(name, line).starts_with("> ") { continue }
-      expect other.miss_after_beat(stood) is some(other_miss) and miss <= other_miss
-    }
+      if other.say(name, line).starts_with("> ") { other.miss_after_beat(stood) } else { none }
+    })
 
-    checked += 1
+    best = misses.min() else panic("there's always something to prickle")
+    var tugged = copy skipped, unprickled = copy skipped
+    unprickled.plans.swap_remove(name)
+    reply = tugged.say(name, "p {rival}")
+    if unprickled.miss_after_beat(stood) is some(miss) and miss < best {
+      expect reply == "Any prickle from here would pull the hand away from {rival}."
+      expect tugged.plans == skipped.plans and tugged.jabs == skipped.jabs
+      refused += 1
+    } else {
+      expect reply.ends_with(", to drag the hand toward {rival}.")
+      expect tugged.miss_after_beat(stood) == best
+      if skipped.miss_after_beat(stood) is some(miss) { expect best <= miss }
+      accepted += 1
+    }
   }
 
-  checked
+  (accepted, refused)
 }
 
 test "if no rival acts, nothing would have left the hand nearer than a prickle at a rival does" {
-  expect seeds.sum(seed => audit_tugs(seed)) >= 20 * seeds.size
+  audits = seeds.map(seed => audit_tugs(seed))
+  expect audits.sum(((accepted, _)) => accepted) >= 20 * seeds.size
+  expect audits.sum(((_, refused)) => refused) >= 10
 }
 
 test "a prickle at a rival counts the jab that's standing, whoever it's at" {
