@@ -30,6 +30,8 @@ None.
 15. If my jab is the last thing that I type in a beat, and no rival acts or leaves in that beat, its
     bulletin has the hand where my forecast said, unless the race ends.
 16. A forecast changes nothing in the race, however many I ask for.
+17. If my beat's last line is an accepted `prickle NAME`, and no rival acts or leaves, neither another
+    prickle nor skipping it would have left the hand nearer where that rival stood.
 
 ## Other rules that a player would notice
 - Tingles can't move down. A warning leaves time for a move, though not always a place to go.
@@ -66,6 +68,10 @@ None.
   taken back or called off. A tie goes to the patch nearest the rival, and then to one that's awake.
   The patch is picked as the order is typed, and a later jab doesn't change it. A computer tingle
   doesn't count its jab.
+- `prickle NAME` is refused if every prickle within reach would leave the hand more steps from that
+  rival than no prickle would. Both forecasts count the player's standing jab, and neither counts
+  their earlier order. It's accepted if the hand stays just as near, or nothing is pulling it yet. A
+  prickle in a direction is never refused for this, and nor is a computer tingle's.
 - `jab` alone picks the rival whom a bulletin would list first just then: the highest, and of those
   the one who woke the most. Hits don't affect that order.
 - Every tingle enters a race with one jab. It earns another whenever its count of woken patches

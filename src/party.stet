@@ -396,7 +396,12 @@ fn Party.tug(edit self, name: Str, typed: Str) -> Text {
   race = @current_race()
   victim = find_rival(race, name, typed)
     else fail Refusal { message: "Prickle where? Give a direction, or one rival's name." }
-  target = tug.best_prickle(race, race.entrant(name).at, victim.at, @jabbed_patch(race, name))
+  struck = @jabbed_patch(race, name)
+  target = tug.best_prickle(race, race.entrant(name).at, victim.at, struck)
+  if tug.pulls_away(race, struck, target, victim.at) {
+    fail Refusal { message: "Any prickle from here would pull the hand away from {victim.name}." }
+  }
+
   reply = "> Prickling {target.name()}, to drag the hand toward {victim.name}."
   @plans[name] = Plan { order: :prickle(target), victim: victim.name }
   reply

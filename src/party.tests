@@ -667,7 +667,9 @@ fn audit_tugs(seed: Int) -> (Int, Int) {
   names = copy party.people
   lines: List<Text> = ["u", "u", "l", "r", "p u", "p u", "p l u", "p ann", "j", "j cy", "j di", "s"]
   for _ in 0..24 {
-    for _ in 0..8 {
+    // Ann climbs away, and some races are quiet, so that one far prickle can move the hand.
+    for line in ["p u", "u"] { _ = party.say("Ann", line) }
+    for _ in 0..seed % 8 {
       _ = party.say(names[rng.below(4)], lines[rng.below(lines.size)])
     }
 

@@ -32,6 +32,13 @@ pub fn best_prickle(race: Race, from: Patch, victim: Patch, struck: Patch? = non
     else panic("no occasion walls a tingle in")
 }
 
+// Whether this prickle would leave the hand further from `victim` than no prickle would. It can't
+// if nothing else is pulling the hand.
+pub fn pulls_away(race: Race, struck: Patch?, prickle: Patch, victim: Patch) -> Bool {
+  race.forecast(struck, none) is some(hand)
+    and miss(race, struck, prickle, victim) > hand.steps_to(victim)
+}
+
 fn miss(race: Race, struck: Patch?, prickle: Patch, victim: Patch) -> Int {
   hand = race.forecast(struck, :prickle(prickle)) else panic("one prickle is enough to aim at")
   hand.steps_to(victim)
