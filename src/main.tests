@@ -519,3 +519,38 @@ test "a prickle at a rival is accepted if the player's jab keeps the hand just a
     expect next_bulletin(names).contains("\nHAND RAISED over front of shin!")
   })
 }
+
+// Starts a race of Bo, Ann and Cy, and returns the name of the computer tingle that joins them.
+fn start_race_of_three() -> Text {
+  start_race(["Bo", "Ann", "Cy"])
+  for name in ["Bo", "Ann"] { _ = send_until(name, "", "You (") }
+  bulletin = send_until("Cy", "", "You (")
+  bots: List<Text> = ["Pins", "Needles", "Fizz"]
+  bots.first_where(bot => bulletin.contains("{bot} (")) else panic("a place is empty")
+}
+
+test "everyone hears, once, that a computer tingle has made way" {
+  with_server(() => {
+    bot = start_race_of_three()
+    _ = send("Di", "Di\n")
+    for bulletin in play_beat(["Bo", "Ann", "Cy", "Di"], ["", "", "", ""]) {
+      expect bulletin.starts_with("Di joins in the toes.\n{bot} makes way.\n\n-- beat 2 --")
+    }
+
+    expect next_bulletin(["Bo", "Ann", "Cy", "Di"]).starts_with("\n-- beat 3 --")
+
+    // The one that fills Di's place comes and goes between two bulletins.
+    _ = send("Di", "quit\n")
+    expect send("Di again", "Di\n").contains("Welcome, Di.")
+    expect send_until("Bo", "", "You (").starts_with("\n-- beat 4 --")
+  })
+}
+
+test "a computer tingle is said to have made way, even if the newcomer has already quit" {
+  with_server(() => {
+    bot = start_race_of_three()
+    expect send("Di", "Di\nquit\n").ends_with("Goodbye.\n")
+    bulletin = send_until("Bo", "", "You (")
+    expect bulletin.starts_with("{bot} makes way.\n\n-- beat 2 --") and not bulletin.contains("Di")
+  })
+}
