@@ -737,3 +737,41 @@ test "a later jab doesn't change the patch that was picked" {
   _ = party.say("Di", "j cy")
   expect party.end_beat().has("Hand drifting toward edge of foot. Cy is at edge of foot.")
 }
+
+// Plays two races or so, with up to five comings and goings in each beat. The computer tingles are
+// counted at each bulletin, and looked for after every change. Returns how many were missed.
+fn audit_making_way(seed: Int) -> Int {
+  var party = Party.new(seed), rng = random.new(seed), counted = List<Text>(), total = 0
+  _ = party.join("Host")
+  _ = party.end_beat()
+  for _ in 0..60 {
+    before = copy party.people
+    var missed = Set<Text>()
+    for _ in 0..rng.below(6) {
+      party.apply(:come_or_go(Guest.all[rng.below(4)]))
+      missed.extend(counted.filter(bot => not party.current_race().has_entrant(bot)))
+    }
+
+    names = counted.filter(bot => missed.has(bot))
+    lines: List<Text> = match names {
+      [] => []
+      [one] => ["{one} makes way."]
+      [one, other] => ["{one} and {other} make way."]
+      else => ["Pins, Needles and Fizz make way."]
+    }
+
+    news = party.end_beat()
+    expect news.filter(line => line.ends_with(" way.")) == lines
+    opening = bulletin.comings_and_goings(before, party.people) + lines
+    expect news[..opening.size] == opening
+
+    counted = if party.phase is :racing(race) { bots_in(race).map(bot => bot.title) } else { [] }
+    total += names.size
+  }
+
+  total
+}
+
+test "a bulletin names just the computer tingles that have left the race since the one before" {
+  expect seeds.sum(seed => audit_making_way(seed)) >= 5 * seeds.size
+}
