@@ -89,6 +89,10 @@ None.
   hindmost computer tingle makes way. One that replaces a leaver starts in the toes too.
 - A computer tingle that makes way has left the race. If it's needed again, it starts in the toes,
   with one jab, no hits and no patches woken.
+- A bulletin says "Fizz makes way." or "Pins and Fizz make way.", after any lines on people joining
+  and leaving. It names each computer tingle that was racing at the last bulletin and has made way
+  since, once, even if it's already back, in the order Pins, Needles, Fizz. One that came and went
+  between two bulletins isn't named, and nor is one from a race that was dropped.
 - If the server's machine is held up, the beat waits for it. Each hold-up costs the players a tenth
   of the beat at most.
 - A name is 1 to 12 ASCII letters or digits, and unique in any case. Directions, "here", "you" and

@@ -149,3 +149,8 @@ pub fn comings_and_goings(before: [Text], now: [Text]) -> List<Text> {
   if not left.is_empty() { lines.push("{subject(left, "fizzles", "fizzle")} out.") }
   lines
 }
+
+// Says which computer tingles have given up their places, in one line or none.
+pub fn making_way(names: [Text]) -> List<Text> {
+  if names.is_empty() { [] } else { ["{subject(names, "makes", "make")} way."] }
+}

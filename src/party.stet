@@ -23,7 +23,9 @@ pub type Party {
   jabs: Map<Text, Text> = Map(),   // Each jabber's victim, for the coming beat. They're secret too.
   races_run: Size = 0,
   wins: Map<Text, Int> = Map(),
-  announced: List<Text> = [],  // Who was here at the last beat.
+  announced: List<Text> = [],      // Who was here at the last beat.
+  announced_bots: List<Bot> = [],  // The computer tingles that were racing then.
+  made_way: Set<Bot> = Set(),      // Those of them that have made way since, even if they're back.
   rng: random.Rng,
 }
   // A name stands for one tingle.
@@ -153,6 +155,7 @@ pub fn Party.join(edit self, name: Str) -> Text {
   fill_places(edit race)
   prove is_field_of(race, @people)
   @jabs.retain((_, victim) => race.has_entrant(victim))  // A computer tingle may have made way.
+  @made_way.extend(@announced_bots.filter(bot => not race.has_entrant(bot.title)))
   outlook = bulletin.outlook(race, race.entrant(name)).join("\n")
   "{introduction}\nThe race is on! Catch up along the others' paths.\n"
     + "{bulletin.hand_line(race)}\n{outlook}"
@@ -608,13 +611,17 @@ pub fn Party.end_beat(edit self) -> List<Text> {
 
   if @people.is_empty() { return [] }
   comings_and_goings = bulletin.comings_and_goings(replace(edit @announced, @people), @people)
+  displaced = @announced_bots.filter(bot => @made_way.has(bot))
+  making_way = bulletin.making_way(displaced.map(bot => bot.title))
   news = match @phase {
     :gathering(0) => @start_race()
     :gathering(beats_left) => @count_down(beats_left)
     :racing(_) => @play_beat()
   }
 
-  comings_and_goings + news
+  @announced_bots = if @phase is :racing(race) { bots_in(race) } else { [] }
+  @made_way.clear()
+  comings_and_goings + making_way + news
 }
 
 // No other person has an order or a jab for the coming beat, and nor will any computer tingle.

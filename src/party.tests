@@ -150,7 +150,8 @@ test "comings and goings are summed up once a beat" {
 
   party.leave("Bo")
   _ = party.join("Cy")
-  expect party.end_beat()[..3] == ["Cy joins in the toes.", "Bo fizzles out.", ""]
+  expect party.end_beat()[..4]
+    == ["Cy joins in the toes.", "Bo fizzles out.", "Needles makes way.", ""]
 }
 
 test "nobody can take a computer tingle's name, or a direction's" {
@@ -774,4 +775,12 @@ fn audit_making_way(seed: Int) -> Int {
 
 test "a bulletin names just the computer tingles that have left the race since the one before" {
   expect seeds.sum(seed => audit_making_way(seed)) >= 5 * seeds.size
+}
+
+test "nobody is said to have made way in a race that was dropped" {
+  var party = racing_party(["Mina"])
+  _ = party.join("Bo")
+  for name in ["Mina", "Bo"] { party.leave(name) }
+  _ = party.join("Cy")
+  expect party.end_beat() == ["Cy joins in the toes.", "Race in 5..."]
 }
