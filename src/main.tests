@@ -554,3 +554,37 @@ test "a computer tingle is said to have made way, even if the newcomer has alrea
     expect bulletin.starts_with("{bot} makes way.\n\n-- beat 2 --") and not bulletin.contains("Di")
   })
 }
+
+// What a climber types on reading this bulletin. A refused order leaves the one before it standing,
+// so this moves if it can, and else prickles. It goes round an obstacle, and never under the hand.
+fn climbing_orders(bulletin: Str) -> Text {
+  way = if bulletin.contains("Above: ") { "left" } else { "up" }
+  if bulletin.contains("DON'T go {way}!") { "" } else { "p {way}\n{way}\n" }
+}
+
+test "each of five who share a win is told so, and the sixth player isn't" {
+  with_server(() => {
+    names: List<Text> = ["Ann", "Bo", "Cy", "Di", "Ed", "Flo"]
+    for name in names { _ = send(name, "{name}\n") }
+    var bulletins = names.map(name => send_until(name, "", "You (0)"))
+    for beat in 0..60 {
+      for i, name in names[..5] {
+        gathering = if bulletins[i].contains("You (0) little toe") { "" } else { "l\n" }
+        _ = send(name, if beat < 3 { gathering } else { climbing_orders(bulletins[i]) })
+      }
+
+      bulletins = names.map(name => send_until(name, "", "-- beat "))
+      if bulletins[0].contains(" WIN") { break }
+    }
+
+    for i, bulletin in bulletins {
+      expect bulletin.contains(" and 2 others WIN, ")
+      after_scores = bulletin.cut_text("\nMost wins: ").1?.cut('\n').1 else panic("no scores")
+      expect after_scores == if i < 5 { "You win!\n" } else { "" }
+    }
+
+    for name in names {
+      expect not send_until(name, "", "Race in 4...").contains("You win")
+    }
+  })
+}
