@@ -609,6 +609,14 @@ pub fn Party.end_beat(edit self) -> List<Text> {
 
   claim every Race.play_beat(played, _, _) returned slap { tells_of(result, played, slap) }
 
+  // A person's bulletin ends by telling them that they've won, just if they've gained a win.
+  claim every name in @people {
+    earlier = was.wins.get(name) else 0
+    if earlier < Int.max_value() {
+      @outlook(name).has("You win!") == ((@wins.get(name) else 0) > earlier)
+    }
+  }
+
   if @people.is_empty() { return [] }
   comings_and_goings = bulletin.comings_and_goings(replace(edit @announced, @people), @people)
   displaced = @announced_bots.filter(bot => @made_way.has(bot))

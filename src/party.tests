@@ -784,3 +784,35 @@ test "nobody is said to have made way in a race that was dropped" {
   _ = party.join("Cy")
   expect party.end_beat() == ["Cy joins in the toes.", "Race in 5..."]
 }
+
+// Plays several races, in which the people climb blindly, and now and then one comes or goes.
+// Returns how many people won each race.
+fn audit_wins(seed: Int) -> List<Int> {
+  var party = Party.new(seed), rng = random.new(seed), winners_per_race = List<Int>()
+  for guest in Guest.all[..1 + seed % 6] { _ = party.join(guest.name) }
+  for _ in 0..150 {
+    if rng.below(20) == 0 { party.apply(:come_or_go(Guest.all[rng.below(6)])) }
+    for name in copy party.people {
+      for line in ["p l", "l", "p u", "u"] { _ = party.say(name, line) }
+    }
+
+    earlier = copy party.wins
+    news = party.end_beat()
+    winners = party.people.filter(name => party.wins.get(name) != earlier.get(name))
+    for name in party.people {
+      lines = news + party.outlook(name)
+      expect lines.count(line => line.contains("You win")) == if winners.has(name) { 1 } else { 0 }
+      if winners.has(name) { expect lines[lines.size - 2].starts_with("Most wins: ") }
+      expect (lines.last() == "You win!") == winners.has(name)
+    }
+
+    if party.wins != earlier { winners_per_race.push(winners.size) }
+  }
+
+  winners_per_race
+}
+
+test "whoever gains a win is told so straight after the scores, and nobody else ever is" {
+  races = seeds.flat_map(seed => audit_wins(seed))
+  expect races.has(0) and races.has(1) and races.any(winners => winners > 1)
+}
