@@ -32,12 +32,14 @@ None.
 16. A forecast changes nothing in the race, however many I ask for.
 17. If my beat's last line is an accepted `prickle NAME`, and no rival acts or leaves, neither another
     prickle nor skipping it would have left the hand nearer where that rival stood.
+18. I'm told "You win!" just when I gain a win.
 
 ## Other rules that a player would notice
 - Tingles can't move down. A warning leaves time for a move, though not always a place to go.
 - Flesh that's awake may be prickled. That opens nothing, but it pulls the hand.
 - A dead heat goes to the most hits, including any from that beat's slap, then to the most patches
   woken, and is shared if both are level.
+- Each winner, sole or shared, gets the line "You win!" straight after "Most wins".
 - The hand covers one patch. Its level is the prickles' mean, with a half rounded up. Its side is
   the one with the fewest steps round the leg to them all. A tie goes to the first such side to the
   right of where it last aimed.

@@ -23,6 +23,7 @@ pub type Party {
   jabs: Map<Text, Text> = Map(),   // Each jabber's victim, for the coming beat. They're secret too.
   races_run: Size = 0,
   wins: Map<Text, Int> = Map(),
+  just_won: List<Text> = [],       // Who won a race at the last beat.
   announced: List<Text> = [],      // Who was here at the last beat.
   announced_bots: List<Bot> = [],  // The computer tingles that were racing then.
   made_way: Set<Bot> = Set(),      // Those of them that have made way since, even if they're back.
@@ -618,6 +619,7 @@ pub fn Party.end_beat(edit self) -> List<Text> {
   }
 
   if @people.is_empty() { return [] }
+  @just_won.clear()
   comings_and_goings = bulletin.comings_and_goings(replace(edit @announced, @people), @people)
   displaced = @announced_bots.filter(bot => @made_way.has(bot))
   making_way = bulletin.making_way(displaced.map(bot => bot.title))
@@ -741,6 +743,7 @@ fn Party.play_beat(edit self) -> List<Text> {
   lines.push(bulletin.finish_line(race))
   lines.push(occasion.for_race(@races_run).ending)
   credit(edit @wins, race.winners())
+  @just_won = race.winners().map(winner => winner.name)
   lines.push(bulletin.score_line(@wins))
   @races_run = count.next(@races_run)
   @phase = :gathering(gathering_beats)
@@ -792,6 +795,7 @@ fn credit(edit wins: Map<Text, Int>, winners: [Tingle]) {
 pub fn Party.outlook(self, name: Str) -> List<Text> {
   proved require @people.has(name)
 
+  if @just_won.has(name) { return ["You win!"] }
   :racing(race) = @phase else return []
   bulletin.outlook(race, race.entrant(name))
 }
