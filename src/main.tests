@@ -588,3 +588,15 @@ test "each of five who share a win is told so, and the sixth player isn't" {
     }
   })
 }
+
+test "a player isn't warned off a blocked patch" {
+  with_server(() => {
+    names = start_race_of_four()
+    for line in ["p u", "u"] { _ = play_beat(names, [line, "", "", ""]) }
+    bulletin = play_beat(names, ["p u u", "", "", ""])[0]
+    expect bulletin.contains("\nHAND RAISED over inside of ankle!\n")
+    expect bulletin.ends_with(
+      "\nYou (2) arch. Above: a shoelace knot. No way open. Slap now. Jabs: 1.\n"
+    )
+  })
+}
