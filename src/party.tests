@@ -816,3 +816,37 @@ test "whoever gains a win is told so straight after the scores, and nobody else 
   races = seeds.flat_map(seed => audit_wins(seed))
   expect races.has(0) and races.has(1) and races.any(winners => winners > 1)
 }
+
+// Plays races at random. Whenever the hand is raised beside or above a player, they try that move
+// in a copy of the party. Returns each such way, and whether the move was refused as blocked.
+fn audit_warnings(seed: Int) -> List<(Way, Bool)> {
+  var party = racing_party(["ann", "ben", "cat"], seed), rng = random.new(seed)
+  var tried = List<(Way, Bool)>()
+  lines: List<Text> = ["u", "u", "l", "r", "p u", "p u", "p l u", "p u u", "p l l", "p d"]
+  for _ in 0..150 {
+    for name in copy party.people {
+      for _ in 0..2 { _ = party.say(name, lines[rng.below(lines.size)]) }
+    }
+
+    _ = party.end_beat()
+    :racing(race) = party.phase else continue
+    hand = race.warning else continue
+    for name in party.people.filter(name => party.place_of(name) != hand) {
+      var advice = "Slap now."
+      for way in Way.all.filter(way => party.place_of(name).toward(way) == hand) {
+        var trial = copy party
+        is_blocked = trial.say(name, way.name).contains(" is blocked by ")
+        if not is_blocked { advice = "DON'T go {way.name}!" }
+        tried.push((way, is_blocked))
+      }
+
+      expect party.own_line(name).cut_text(" Jabs: ").0.ends_with(". {advice}")
+    }
+  }
+
+  tried
+}
+
+test "a player is warned off a move just if it leads under the hand, and isn't blocked" {
+  expect Set.of(seeds.flat_map(seed => audit_warnings(seed))).size == 2 * Way.all.size
+}
