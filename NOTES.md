@@ -36,6 +36,8 @@ None.
 
 ## Other rules that a player would notice
 - Tingles can't move down. A warning leaves time for a move, though not always a place to go.
+- A player's line says "DON'T go" when the hand is raised over the patch above or beside them, awake
+  or numb. If that patch is blocked, it says "Slap now." instead.
 - Flesh that's awake may be prickled. That opens nothing, but it pulls the hand.
 - A dead heat goes to the most hits, including any from that beat's slap, then to the most patches
   woken, and is shared if both are level.

@@ -109,9 +109,9 @@ fn choices(race: Race, at: Patch) -> Text {
     paths = "Above: {obstacle.name}. {paths}"
   }
 
-  if race.warning is none { return "{paths} Slap in {race.beats_to_warning() + 1}." }
-  danger =
-    Way.all.first_where(way => at.toward(way) == race.warning) else return "{paths} Slap now."
+  hand = race.warning else return "{paths} Slap in {race.beats_to_warning() + 1}."
+  danger = Way.all.first_where(way => at.toward(way) == hand and race.obstacle_at(hand) is none)
+    else return "{paths} Slap now."
   "{paths} DON'T go {danger.name}!"
 }
 
