@@ -90,6 +90,8 @@ pub fn standings(race: Race, name: Str) -> List<Tingle> {
 
 // Says where the leading rivals are, and then where this tingle is and what it can do.
 pub fn outlook(race: Race, you: Tingle) -> List<Text> {
+  claim not result.has("You win!")  // No name or place can make a line pass for that one.
+
   rivals = standings(race, you.name)
   leaders = rivals.first_items(max_names).map(rival => "{rival.name} {position(rival)}.")
   jabs = if you.jabs > 0 { " Jabs: {you.jabs}." } else { "" }

@@ -636,6 +636,7 @@ pub fn Party.end_beat(edit self) -> List<Text> {
 
 // No other person has an order or a jab for the coming beat, and nor will any computer tingle.
 spec fn Party.has_idle_rivals(self, race: Race, name: Str) -> Bool {
+  opaque
   bots = choices_of_bots(race, @rng)
   bots.plans.is_empty()
     and bots.jabs.is_empty()
@@ -668,6 +669,14 @@ spec fn has_credited(wins: Map<Text, Int>, earlier: Map<Text, Int>, winners: [Ti
   }
 }
 
+// These are just the names that have more wins than they had, among those with room for another.
+spec fn is_who_gained(names: [Text], wins: Map<Text, Int>, earlier: Map<Text, Int>) -> Bool {
+  every name: Text {
+    had = earlier.get(name) else 0
+    if had < Int.max_value() { names.has(name) == ((wins.get(name) else 0) > had) }
+  }
+}
+
 // Players were told of their first occasion as they joined.
 fn Party.count_down(edit self, beats_left: Size) -> List<Text> {
   require beats_left > 0
@@ -681,6 +690,7 @@ fn Party.count_down(edit self, beats_left: Size) -> List<Text> {
 
 fn Party.start_race(edit self) -> List<Text> {
   proved require @phase is :gathering(_) and not @people.is_empty()
+  claim @just_won == old @just_won
 
   setting = occasion.for_race(@races_run)
   hand_side = Side.all[@rng.below(Side.all.size)]
@@ -706,8 +716,9 @@ fn Party.start_race(edit self) -> List<Text> {
 
 fn Party.play_beat(edit self) -> List<Text> {
   spec was = old self
-  proved require @phase is :racing(_)
+  proved require @phase is :racing(_) and @just_won.is_empty()
   claim every Race.play_beat(played, _, _) returned slap { tells_of(result, played, slap) }
+  claim is_who_gained(@just_won, @wins, was.wins)
 
   // If no rival acts, the hand ends up where the forecast for a player's order and jab puts it.
   claim every Race.play_beat(played, _, _) returned _ {
@@ -734,7 +745,17 @@ fn Party.play_beat(edit self) -> List<Text> {
     }
   }
 
+  spec earlier = race
   slap = race.play_beat(orders, jabs)
+  prove every name in was.people {
+    if was.has_idle_rivals(earlier, name) {
+      (race.warning else race.drift())
+        == earlier.forecast(was.jabbed_patch(earlier, name), was.order_of(name))
+    }
+  } by {
+    spec actor = earlier.entrant(name)
+    prove earlier.tingles.has(actor) and actor.name == name
+  }
 
   var lines: List<Text> = ["", "-- beat {race.beats_played} --"]
   if slap is some(landed) { lines.push(bulletin.slap_line(landed)) }
@@ -742,8 +763,7 @@ fn Party.play_beat(edit self) -> List<Text> {
 
   lines.push(bulletin.finish_line(race))
   lines.push(occasion.for_race(@races_run).ending)
-  credit(edit @wins, race.winners())
-  @just_won = race.winners().map(winner => winner.name)
+  @just_won = credit(edit @wins, race.winners())
   lines.push(bulletin.score_line(@wins))
   @races_run = count.next(@races_run)
   @phase = :gathering(gathering_beats)
@@ -781,19 +801,22 @@ fn orders_in(plans: Map<Text, Plan>) -> Map<Text, Order> {
   Map.of_pairs(plans.map((name, plan) => (name, plan.order)))
 }
 
-fn credit(edit wins: Map<Text, Int>, winners: [Tingle]) {
+// Returns the winners' names.
+fn credit(edit wins: Map<Text, Int>, winners: [Tingle]) -> List<Text> {
   proved require winners.all_distinct(winner => winner.name)
-  claim has_credited(wins, old wins, winners)
+  claim has_credited(wins, old wins, winners) and is_who_gained(result, wins, old wins)
   claim every name, total in wins {
     winners.any(winner => winner.name == name) or (old wins).get(name) == total
   }
 
   for winner in winners { wins.increment(winner.name) }
+  winners.map(winner => winner.name)
 }
 
 // The lines that end one person's bulletin.
 pub fn Party.outlook(self, name: Str) -> List<Text> {
   proved require @people.has(name)
+  claim result.has("You win!") == @just_won.has(name)
 
   if @just_won.has(name) { return ["You win!"] }
   :racing(race) = @phase else return []
