@@ -374,27 +374,14 @@ fn Party.tug(edit self, name: Str, typed: Str) -> Text {
     identical(self, old self)
   }
 
-  // These go by the forecast, which `play_beat` shows to come true if no rival acts.
   claim if old @phase is :racing(race) and find_rival(race, name, typed) is some(rival) {
-    from = race.entrant(name).at
-    struck = (old self).jabbed_patch(race, name)
-    unprickled = race.forecast(struck, none)
-    if succeeds {
-      // Neither another prickle nor none at all would leave the hand nearer to the rival.
-      hand = race.forecast(struck, @order_of(name))
-      not is_nearer(unprickled, hand, rival.at) and every patch: Patch {
-        if race.can_prickle(from, patch) {
-          not is_nearer(race.forecast(struck, :prickle(patch)), hand, rival.at)
-        }
-      }
+    if (old self).can_only_pull_away(race, name, rival.at) {
+      fails
     } else {
-      // It's only refused if every prickle would do worse than none.
-      every patch: Patch {
-        if race.can_prickle(from, patch) {
-          is_nearer(unprickled, race.forecast(struck, :prickle(patch)), rival.at)
-        }
-      }
+      succeeds and @has_best_order(race, name, rival.at)
     }
+  } else {
+    fails
   }
 
   race = @current_race()
@@ -409,6 +396,33 @@ fn Party.tug(edit self, name: Str, typed: Str) -> Text {
   reply = "> Prickling {target.name()}, to drag the hand toward {victim.name}."
   @plans[name] = Plan { order: :prickle(target), victim: victim.name }
   reply
+}
+
+// Every prickle within reach would leave the hand further from the rival than none would. This and
+// the next go by the forecast, which `play_beat` shows to come true if no rival acts.
+spec fn Party.can_only_pull_away(self, race: Race, name: Str, rival: Patch) -> Bool {
+  require race.has_entrant(name)
+
+  struck = @jabbed_patch(race, name)
+  every patch: Patch {
+    if race.can_prickle(race.entrant(name).at, patch) {
+      is_nearer(race.forecast(struck, none), race.forecast(struck, :prickle(patch)), rival)
+    }
+  }
+}
+
+// Neither another prickle nor none at all would leave the hand nearer to the rival than this
+// player's order does.
+spec fn Party.has_best_order(self, race: Race, name: Str, rival: Patch) -> Bool {
+  require race.has_entrant(name)
+
+  struck = @jabbed_patch(race, name)
+  hand = race.forecast(struck, @order_of(name))
+  not is_nearer(race.forecast(struck, none), hand, rival) and every patch: Patch {
+    if race.can_prickle(race.entrant(name).at, patch) {
+      not is_nearer(race.forecast(struck, :prickle(patch)), hand, rival)
+    }
+  }
 }
 
 // A hand that's at rest is neither nearer nor further than another.
@@ -509,7 +523,10 @@ pub fn Party.answer(edit self, name: Str, typed: Command?) -> Text fails nothing
       some(:prickle(route))
         if command.follow(from, route) is some(target) and race.can_prickle(from, target) =>
           order == :prickle(target) and result == "> Prickling {target.name()}."
-      some(:tug(_)) if not identical(self, old self) => @is_tugging_as_told(name, result)
+      some(:tug(whom))
+        if find_rival(race, name, whom) is some(rival)
+          and not (old self).can_only_pull_away(race, name, rival.at) =>
+            @is_tugging_as_told(name, result) and @has_best_order(race, name, rival.at)
       some(:jab(whom)) if allowed_victim(race, name, whom) is some(victim) => @has_noted_jab(
         old self,
         name,
