@@ -47,6 +47,9 @@ jabbed, you score a hit. You start with one jab, and can hold two. You earn anot
 patch that you wake, and whenever you're slapped. The reply to your jab forecasts where it would pull
 the hand if no rival acts, while you can still change your mind.
 
+`prickle Needles` counts a jab that you've already typed in that beat, so jab first. It's refused if
+any prickle from where you are would pull the hand away from them.
+
 The first to the hip wins. The number after a name counts the patches that tingle has woken. A dead
 heat goes to the most hits, and then to the most patches. So following a rival's path is quick, but
 to get past them you need the hand.
@@ -92,6 +95,11 @@ players, whatever they type and however they come and go:
   The next bulletin has the hand on that patch if the player keeps that jab and order, the race goes
   on, and no rival acts or leaves, not even a computer tingle. Until the beat ends, jabbing changes
   nothing but whom that player will jab.
+- **Prickling at a rival.** During a race, once the rival has been found, `prickle NAME` is refused
+  exactly when every prickle within reach would leave the hand further from them than none would.
+  Otherwise neither another prickle nor none at all would leave it nearer to where they stand. That
+  goes by the forecast, with any jab that the player has standing. As above, the next bulletin has the
+  hand there if the player keeps that jab and order, the race goes on, and no rival acts or leaves.
 - **Secrecy.** Until a beat ends, nothing that's put in a player's outbox depends on anyone else's
   order or jab, whether it's a reply, a forecast, a refusal, a map or a welcome. Nor does what a
   computer tingle chooses. The proof is in src/secrecy.stet, and the compiler refuses any way to the
@@ -103,7 +111,7 @@ players, whatever they type and however they come and go:
 - **Races.** While anyone is there, a countdown leads to a race, with the obstacles and tempo of the
   occasion whose turn it is. Only the toes start awake, and no occasion walls a tingle in. The race
   ends on the beat that brings someone to the hip, and each winner gains one win. A leaver's wins go
-  with them.
+  with them. After any beat, a player's own lines have "You win!" just if they gained a win in it.
 - **Bulletins.** Each slap is in its beat's bulletin, with its place. So is each warning, unless
   the race ends on that beat. The bulletin goes in the outbox of everyone who isn't being dropped,
   and someone who joins while the hand is raised has the warning in their welcome.
@@ -124,10 +132,14 @@ assume that memory doesn't run out.
   who quits, hangs up, idles or falls behind is dropped, and nobody else is.
 - Which words mean which order, which other names are refused, and that the rest are welcomed.
 - The answers to `help`, `?` and `quit` at the name prompt.
-- Finding the rival that a jab or `prickle NAME` means, and which patch `prickle NAME` picks.
+- Finding the rival that a jab or `prickle NAME` means, and which of two equally good patches
+  `prickle NAME` picks.
 - What a player is told when an order or a jab is refused.
 - That toes are handed out at random.
 - That a bulletin tells of jabs, and how it shows hits and the jabs in hand.
+- That a bulletin names the computer tingles that made way, and when it says "DON'T go".
+- That a player's own lines follow the bulletin into their outbox, so that "You win!" comes straight
+  after "Most wins".
 - The rest of the bulletins' words, the names of patches, the announcement of each occasion and the
   map, and the lines that tell each player where they and their rivals are.
 - The clock: a warning leaves a whole beat, or nine tenths of one if the server is held up. A silent
