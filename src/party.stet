@@ -774,6 +774,8 @@ fn Party.play_beat(edit self) -> List<Text> {
     prove earlier.tingles.has(actor) and actor.name == name
   }
 
+  prove is_field_of(race, @people)  // Stating this here keeps the proof quick.
+
   var lines: List<Text> = ["", "-- beat {race.beats_played} --"]
   if slap is some(landed) { lines.push(bulletin.slap_line(landed)) }
   if race.winners().is_empty() { return lines + gossip + [bulletin.hand_line(race)] }
@@ -821,6 +823,8 @@ fn orders_in(plans: Map<Text, Plan>) -> Map<Text, Order> {
 // Returns the winners' names.
 fn credit(edit wins: Map<Text, Int>, winners: [Tingle]) -> List<Text> {
   proved require winners.all_distinct(winner => winner.name)
+  proved require every _, total in wins { total >= 1 }
+  claim every _, total in wins { total >= 1 }
   claim has_credited(wins, old wins, winners) and is_who_gained(result, wins, old wins)
   claim every name, total in wins {
     winners.any(winner => winner.name == name) or (old wins).get(name) == total
