@@ -600,3 +600,125 @@ test "a player isn't warned off a blocked patch" {
     )
   })
 }
+
+test "a move down, a prickle in the toes and an aim at nobody each say why they're refused" {
+  with_server(() => {
+    names = start_race_of_four()
+    bo = names[0]
+    _ = send(bo, "p u\n")
+    expect send(bo, "down\n") == "Tingles can't go down. That takes a slap.\n"
+    expect send(bo, "p here\n") == "You can only prickle from the foot to the hip.\n"
+    expect send(bo, "p zed\n") == "Prickle where? Give a direction, or one rival's name.\n"
+    expect next_bulletin(names)
+      .ends_with("\nYou (1) big toe. Open: up, left, right. Slap in 3. Jabs: 1.\n")
+  })
+}
+
+test "during the countdown, a player can stay put, but can't prickle or see the map" {
+  with_server(() => {
+    _ = send_until("Bo", "Bo\n", "Race in 5...")
+    for line in ["map", "p u", "p pins"] {
+      expect send("Bo", "{line}\n") == "Not yet! The race hasn't started.\n"
+    }
+
+    expect send("Bo", "stay\n") == "> Staying put.\n"
+  })
+}
+
+// Plays two beats, after which Ann is on the instep. Returns the names from the big toe to the
+// little one.
+fn race_with_ann_on_the_instep() -> List<Text> {
+  names = start_race_of_four()
+  for line in ["p u", "u"] { _ = play_beat(names, ["", line, "", ""]) }
+  names
+}
+
+test "a bulletin tells of aims, then jabs, and then the hand, whichever was typed first" {
+  with_server(() => {
+    names = race_with_ann_on_the_instep()
+    [bo, ann, cy, _] = names else panic("four are racing")
+    _ = send(bo, "j {ann}\n")
+    _ = send(cy, "p {ann}\n")
+    expect next_bulletin(names).lines()[1..5] == [
+      "-- beat 3 --",
+      "{cy} aims at {ann}.",
+      "{bo} jabs {ann}.",
+      "HAND RAISED over instep! {ann} is at instep.",
+    ]
+  })
+}
+
+test "a move replaces a prickle at a rival, so nobody hears of the aim, but the jab stands" {
+  with_server(() => {
+    names = race_with_ann_on_the_instep()
+    [bo, ann, _, _] = names else panic("four are racing")
+    _ = send(bo, "j {ann}\np {ann}\nl\n")
+    bulletin = next_bulletin(names)
+    expect bulletin.starts_with("\n-- beat 3 --\n{bo} jabs {ann}.\n")
+    expect not bulletin.contains(" aims at ")
+    expect bulletin.ends_with("\nYou (0) little toe. Open: left, right. Slap now.\n")
+  })
+}
+
+test "if the rival quits, a prickle at them is still told of, but a jab at them is off" {
+  with_server(() => {
+    [bo, ann, _, _] = race_with_ann_on_the_instep() else panic("four are racing")
+    _ = send(bo, "j {ann}\n")
+    expect send(bo, "p {ann}\n") == "> Prickling instep, to drag the hand toward {ann}.\n"
+    _ = send(ann, "quit\n")
+    bulletin = send_until(bo, "", "You (")
+    expect bulletin.starts_with("{ann} fizzles out.\n")
+    expect bulletin.contains("\n{bo} aims at {ann}.\n") and not bulletin.contains(" jabs ")
+    expect bulletin.ends_with(" Jabs: 1.\n")
+  })
+}
+
+test "a latecomer is told that the race is on, and all who come and go in a beat are named" {
+  with_server(() => {
+    start_race(["Bo", "Ann", "Cy", "Di"])
+    expect send("Ed", "Ed\n")
+      .contains("\nThe race is on! Catch up along the others' paths.\nHand at rest.\n")
+    _ = send("Flo", "Flo\n")
+    for name in ["Cy", "Di"] { _ = send(name, "quit\n") }
+    expect send_until("Bo", "", "You (")
+      .starts_with("Ed and Flo join in the toes.\nCy and Di fizzle out.\n")
+  })
+}
+
+// The first player climbs alone, until one more step up would bring them to the hip.
+fn climb_to_the_last_step(names: [Text]) {
+  var bulletin = ""
+  for _ in 0..60 {
+    if bulletin.contains(" of high thigh. Open: up") { return }
+    _ = send(names[0], climbing_orders(bulletin))
+    bulletin = next_bulletin(names)
+  }
+
+  panic("the climb never ended")
+}
+
+test "the bulletin that ends a race tells of no jab, and not of the hand" {
+  with_server(() => {
+    names = start_race_of_four()
+    [bo, _, cy, _] = names else panic("four are racing")
+    climb_to_the_last_step(names)
+    expect send(cy, "j {bo}\n").starts_with("> Jabbing {bo}.")
+    bulletin = send_until(bo, "u\n", "You win!")
+    expect bulletin.contains("\n{bo} reaches the hip and WINS!\n")
+    for words in [" jabs ", "Hand ", "HAND "] { expect not bulletin.contains(words) }
+  })
+}
+
+test "someone who takes a winner's name before the next beat isn't told that they've won" {
+  with_server(() => {
+    names = start_race_of_four()
+    [bo, _, cy, _] = names else panic("four are racing")
+    climb_to_the_last_step(names)
+    _ = send(cy, "j {bo}\n")
+    _ = send_until(bo, "u\n", "You win!")
+    _ = send(bo, "quit\n")
+    heard = send_until("namesake", "{bo}\n", "You (0)")
+    expect heard.contains("Welcome, {bo}.") and heard.contains("Race in 5...")
+    expect not heard.contains("fizzles") and not heard.contains("You win")
+  })
+}
