@@ -9,13 +9,14 @@ fn racing_party(people: [Str], seed: Int = 1) -> Party {
 
 fn Party.level_of(self, name: Str) -> Int { @current_race().entrant(name).at.level }
 
-const up = Direction.along(Way.up)
+// Types a line as this player, and returns the reply.
+fn Party.say(edit self, name: Str, line: Str) -> Text { @answer(name, command.parse(line)) }
 
 test "a countdown starts when someone arrives" {
   var party = Party.new(1)
   for _ in 0..10 { expect party.end_beat().is_empty() }
   expect party.join("Mina").contains("THE WEDDING SPEECH")
-  expect party.go("Mina", up) fails Refusal { message: "Not yet! The race hasn't started." }
+  expect party.say("Mina", "up") == "Not yet! The race hasn't started."
   expect party.end_beat() == ["Mina joins in the toes.", "Race in 5..."]
   for count in reverse 1..=4 { expect party.end_beat() == ["Race in {count}..."] }
   expect party.end_beat().join("\n").contains("GO!")
@@ -23,10 +24,10 @@ test "a countdown starts when someone arrives" {
 
 test "the last order of a beat counts, and is used once" {
   var party = racing_party(["Mina"])
-  _ = party.prickle("Mina", [up])
+  _ = party.say("Mina", "p u")
   _ = party.end_beat()
-  _ = party.go("Mina", up)
-  _ = party.prickle("Mina", [up])
+  _ = party.say("Mina", "u")
+  _ = party.say("Mina", "p u")
   _ = party.end_beat()
   expect party.level_of("Mina") == 0
   expect party.plans.is_empty()
@@ -34,21 +35,23 @@ test "the last order of a beat counts, and is used once" {
 
 test "a refused order leaves the one before it standing" {
   var party = racing_party(["Mina"])
-  _ = party.prickle("Mina", [up])
-  expect party.go("Mina", up) fails Refusal { .. }
-  expect party.go("Mina", :down) fails Refusal { .. }
-  expect party.prickle("Mina", [:down]) fails Refusal { .. }
-  expect party.prickle("Mina", []) fails Refusal { .. }
+  _ = party.say("Mina", "p u")
+  expect party.say("Mina", "up") == "That way is numb. First: prickle up"
+  expect party.say("Mina", "down") == "Tingles can't go down. That takes a slap."
+  for line in ["p d", "p here"] {
+    expect party.say("Mina", line) == "You can only prickle from the foot to the hip."
+  }
+
   expect party.plans.has("Mina")
-  _ = party.stay("Mina")
+  _ = party.say("Mina", "stay")
   expect party.plans.is_empty()
 }
 
 test "a latecomer starts in the toes, and doesn't inherit a namesake's order" {
   var party = racing_party(["Mina", "Bo"])
-  _ = party.prickle("Bo", [up])
+  _ = party.say("Bo", "p u")
   _ = party.end_beat()
-  _ = party.go("Bo", up)
+  _ = party.say("Bo", "u")
   party.leave("Bo")
   _ = party.join("Bo")
   expect party.plans.is_empty()
@@ -67,12 +70,12 @@ fn Party.place_of(self, name: Str) -> Patch { @current_race().entrant(name).at }
 test "an obstacle is named when it gets in the way" {
   var party = racing_party(["Mina"])
   while party.place_of("Mina").side != :inside {
-    _ = party.go("Mina", :along(:left))
+    _ = party.say("Mina", "l")
     _ = party.end_beat()
   }
 
-  blocked = Refusal { message: "The inside of ankle is blocked by a shoelace knot. Go round." }
-  expect (party.prickle("Mina", [up, up]) catch refusal { refusal.message }) == blocked.message
+  expect party.say("Mina", "p u u")
+    == "The inside of ankle is blocked by a shoelace knot. Go round."
 }
 
 test "a win ends the occasion, and the next one follows" (seed: Int) {
@@ -90,9 +93,7 @@ test "a win ends the occasion, and the next one follows" (seed: Int) {
 
 // Each person types their line, in the order in which they joined. Returns the beat's bulletin.
 fn Party.play_lines(edit self, lines: [Str]) -> Text {
-  for i, name in copy @people {
-    expect @answer(name, command.parse(lines[i])).starts_with("> ")
-  }
+  for i, name in copy @people { expect @say(name, lines[i]).starts_with("> ") }
 
   @end_beat().join("\n")
 }
@@ -112,7 +113,7 @@ test "a prickle under the slap doesn't settle a dead heat" {
   _ = party.play_lines(["l", "r", "p u", "l"])
   _ = party.play_lines(["s", "s", "u", "s"])
   _ = party.play_lines(["s", "s", "p u u", "s"])
-  expect party.prickle("Ann", [up, up]) == "> Prickling outside of ankle."
+  expect party.say("Ann", "p u u") == "> Prickling outside of ankle."
   expect party.end_beat().has("SLAP on outside of ankle! It goes numb. Missed!")
 
   // Bo and Ann take turns to open one path, while Cy and Di keep the hand away from it.
@@ -130,15 +131,16 @@ test "a prickle under the slap doesn't settle a dead heat" {
 
 test "a tug is kept secret until the beat ends, and then everyone hears of it" {
   var party = racing_party(["Mina", "Bo"])
-  expect party.tug("Bo", "mi").ends_with(", to drag the hand toward Mina.")
+  expect party.say("Bo", "p mi").ends_with(", to drag the hand toward Mina.")
   expect not party.outlook("Mina").join("").contains("aims")
   expect party.end_beat().has("Bo aims at Mina.")
 }
 
 test "a tug needs to pick out one rival" {
   var party = racing_party(["Mina", "Min", "Bo"])
-  expect party.tug("Bo", "min").ends_with("toward Min.")
-  expect party.tug("Bo", each("mi", "bo", "zed")) fails Refusal { .. }
+  expect party.say("Bo", "p min").ends_with("toward Min.")
+  expect party.say("Bo", each("p mi", "p bo", "p zed"))
+    == "Prickle where? Give a direction, or one rival's name."
 }
 
 test "comings and goings are summed up once a beat" {
@@ -160,28 +162,29 @@ test "nobody can take a computer tingle's name, or a direction's" {
 
 type Guest = ann | ben | cat | dan | eve | fay
 
+fn Party.come_or_go(edit self, guest: Guest) {
+  if @people.has(guest.name) { @leave(guest.name) } else { _ = @join(guest.name) }
+}
+
+// A direction, as a player types it.
+type Heading = up | left | right | down
+
 type Event =
   | come_or_go(Guest)
-  | go(Guest, Direction)
-  | prickle(Guest, Direction, Direction?)
+  | go(Guest, Heading)
+  | prickle(Guest, Heading, Heading?)
   | tug(Guest, Guest)
   | jab(Guest, Guest?)
   | beat
 
-// A refusal is a proper answer, and so is nothing at all for a guest who isn't here.
-fn Party.apply(edit self, event: Event) {
-  _ = match event {
-    :come_or_go(guest) if @people.has(guest.name) => return @leave(guest.name)
-    :come_or_go(guest) => @join(guest.name)
-    :go(guest, direction) if @people.has(guest.name) => @go(guest.name, direction)
-    :prickle(guest, first, second) if @people.has(guest.name) =>
-      @prickle(guest.name, if second is some(next) { [first, next] } else { [first] })
-    :tug(guest, victim) if @people.has(guest.name) => @tug(guest.name, victim.name)
-    :jab(guest, victim) if @people.has(guest.name) => @jab(guest.name, victim?.name)
-    :beat => @end_beat().join("")
-    else => ""
-  } catch refusal {
-    refusal.message
+// Who types in this event, and what.
+fn Event.typing(self) -> (Guest, Text)? {
+  match self {
+    :go(guest, heading) => (guest, "{heading.name}")
+    :prickle(guest, first, second) => (guest, "prickle {first.name} {second?.name else ""}")
+    :tug(guest, rival) => (guest, "prickle {rival.name}")
+    :jab(guest, victim) => (guest, "jab {victim?.name else ""}")
+    :come_or_go(_) | :beat => none
   }
 }
 
@@ -191,7 +194,12 @@ test "whoever comes and goes, everyone is racing once, and computer tingles fill
 ) {
   var party = racing_party(["ann", "ben", "cat"], seed)
   for event in events {
-    party.apply(event)
+    if event is :come_or_go(guest) { party.come_or_go(guest) }
+    if event is :beat { _ = party.end_beat() }
+    if event.typing() is some((guest, line)) and party.people.has(guest.name) {
+      _ = party.say(guest.name, line)
+    }
+
     :racing(race) = party.phase else continue
     expect race.tingles.size == max(party.people.size, 4)
     expect bots_in(race).size == race.tingles.size - party.people.size
@@ -201,13 +209,17 @@ test "whoever comes and goes, everyone is racing once, and computer tingles fill
 
 test "the order in which people type makes no difference to any bulletin" (
   seed: Int,
-  beats: List<(Direction, Direction, Guest)>,
+  beats: List<(Heading, Heading, Guest)>,
 ) {
   var quick = racing_party(["ann", "ben", "cat"], seed), slow = copy quick
-  for (move, prickle, victim) in beats {
-    events: List<Event> = [:go(:ann, move), :prickle(:ben, prickle, none), :tug(:cat, victim)]
-    for event in events { quick.apply(event) }
-    for event in events.reversed() { slow.apply(event) }
+  for (move, prickle, rival) in beats {
+    lines: List<(Text, Text)> = [
+      ("ann", move.name),
+      ("ben", "prickle {prickle.name}"),
+      ("cat", "prickle {rival.name}"),
+    ]
+    for (name, line) in lines { _ = quick.say(name, line) }
+    for (name, line) in lines.reversed() { _ = slow.say(name, line) }
     expect quick.end_beat() == slow.end_beat()
     for name in quick.people { expect quick.outlook(name) == slow.outlook(name) }
   }
@@ -215,10 +227,10 @@ test "the order in which people type makes no difference to any bulletin" (
 
 test "an order changes nothing that anyone can see or that a computer tingle does" (
   seed: Int,
-  direction: Direction,
+  heading: Heading,
 ) {
   var told = racing_party(["ann", "ben"], seed), untold = copy told
-  told.apply(:prickle(:ann, direction, none))
+  _ = told.say("ann", "prickle {heading.name}")
   expect told.outlook("ben") == untold.outlook("ben")
 
   _ = told.end_beat()
@@ -285,21 +297,21 @@ test "a leaver's wins don't pass to the next player of that name" {
 
 test "no reply during a beat depends on the others' orders" (seed: Int, secret: Command) {
   var told = racing_party(["ann", "ben", "cat"], seed), untold = copy told
-  _ = told.answer("ann", command.parse("prickle up"))
+  _ = told.say("ann", "prickle up")
   _ = told.answer("cat", secret)
   for line in [
     "map", "help", "eh", "up", "left", "down", "p", "p u u", "p ann", "p zed", "j", "stay",
   ] {
-    expect told.answer("ben", command.parse(line)) == untold.answer("ben", command.parse(line))
+    expect told.say("ben", line) == untold.say("ben", line)
   }
 
   expect told.join("dan") == untold.join("dan")
 }
 
 test "each player's map marks their own place" {
-  party = racing_party(["ann", "ben", "cat", "dan"])
-  for name in party.people {
-    marks = party.map(name).lines()[10].words().list()
+  var party = racing_party(["ann", "ben", "cat", "dan"])
+  for name in copy party.people {
+    marks = party.say(name, "map").lines()[10].words().list()
     expect marks[1 + Int(party.place_of(name).side)] == "@"
   }
 }
@@ -323,10 +335,8 @@ test "a tug goes for where the rival is" {
   victim = party.people.first_where(name => party.place_of(name) == ann.toward(:left))
     else panic("each toe has a tingle")
   above = party.place_of(victim).toward(:up) else panic("the toes are below the hip")
-  expect party.tug("ann", victim).starts_with("> Prickling {above.name()}, ")
+  expect party.say("ann", "p {victim}").starts_with("> Prickling {above.name()}, ")
 }
-
-fn Party.say(edit self, name: Str, line: Str) -> Text { @answer(name, command.parse(line)) }
 
 fn Party.own_line(self, name: Str) -> Text { @outlook(name)[1] }
 
@@ -749,7 +759,7 @@ fn audit_making_way(seed: Int) -> Int {
     before = copy party.people
     var missed = Set<Text>()
     for _ in 0..rng.below(6) {
-      party.apply(:come_or_go(Guest.all[rng.below(4)]))
+      party.come_or_go(Guest.all[rng.below(4)])
       missed.extend(counted.filter(bot => not party.current_race().has_entrant(bot)))
     }
 
@@ -791,7 +801,7 @@ fn audit_wins(seed: Int) -> List<Int> {
   var party = Party.new(seed), rng = random.new(seed), winners_per_race = List<Int>()
   for guest in Guest.all[..1 + seed % 6] { _ = party.join(guest.name) }
   for _ in 0..150 {
-    if rng.below(20) == 0 { party.apply(:come_or_go(Guest.all[rng.below(6)])) }
+    if rng.below(20) == 0 { party.come_or_go(Guest.all[rng.below(6)]) }
     for name in copy party.people {
       for line in ["p l", "l", "p u", "u"] { _ = party.say(name, line) }
     }
