@@ -490,6 +490,24 @@ test "the reply to a jab, or to a prickle at a rival, shows nothing of that riva
   expect told.join("Ed") == untold.join("Ed")
 }
 
+// Types one of these lines at random, and returns the reply. A line that's listed twice is twice as
+// likely.
+fn Party.say_any(edit self, name: Str, lines: [Text], edit rng: random.Rng) -> Text {
+  @say(name, lines[rng.below(lines.size)])
+}
+
+// This player types that many lines at random.
+fn Party.babble(edit self, name: Str, times: Int, lines: [Text], edit rng: random.Rng) {
+  for _ in 0..times { _ = @say_any(name, lines, edit rng) }
+}
+
+// That many lines are typed at random, each by anyone.
+fn Party.chatter(edit self, times: Int, lines: [Text], edit rng: random.Rng) {
+  for _ in 0..times {
+    _ = @say_any(@people[rng.below(@people.size)], lines, edit rng)
+  }
+}
+
 // A slow account of jabs and hits. It numbers the tingles, and a leaver's number is never used
 // again.
 data Account { name: Text, jabs: Int = 1, hits: Int = 0, woken: Int = 0, is_racing: Bool = true }
@@ -521,7 +539,7 @@ fn audit_race(seed: Int) -> Int {
       }
 
       lines: List<Text> = ["u", "u", "l", "r", "p u", "p u", "p l", "j {rival}", "j {rival}", "s"]
-      reply = party.say(name, lines[rng.below(lines.size)])
+      reply = party.say_any(name, lines, edit rng)
       if reply.starts_with("> Jabbing") { accepted[number] = number_of(accounts, rival) }
       if reply == "> Staying put." { accepted.swap_remove(number) }
     }
@@ -625,7 +643,7 @@ fn audit_forecasts(seed: Int) -> Int {
   for _ in 0..24 {
     for name in names {
       var alone = copy party
-      for _ in 0..3 { _ = alone.say(name, lines[rng.below(lines.size)]) }
+      alone.babble(name, 3, lines, edit rng)
       var curious = copy alone
       jab = "j {names[rng.below(4)]}"
       place = alone.say(name, jab).cut_text("pull the hand to ").1?.cut('.').0 else continue
@@ -641,10 +659,7 @@ fn audit_forecasts(seed: Int) -> Int {
       checked += 1
     }
 
-    for _ in 0..8 {
-      _ = party.say(names[rng.below(4)], lines[rng.below(lines.size)])
-    }
-
+    party.chatter(8, lines, edit rng)
     _ = party.end_beat()
   }
 
@@ -680,17 +695,14 @@ fn audit_tugs(seed: Int) -> (Int, Int) {
   for _ in 0..24 {
     // Ann climbs away, and some races are quiet, so that one far prickle can move the hand.
     for line in ["p u", "u"] { _ = party.say("Ann", line) }
-    for _ in 0..seed % 8 {
-      _ = party.say(names[rng.below(4)], lines[rng.below(lines.size)])
-    }
-
+    party.chatter(seed % 8, lines, edit rng)
     _ = party.end_beat()
     if party.phase is not :racing(_) { break }
 
     [name, rival] = rng.sample(names, 2) else panic("four are racing")
     stood = party.place_of(rival)
     var skipped = copy party
-    for _ in 0..3 { _ = skipped.say(name, lines[rng.below(lines.size)]) }
+    skipped.babble(name, 3, lines, edit rng)
     misses = every_prickle.filter_map(line => {
       var other = copy skipped
       if other.say(name, line).starts_with("> ") { other.miss_after_beat(stood) } else { none }
@@ -834,10 +846,7 @@ fn audit_warnings(seed: Int) -> List<(Way, Bool)> {
   var tried = List<(Way, Bool)>()
   lines: List<Text> = ["u", "u", "l", "r", "p u", "p u", "p l u", "p u u", "p l l", "p d"]
   for _ in 0..150 {
-    for name in copy party.people {
-      for _ in 0..2 { _ = party.say(name, lines[rng.below(lines.size)]) }
-    }
-
+    for name in copy party.people { party.babble(name, 2, lines, edit rng) }
     _ = party.end_beat()
     :racing(race) = party.phase else continue
     hand = race.warning else continue
