@@ -1,101 +1,12 @@
 import ./leg { Way }
 
+// ---- Helpers ------------------------------------------------------------------------------------
+
 fn racing_party(people: [Str], seed: Int = 1) -> Party {
   var party = Party.new(seed)
   for name in people { _ = party.join(name) }
   while party.phase is :gathering(_) { _ = party.end_beat() }
   party
-}
-
-fn Party.level_of(self, name: Str) -> Int { @current_race().entrant(name).at.level }
-
-// Types a line as this player, and returns the reply.
-fn Party.say(edit self, name: Str, line: Str) -> Text { @answer(name, command.parse(line)) }
-
-test "a countdown starts when someone arrives" {
-  var party = Party.new(1)
-  for _ in 0..10 { expect party.end_beat().is_empty() }
-  expect party.join("Mina").contains("THE WEDDING SPEECH")
-  expect party.say("Mina", "up") == "Not yet! The race hasn't started."
-  expect party.end_beat() == ["Mina joins in the toes.", "Race in 5..."]
-  for count in reverse 1..=4 { expect party.end_beat() == ["Race in {count}..."] }
-  expect party.end_beat().join("\n").contains("GO!")
-}
-
-test "the last order of a beat counts, and is used once" {
-  var party = racing_party(["Mina"])
-  _ = party.say("Mina", "p u")
-  _ = party.end_beat()
-  _ = party.say("Mina", "u")
-  _ = party.say("Mina", "p u")
-  _ = party.end_beat()
-  expect party.level_of("Mina") == 0
-  expect party.plans.is_empty()
-}
-
-test "a refused order leaves the one before it standing" {
-  var party = racing_party(["Mina"])
-  _ = party.say("Mina", "p u")
-  expect party.say("Mina", "up") == "That way is numb. First: prickle up"
-  expect party.say("Mina", "down") == "Tingles can't go down. That takes a slap."
-  for line in ["p d", "p here"] {
-    expect party.say("Mina", line) == "You can only prickle from the foot to the hip."
-  }
-
-  expect party.plans.has("Mina")
-  _ = party.say("Mina", "stay")
-  expect party.plans.is_empty()
-}
-
-test "a latecomer starts in the toes, and doesn't inherit a namesake's order" {
-  var party = racing_party(["Mina", "Bo"])
-  _ = party.say("Bo", "p u")
-  _ = party.end_beat()
-  _ = party.say("Bo", "u")
-  party.leave("Bo")
-  _ = party.join("Bo")
-  expect party.plans.is_empty()
-  expect party.level_of("Bo") == 0
-}
-
-test "the race is dropped when the last person leaves" {
-  var party = racing_party(["Mina"])
-  party.leave("Mina")
-  _ = party.join("Bo")
-  expect party.end_beat() == ["Bo joins in the toes.", "Race in 5..."]
-}
-
-fn Party.place_of(self, name: Str) -> Patch { @current_race().entrant(name).at }
-
-test "an obstacle is named when it gets in the way" {
-  var party = racing_party(["Mina"])
-  while party.place_of("Mina").side != :inside {
-    _ = party.say("Mina", "l")
-    _ = party.end_beat()
-  }
-
-  expect party.say("Mina", "p u u")
-    == "The inside of ankle is blocked by a shoelace knot. Go round."
-}
-
-test "a win ends the occasion, and the next one follows" (seed: Int) {
-  var party = racing_party(["Mina"], seed), news = ""
-  for _ in 0..200 {
-    if party.phase is :racing(_) { news = party.end_beat().join("\n") }
-  }
-
-  expect news.contains(" WIN") and news.contains("\nThe owner leaps up mid-toast")
-  expect news.contains("\nMost wins: ") and news.ends_with(" 1.")
-  expect party.end_beat().has("THE TEA CEREMONY (a slap every 5 beats)")
-  for _ in 0..gathering_beats { _ = party.end_beat() }
-  expect party.current_race().tempo == 5
-}
-
-// Each person types their line, in the order in which they joined. Returns the beat's bulletin.
-fn Party.play_lines(edit self, lines: [Str]) -> Text {
-  for i, name in copy @people { expect @say(name, lines[i]).starts_with("> ") }
-
-  @end_beat().join("\n")
 }
 
 // Bo, Ann, Cy and Di are at the wedding, and start in that order from the big toe to the little
@@ -108,39 +19,83 @@ fn wedding_party() -> Party {
   party
 }
 
-test "a prickle under the slap doesn't settle a dead heat" {
-  var party = wedding_party()
-  _ = party.play_lines(["l", "r", "p u", "l"])
-  _ = party.play_lines(["s", "s", "u", "s"])
-  _ = party.play_lines(["s", "s", "p u u", "s"])
-  expect party.say("Ann", "p u u") == "> Prickling outside of ankle."
-  expect party.end_beat().has("SLAP on outside of ankle! It goes numb. Missed!")
+// Types a line as this player, and returns the reply.
+fn Party.say(edit self, name: Str, line: Str) -> Text { @answer(name, command.parse(line)) }
 
-  // Bo and Ann take turns to open one path, while Cy and Di keep the hand away from it.
-  var news = party.play_lines(["s", "r", "s", "s"])
-  for turn, way in ["u", "u", "u", "u", "u", "u", "r", "u", "u", "u"] {
-    prickle = "p {way}"
-    (bo, ann): (Str, Str) = if turn % 2 == 0 { (prickle, "s") } else { ("s", prickle) }
-    _ = party.play_lines([bo, ann, "p u", "p u u"])
-    news = party.play_lines([way, way, "p u", "p u u"])
+// Each person types their line, in the order in which they joined. Returns the beat's bulletin.
+fn Party.play_lines(edit self, lines: [Str]) -> Text {
+  for i, name in copy @people { expect @say(name, lines[i]).starts_with("> ") }
+
+  @end_beat().join("\n")
+}
+
+// Plays until the race has been won, and returns the last bulletin.
+fn Party.finish_race(edit self) -> Text {
+  for _ in 0..200 {
+    news = @end_beat().join("\n")
+    if @phase is :gathering(_) { return news }
   }
 
-  expect news.contains("Bo and Ann reach the hip together!\nBo and Ann WIN, with 5 patches woken.")
-  expect news.ends_with("\nMost wins: Bo 1, Ann 1.")
+  panic("the race never ended")
 }
 
-test "a tug is kept secret until the beat ends, and then everyone hears of it" {
+fn Party.place_of(self, name: Str) -> Patch { @current_race().entrant(name).at }
+
+fn Party.level_of(self, name: Str) -> Int { @current_race().entrant(name).at.level }
+
+fn Party.own_line(self, name: Str) -> Text { @outlook(name)[1] }
+
+const seeds: List<Int> = List.filled_by(40, seed => seed)
+
+type Guest = ann | ben | cat | dan | eve | fay
+
+// A direction, as a player types it.
+type Heading = up | left | right | down
+
+fn Party.come_or_go(edit self, guest: Guest) {
+  if @people.has(guest.name) { @leave(guest.name) } else { _ = @join(guest.name) }
+}
+
+// Types one of these lines at random, and returns the reply. A line that's listed twice is twice as
+// likely.
+fn Party.say_any(edit self, name: Str, lines: [Text], edit rng: random.Rng) -> Text {
+  @say(name, lines[rng.below(lines.size)])
+}
+
+// This player types that many lines at random.
+fn Party.babble(edit self, name: Str, times: Int, lines: [Text], edit rng: random.Rng) {
+  for _ in 0..times { _ = @say_any(name, lines, edit rng) }
+}
+
+// That many lines are typed at random, each by anyone.
+fn Party.chatter(edit self, times: Int, lines: [Text], edit rng: random.Rng) {
+  for _ in 0..times {
+    _ = @say_any(@people[rng.below(@people.size)], lines, edit rng)
+  }
+}
+
+// ---- Names --------------------------------------------------------------------------------------
+
+test "nobody can take a computer tingle's name, or a direction's" {
+  expect not Party.new(1).is_name_free(each("Pins", "FIZZ", "up", "L"))
+}
+
+// ---- Coming and going ---------------------------------------------------------------------------
+
+test "joining first doesn't decide a player's toe" {
+  toes = seeds.map(seed => racing_party(["Mina", "Bo"], seed).place_of("Mina").side)
+  expect Set.of(toes).size == 4
+}
+
+test "a latecomer starts in the toes, and doesn't inherit a namesake's order" {
   var party = racing_party(["Mina", "Bo"])
-  expect party.say("Bo", "p mi").ends_with(", to drag the hand toward Mina.")
-  expect not party.outlook("Mina").join("").contains("aims")
-  expect party.end_beat().has("Bo aims at Mina.")
-}
-
-test "a tug needs to pick out one rival" {
-  var party = racing_party(["Mina", "Min", "Bo"])
-  expect party.say("Bo", "p min").ends_with("toward Min.")
-  expect party.say("Bo", each("p mi", "p bo", "p zed"))
-    == "Prickle where? Give a direction, or one rival's name."
+  _ = party.say("Bo", "p u")
+  _ = party.end_beat()
+  _ = party.say("Bo", "u")
+  party.leave("Bo")
+  _ = party.join("Bo")
+  expect party.plans.is_empty()
+  expect party.level_of("Bo") == 0
 }
 
 test "comings and goings are summed up once a beat" {
@@ -156,18 +111,12 @@ test "comings and goings are summed up once a beat" {
     == ["Cy joins in the toes.", "Bo fizzles out.", "Needles makes way.", ""]
 }
 
-test "nobody can take a computer tingle's name, or a direction's" {
-  expect not Party.new(1).is_name_free(each("Pins", "FIZZ", "up", "L"))
+test "the race is dropped when the last person leaves" {
+  var party = racing_party(["Mina"])
+  party.leave("Mina")
+  _ = party.join("Bo")
+  expect party.end_beat() == ["Bo joins in the toes.", "Race in 5..."]
 }
-
-type Guest = ann | ben | cat | dan | eve | fay
-
-fn Party.come_or_go(edit self, guest: Guest) {
-  if @people.has(guest.name) { @leave(guest.name) } else { _ = @join(guest.name) }
-}
-
-// A direction, as a player types it.
-type Heading = up | left | right | down
 
 type Event =
   | come_or_go(Guest)
@@ -207,38 +156,7 @@ test "whoever comes and goes, everyone is racing once, and computer tingles fill
   }
 }
 
-test "the order in which people type makes no difference to any bulletin" (
-  seed: Int,
-  beats: List<(Heading, Heading, Guest)>,
-) {
-  var quick = racing_party(["ann", "ben", "cat"], seed), slow = copy quick
-  for (move, prickle, rival) in beats {
-    lines: List<(Text, Text)> = [
-      ("ann", move.name),
-      ("ben", "prickle {prickle.name}"),
-      ("cat", "prickle {rival.name}"),
-    ]
-    for (name, line) in lines { _ = quick.say(name, line) }
-    for (name, line) in lines.reversed() { _ = slow.say(name, line) }
-    expect quick.end_beat() == slow.end_beat()
-    for name in quick.people { expect quick.outlook(name) == slow.outlook(name) }
-  }
-}
-
-test "an order changes nothing that anyone can see or that a computer tingle does" (
-  seed: Int,
-  heading: Heading,
-) {
-  var told = racing_party(["ann", "ben"], seed), untold = copy told
-  _ = told.say("ann", "prickle {heading.name}")
-  expect told.outlook("ben") == untold.outlook("ben")
-
-  _ = told.end_beat()
-  _ = untold.end_beat()
-  for bot in bots_in(told.current_race()) {
-    expect told.current_race().entrant(bot.title) == untold.current_race().entrant(bot.title)
-  }
-}
+// ---- Making way ---------------------------------------------------------------------------------
 
 test "the hindmost computer tingle makes way for a newcomer" (seed: Int) {
   var party = racing_party(["Mina"], seed)
@@ -260,52 +178,116 @@ test "a computer tingle that made way starts afresh, and the others keep their c
   expect changed.size == 1 and changed[0].at.level == 0 and changed[0].woken == 0
 }
 
-// Plays until the race has been won, and returns the last bulletin.
-fn Party.finish_race(edit self) -> Text {
-  for _ in 0..200 {
-    news = @end_beat().join("\n")
-    if @phase is :gathering(_) { return news }
-  }
-
-  panic("the race never ended")
-}
-
-test "each race has the obstacles and the tempo that were announced for it" {
-  var party = Party.new(1), news = party.join("Mina")
-  for races_run in 0..=occasion.all.size {
-    while party.phase is :gathering(_) { news.add("\n" + party.end_beat().join("\n")) }
-    race = party.current_race()
-    blocked = leg.all_patches().filter(patch => race.obstacle_at(patch) is not none)
-    blocked_line = "\nBlocked: {blocked.map(patch => patch.name()).join(", ")}.\n"
-    expect news.count("Blocked: ") == 1 and news.contains(blocked_line)
-    expect news.contains("(a slap every {race.tempo} beats)")
-    expect party.join("Late").contains(blocked_line)
-    party.leave("Late")
-    expect party.finish_race().contains(occasion.all[races_run % 5].ending)
-    news = ""
-  }
-}
-
-test "a leaver's wins don't pass to the next player of that name" {
-  var party = racing_party(["Mina", "Bo"])
-  party.wins = Map.of_pairs([("Mina", 2), ("Bo", 3)])
-  party.leave("Bo")
+test "nobody is said to have made way in a race that was dropped" {
+  var party = racing_party(["Mina"])
   _ = party.join("Bo")
-  scores = party.finish_race().cut_text("Most wins: ").1 else panic("no scores")
-  expect scores.starts_with("Mina 2, ") and not scores.contains("Bo")
+  for name in ["Mina", "Bo"] { party.leave(name) }
+  _ = party.join("Cy")
+  expect party.end_beat() == ["Cy joins in the toes.", "Race in 5..."]
 }
 
-test "no reply during a beat depends on the others' orders" (seed: Int, secret: Command) {
-  var told = racing_party(["ann", "ben", "cat"], seed), untold = copy told
-  _ = told.say("ann", "prickle up")
-  _ = told.answer("cat", secret)
-  for line in [
-    "map", "help", "eh", "up", "left", "down", "p", "p u u", "p ann", "p zed", "j", "stay",
-  ] {
-    expect told.say("ben", line) == untold.say("ben", line)
+// Plays two races or so, with up to five comings and goings in each beat. The computer tingles are
+// counted at each bulletin, and looked for after every change. Returns how many were missed.
+fn audit_making_way(seed: Int) -> Int {
+  var party = Party.new(seed), rng = random.new(seed), counted = List<Text>(), total = 0
+  _ = party.join("Host")
+  _ = party.end_beat()
+  for _ in 0..60 {
+    before = copy party.people
+    var missed = Set<Text>()
+    for _ in 0..rng.below(6) {
+      party.come_or_go(Guest.all[rng.below(4)])
+      missed.extend(counted.filter(bot => not party.current_race().has_entrant(bot)))
+    }
+
+    names = counted.filter(bot => missed.has(bot))
+    lines: List<Text> = match names {
+      [] => []
+      [one] => ["{one} makes way."]
+      [one, other] => ["{one} and {other} make way."]
+      else => ["Pins, Needles and Fizz make way."]
+    }
+
+    news = party.end_beat()
+    expect news.filter(line => line.ends_with(" way.")) == lines
+    opening = bulletin.comings_and_goings(before, party.people) + lines
+    expect news[..opening.size] == opening
+
+    counted = if party.phase is :racing(race) { bots_in(race).map(bot => bot.title) } else { [] }
+    total += names.size
   }
 
-  expect told.join("dan") == untold.join("dan")
+  total
+}
+
+test "a bulletin names just the computer tingles that have left the race since the one before" {
+  expect seeds.sum(seed => audit_making_way(seed)) >= 5 * seeds.size
+}
+
+// ---- Positions for the tests of jabs, forecasts, aims and secrecy -------------------------------
+
+// Plays two beats at the wedding, after which Ann is on the instep, and can step up to the ankle.
+fn party_before_the_warning() -> Party {
+  var party = wedding_party()
+  _ = party.play_lines(["p r u", "p u u", "p u", "s"])
+  _ = party.play_lines(["s", "u", "s", "s"])
+  party
+}
+
+// Ann has typed her step up to the ankle, and Bo a jab at her and a prickle.
+fn party_with_a_jab() -> Party {
+  var party = party_before_the_warning()
+  for (name, line) in [("Ann", "u"), ("Bo", "j"), ("Bo", "p u")] { _ = party.say(name, line) }
+  party
+}
+
+// It's beat 5. Ann is at front of ankle, where Bo has jabbed her, and Cy is at edge of foot. So a
+// jab at Cy makes a tie, which one prickle can tip.
+fn party_in_the_balance() -> Party {
+  var party = wedding_party()
+  _ = party.play_lines(["p r u", "p u u", "p u", "s"])
+  _ = party.play_lines(["s", "u", "u", "s"])
+  _ = party.play_lines(["s", "u", "s", "s"])
+  _ = party.play_lines(["j", "s", "s", "s"])
+  party
+}
+
+// ---- Orders -------------------------------------------------------------------------------------
+
+test "the last order of a beat counts, and is used once" {
+  var party = racing_party(["Mina"])
+  _ = party.say("Mina", "p u")
+  _ = party.end_beat()
+  _ = party.say("Mina", "u")
+  _ = party.say("Mina", "p u")
+  _ = party.end_beat()
+  expect party.level_of("Mina") == 0
+  expect party.plans.is_empty()
+}
+
+test "a refused order leaves the one before it standing" {
+  var party = racing_party(["Mina"])
+  _ = party.say("Mina", "p u")
+  expect party.say("Mina", "up") == "That way is numb. First: prickle up"
+  expect party.say("Mina", "down") == "Tingles can't go down. That takes a slap."
+  for line in ["p d", "p here"] {
+    expect party.say("Mina", line) == "You can only prickle from the foot to the hip."
+  }
+
+  expect party.plans.has("Mina")
+  _ = party.say("Mina", "stay")
+  expect party.plans.is_empty()
+}
+
+test "an obstacle is named when it gets in the way" {
+  var party = racing_party(["Mina"])
+  while party.place_of("Mina").side != :inside {
+    _ = party.say("Mina", "l")
+    _ = party.end_beat()
+  }
+
+  expect party.say("Mina", "p u u")
+    == "The inside of ankle is blocked by a shoelace knot. Go round."
 }
 
 test "each player's map marks their own place" {
@@ -316,36 +298,12 @@ test "each player's map marks their own place" {
   }
 }
 
-const seeds: List<Int> = List.filled_by(40, seed => seed)
+// ---- Jabs and hits ------------------------------------------------------------------------------
 
-test "joining first doesn't decide a player's toe" {
-  toes = seeds.map(seed => racing_party(["Mina", "Bo"], seed).place_of("Mina").side)
-  expect Set.of(toes).size == 4
-}
-
-test "the first tie of a race can fall on any side" {
-  all_round = Side.all.map(side => Patch { level: 3, side })
-  aims = seeds.map(seed => racing_party(["Mina"], seed).current_race().drift(all_round))
-  expect Set.of(aims.filter_map(aim => aim)).size == 4
-}
-
-test "a tug goes for where the rival is" {
-  var party = racing_party(["ann", "ben", "cat", "dan"])
-  ann = party.place_of("ann")
-  victim = party.people.first_where(name => party.place_of(name) == ann.toward(:left))
-    else panic("each toe has a tingle")
-  above = party.place_of(victim).toward(:up) else panic("the toes are below the hip")
-  expect party.say("ann", "p {victim}").starts_with("> Prickling {above.name()}, ")
-}
-
-fn Party.own_line(self, name: Str) -> Text { @outlook(name)[1] }
-
-// Plays two beats at the wedding, after which Ann is on the instep, and can step up to the ankle.
-fn party_before_the_warning() -> Party {
-  var party = wedding_party()
-  _ = party.play_lines(["p r u", "p u u", "p u", "s"])
-  _ = party.play_lines(["s", "u", "s", "s"])
-  party
+test "nobody can jab between races" {
+  var party = Party.new(1)
+  _ = party.join("Mina")
+  expect party.say("Mina", each("j", "jab Zed")) == "Not yet! The race hasn't started."
 }
 
 test "a jab needs one rival who is above the toes, and a refused one leaves the order standing" {
@@ -362,10 +320,15 @@ test "a jab needs one rival who is above the toes, and a refused one leaves the 
   expect party.own_line("Bo") == "You (1) big toe. Open: left, right. Slap in 3. Jabs: 1."
 }
 
-test "nobody can jab between races" {
-  var party = Party.new(1)
-  _ = party.join("Mina")
-  expect party.say("Mina", each("j", "jab Zed")) == "Not yet! The race hasn't started."
+test "a bare jab picks the rival whom the bulletin lists first" {
+  var party = wedding_party()
+  _ = party.play_lines(["s", "p u", "p u", "s"])
+  _ = party.play_lines(["s", "u", "u", "s"])
+  expect party.say("Bo", "j") == "> Jabbing Ann. That would pull the hand to instep."
+  _ = party.play_lines(["s", "s", "p u", "s"])
+  expect party.outlook("Bo")[0].starts_with("Cy ")
+  expect party.say("Bo", "j") == "> Jabbing Cy. That would pull the hand to edge of foot."
+  expect party.say("Cy", "j") == "> Jabbing Ann. That would pull the hand to instep."
 }
 
 test "a jab goes alongside an order, in secret, and strikes where its victim steps" {
@@ -384,20 +347,6 @@ test "a jab goes alongside an order, in secret, and strikes where its victim ste
   expect party.say("Bo", each("j an", "j zed", "j di")) == "No jab left. Wake more flesh."
 }
 
-// Ann has typed her step up to the ankle, and Bo a jab at her and a prickle.
-fn party_with_a_jab() -> Party {
-  var party = party_before_the_warning()
-  for (name, line) in [("Ann", "u"), ("Bo", "j"), ("Bo", "p u")] { _ = party.say(name, line) }
-  party
-}
-
-test "stay takes back a jab as well as the order" {
-  var party = party_with_a_jab()
-  _ = party.say("Bo", "stay")
-  expect party.end_beat()[2..] == ["HAND RAISED over instep!"]
-  expect party.own_line("Bo") == "You (1) big toe. Open: left, right. Slap now. Jabs: 1."
-}
-
 test "only the last accepted jab counts" {
   var party = wedding_party()
   _ = party.play_lines(["s", "p u", "p u", "s"])
@@ -407,15 +356,11 @@ test "only the last accepted jab counts" {
     == ["Bo jabs Cy.", "HAND RAISED over edge of foot! Cy is at edge of foot."]
 }
 
-test "a bare jab picks the rival whom the bulletin lists first" {
-  var party = wedding_party()
-  _ = party.play_lines(["s", "p u", "p u", "s"])
-  _ = party.play_lines(["s", "u", "u", "s"])
-  expect party.say("Bo", "j") == "> Jabbing Ann. That would pull the hand to instep."
-  _ = party.play_lines(["s", "s", "p u", "s"])
-  expect party.outlook("Bo")[0].starts_with("Cy ")
-  expect party.say("Bo", "j") == "> Jabbing Cy. That would pull the hand to edge of foot."
-  expect party.say("Cy", "j") == "> Jabbing Ann. That would pull the hand to instep."
+test "stay takes back a jab as well as the order" {
+  var party = party_with_a_jab()
+  _ = party.say("Bo", "stay")
+  expect party.end_beat()[2..] == ["HAND RAISED over instep!"]
+  expect party.own_line("Bo") == "You (1) big toe. Open: left, right. Slap now. Jabs: 1."
 }
 
 test "a jab is off, and isn't spent, if its victim leaves and someone takes their name" {
@@ -476,36 +421,6 @@ test "the computer tingles' jabs are played, and told of" {
   var party = racing_party(["Mina"]), news = ""
   while party.phase is :racing(_) { news.add(party.end_beat().join("\n")) }
   expect news.contains("Needles jabs ") and news.contains(" Hit for ")
-}
-
-test "the reply to a jab, or to a prickle at a rival, shows nothing of that rival's order or jab" {
-  var told = party_before_the_warning()
-  _ = told.play_lines(["s", "s", "u", "s"])
-  var untold = copy told
-  expect told.say("Ann", each("u", "r", "p", "j cy")).starts_with("> ")
-  for line in ["p ann", "j", "p cy", "j ann", "j cy", "p ann", "map"] {
-    expect told.say("Bo", line) == untold.say("Bo", line)
-  }
-
-  expect told.join("Ed") == untold.join("Ed")
-}
-
-// Types one of these lines at random, and returns the reply. A line that's listed twice is twice as
-// likely.
-fn Party.say_any(edit self, name: Str, lines: [Text], edit rng: random.Rng) -> Text {
-  @say(name, lines[rng.below(lines.size)])
-}
-
-// This player types that many lines at random.
-fn Party.babble(edit self, name: Str, times: Int, lines: [Text], edit rng: random.Rng) {
-  for _ in 0..times { _ = @say_any(name, lines, edit rng) }
-}
-
-// That many lines are typed at random, each by anyone.
-fn Party.chatter(edit self, times: Int, lines: [Text], edit rng: random.Rng) {
-  for _ in 0..times {
-    _ = @say_any(@people[rng.below(@people.size)], lines, edit rng)
-  }
 }
 
 // A slow account of jabs and hits. It numbers the tingles, and a leaver's number is never used
@@ -588,16 +503,7 @@ test "over whole races, with comings and goings, jabs and hits match a slow acco
   expect seeds.sum(seed => audit_race(seed)) >= seeds.size
 }
 
-// It's beat 5. Ann is at front of ankle, where Bo has jabbed her, and Cy is at edge of foot. So a
-// jab at Cy makes a tie, which one prickle can tip.
-fn party_in_the_balance() -> Party {
-  var party = wedding_party()
-  _ = party.play_lines(["p r u", "p u u", "p u", "s"])
-  _ = party.play_lines(["s", "u", "u", "s"])
-  _ = party.play_lines(["s", "u", "s", "s"])
-  _ = party.play_lines(["j", "s", "s", "s"])
-  party
-}
+// ---- Forecasts ----------------------------------------------------------------------------------
 
 test "a forecast counts the player's own prickle, just while that's their order" {
   cases: List<(List<Text>, Text)> = [
@@ -614,17 +520,6 @@ test "a forecast counts the player's own prickle, just while that's their order"
     for line in lines { _ = party.say("Di", line) }
     expect party.say("Di", "j cy") == "> Jabbing Cy. That would pull the hand to {place}."
   }
-}
-
-test "a forecast shows nothing of the victim's move, or of a rival's prickle or jab" {
-  var party = party_in_the_balance()
-  (rival, line): (Str, Str) = each(("Cy", "l"), ("Bo", "p u"), ("Cy", "j an"))
-  _ = party.play_lines(["s", "p d", "p u", "s"])  // This opens the instep, and keeps the tie.
-  forecast = party.say("Di", "j cy")
-  expect forecast.ends_with(" outside of ankle.")
-  expect party.say(rival, line).starts_with("> ")
-  expect party.say("Di", "j cy") == forecast
-  expect not party.end_beat().join("\n").contains("outside of ankle")
 }
 
 test "a forecast may name a blocked patch" {
@@ -668,6 +563,52 @@ fn audit_forecasts(seed: Int) -> Int {
 
 test "a forecast comes true if no rival acts, and asking for more of them changes nothing" {
   expect seeds.sum(seed => audit_forecasts(seed)) >= 10 * seeds.size
+}
+
+// ---- Aiming at a rival --------------------------------------------------------------------------
+
+test "a tug needs to pick out one rival" {
+  var party = racing_party(["Mina", "Min", "Bo"])
+  expect party.say("Bo", "p min").ends_with("toward Min.")
+  expect party.say("Bo", each("p mi", "p bo", "p zed"))
+    == "Prickle where? Give a direction, or one rival's name."
+}
+
+test "a tug goes for where the rival is" {
+  var party = racing_party(["ann", "ben", "cat", "dan"])
+  ann = party.place_of("ann")
+  victim = party.people.first_where(name => party.place_of(name) == ann.toward(:left))
+    else panic("each toe has a tingle")
+  above = party.place_of(victim).toward(:up) else panic("the toes are below the hip")
+  expect party.say("ann", "p {victim}").starts_with("> Prickling {above.name()}, ")
+}
+
+test "a prickle at a rival counts the jab that's standing, whoever it's at" {
+  (lines, place): (List<Str>, Str) = each(
+    ([], "edge of foot"),
+    (["j cy"], "arch"),
+    (["j ann", "j cy"], "arch"),
+    (["j cy", "j ann"], "edge of foot"),
+    (["j cy", "stay"], "edge of foot"),
+  )
+  var party = party_in_the_balance()
+  for line in lines { _ = party.say("Di", line) }
+  expect party.say("Di", "p ann") == "> Prickling {place}, to drag the hand toward Ann."
+}
+
+test "a prickle at a rival doesn't count a jab that was called off" {
+  var party = party_in_the_balance()
+  _ = party.say("Di", "j cy")
+  party.leave("Cy")
+  _ = party.join("Cy")
+  expect party.say("Di", "p ann") == "> Prickling edge of foot, to drag the hand toward Ann."
+}
+
+test "a later jab doesn't change the patch that was picked" {
+  var party = party_in_the_balance()
+  _ = party.say("Di", "p ann")
+  _ = party.say("Di", "j cy")
+  expect party.end_beat().has("Hand drifting toward edge of foot. Cy is at edge of foot.")
 }
 
 // Plays the beat in a copy of the party, and returns how many steps that leaves the hand from this
@@ -733,78 +674,194 @@ test "if no rival acts, nothing would have left the hand nearer than a prickle a
   expect audits.sum(((_, refused)) => refused) >= 10
 }
 
-test "a prickle at a rival counts the jab that's standing, whoever it's at" {
-  (lines, place): (List<Str>, Str) = each(
-    ([], "edge of foot"),
-    (["j cy"], "arch"),
-    (["j ann", "j cy"], "arch"),
-    (["j cy", "j ann"], "edge of foot"),
-    (["j cy", "stay"], "edge of foot"),
-  )
-  var party = party_in_the_balance()
-  for line in lines { _ = party.say("Di", line) }
-  expect party.say("Di", "p ann") == "> Prickling {place}, to drag the hand toward Ann."
+// ---- Secrecy ------------------------------------------------------------------------------------
+
+test "the order in which people type makes no difference to any bulletin" (
+  seed: Int,
+  beats: List<(Heading, Heading, Guest)>,
+) {
+  var quick = racing_party(["ann", "ben", "cat"], seed), slow = copy quick
+  for (move, prickle, rival) in beats {
+    lines: List<(Text, Text)> = [
+      ("ann", move.name),
+      ("ben", "prickle {prickle.name}"),
+      ("cat", "prickle {rival.name}"),
+    ]
+    for (name, line) in lines { _ = quick.say(name, line) }
+    for (name, line) in lines.reversed() { _ = slow.say(name, line) }
+    expect quick.end_beat() == slow.end_beat()
+    for name in quick.people { expect quick.outlook(name) == slow.outlook(name) }
+  }
 }
 
-test "a prickle at a rival doesn't count a jab that was called off" {
-  var party = party_in_the_balance()
-  _ = party.say("Di", "j cy")
-  party.leave("Cy")
-  _ = party.join("Cy")
-  expect party.say("Di", "p ann") == "> Prickling edge of foot, to drag the hand toward Ann."
+test "an order changes nothing that anyone can see or that a computer tingle does" (
+  seed: Int,
+  heading: Heading,
+) {
+  var told = racing_party(["ann", "ben"], seed), untold = copy told
+  _ = told.say("ann", "prickle {heading.name}")
+  expect told.outlook("ben") == untold.outlook("ben")
+
+  _ = told.end_beat()
+  _ = untold.end_beat()
+  for bot in bots_in(told.current_race()) {
+    expect told.current_race().entrant(bot.title) == untold.current_race().entrant(bot.title)
+  }
 }
 
-test "a later jab doesn't change the patch that was picked" {
-  var party = party_in_the_balance()
-  _ = party.say("Di", "p ann")
-  _ = party.say("Di", "j cy")
-  expect party.end_beat().has("Hand drifting toward edge of foot. Cy is at edge of foot.")
-}
-
-// Plays two races or so, with up to five comings and goings in each beat. The computer tingles are
-// counted at each bulletin, and looked for after every change. Returns how many were missed.
-fn audit_making_way(seed: Int) -> Int {
-  var party = Party.new(seed), rng = random.new(seed), counted = List<Text>(), total = 0
-  _ = party.join("Host")
-  _ = party.end_beat()
-  for _ in 0..60 {
-    before = copy party.people
-    var missed = Set<Text>()
-    for _ in 0..rng.below(6) {
-      party.come_or_go(Guest.all[rng.below(4)])
-      missed.extend(counted.filter(bot => not party.current_race().has_entrant(bot)))
-    }
-
-    names = counted.filter(bot => missed.has(bot))
-    lines: List<Text> = match names {
-      [] => []
-      [one] => ["{one} makes way."]
-      [one, other] => ["{one} and {other} make way."]
-      else => ["Pins, Needles and Fizz make way."]
-    }
-
-    news = party.end_beat()
-    expect news.filter(line => line.ends_with(" way.")) == lines
-    opening = bulletin.comings_and_goings(before, party.people) + lines
-    expect news[..opening.size] == opening
-
-    counted = if party.phase is :racing(race) { bots_in(race).map(bot => bot.title) } else { [] }
-    total += names.size
+test "no reply during a beat depends on the others' orders" (seed: Int, secret: Command) {
+  var told = racing_party(["ann", "ben", "cat"], seed), untold = copy told
+  _ = told.say("ann", "prickle up")
+  _ = told.answer("cat", secret)
+  for line in [
+    "map", "help", "eh", "up", "left", "down", "p", "p u u", "p ann", "p zed", "j", "stay",
+  ] {
+    expect told.say("ben", line) == untold.say("ben", line)
   }
 
-  total
+  expect told.join("dan") == untold.join("dan")
 }
 
-test "a bulletin names just the computer tingles that have left the race since the one before" {
-  expect seeds.sum(seed => audit_making_way(seed)) >= 5 * seeds.size
+test "the reply to a jab, or to a prickle at a rival, shows nothing of that rival's order or jab" {
+  var told = party_before_the_warning()
+  _ = told.play_lines(["s", "s", "u", "s"])
+  var untold = copy told
+  expect told.say("Ann", each("u", "r", "p", "j cy")).starts_with("> ")
+  for line in ["p ann", "j", "p cy", "j ann", "j cy", "p ann", "map"] {
+    expect told.say("Bo", line) == untold.say("Bo", line)
+  }
+
+  expect told.join("Ed") == untold.join("Ed")
 }
 
-test "nobody is said to have made way in a race that was dropped" {
-  var party = racing_party(["Mina"])
+test "a forecast shows nothing of the victim's move, or of a rival's prickle or jab" {
+  var party = party_in_the_balance()
+  (rival, line): (Str, Str) = each(("Cy", "l"), ("Bo", "p u"), ("Cy", "j an"))
+  _ = party.play_lines(["s", "p d", "p u", "s"])  // This opens the instep, and keeps the tie.
+  forecast = party.say("Di", "j cy")
+  expect forecast.ends_with(" outside of ankle.")
+  expect party.say(rival, line).starts_with("> ")
+  expect party.say("Di", "j cy") == forecast
+  expect not party.end_beat().join("\n").contains("outside of ankle")
+}
+
+test "a tug is kept secret until the beat ends, and then everyone hears of it" {
+  var party = racing_party(["Mina", "Bo"])
+  expect party.say("Bo", "p mi").ends_with(", to drag the hand toward Mina.")
+  expect not party.outlook("Mina").join("").contains("aims")
+  expect party.end_beat().has("Bo aims at Mina.")
+}
+
+// ---- The countdown and the occasions ------------------------------------------------------------
+
+test "a countdown starts when someone arrives" {
+  var party = Party.new(1)
+  for _ in 0..10 { expect party.end_beat().is_empty() }
+  expect party.join("Mina").contains("THE WEDDING SPEECH")
+  expect party.say("Mina", "up") == "Not yet! The race hasn't started."
+  expect party.end_beat() == ["Mina joins in the toes.", "Race in 5..."]
+  for count in reverse 1..=4 { expect party.end_beat() == ["Race in {count}..."] }
+  expect party.end_beat().join("\n").contains("GO!")
+}
+
+test "a win ends the occasion, and the next one follows" (seed: Int) {
+  var party = racing_party(["Mina"], seed), news = ""
+  for _ in 0..200 {
+    if party.phase is :racing(_) { news = party.end_beat().join("\n") }
+  }
+
+  expect news.contains(" WIN") and news.contains("\nThe owner leaps up mid-toast")
+  expect news.contains("\nMost wins: ") and news.ends_with(" 1.")
+  expect party.end_beat().has("THE TEA CEREMONY (a slap every 5 beats)")
+  for _ in 0..gathering_beats { _ = party.end_beat() }
+  expect party.current_race().tempo == 5
+}
+
+test "each race has the obstacles and the tempo that were announced for it" {
+  var party = Party.new(1), news = party.join("Mina")
+  for races_run in 0..=occasion.all.size {
+    while party.phase is :gathering(_) { news.add("\n" + party.end_beat().join("\n")) }
+    race = party.current_race()
+    blocked = leg.all_patches().filter(patch => race.obstacle_at(patch) is not none)
+    blocked_line = "\nBlocked: {blocked.map(patch => patch.name()).join(", ")}.\n"
+    expect news.count("Blocked: ") == 1 and news.contains(blocked_line)
+    expect news.contains("(a slap every {race.tempo} beats)")
+    expect party.join("Late").contains(blocked_line)
+    party.leave("Late")
+    expect party.finish_race().contains(occasion.all[races_run % 5].ending)
+    news = ""
+  }
+}
+
+// ---- Warnings and slaps -------------------------------------------------------------------------
+
+test "the first tie of a race can fall on any side" {
+  all_round = Side.all.map(side => Patch { level: 3, side })
+  aims = seeds.map(seed => racing_party(["Mina"], seed).current_race().drift(all_round))
+  expect Set.of(aims.filter_map(aim => aim)).size == 4
+}
+
+// Plays races at random. Whenever the hand is raised beside or above a player, they try that move
+// in a copy of the party. Returns each such way, and whether the move was refused as blocked.
+fn audit_warnings(seed: Int) -> List<(Way, Bool)> {
+  var party = racing_party(["ann", "ben", "cat"], seed), rng = random.new(seed)
+  var tried = List<(Way, Bool)>()
+  lines: List<Text> = ["u", "u", "l", "r", "p u", "p u", "p l u", "p u u", "p l l", "p d"]
+  for _ in 0..150 {
+    for name in copy party.people { party.babble(name, 2, lines, edit rng) }
+    _ = party.end_beat()
+    :racing(race) = party.phase else continue
+    hand = race.warning else continue
+    for name in party.people.filter(name => party.place_of(name) != hand) {
+      var advice = "Slap now."
+      for way in Way.all.filter(way => party.place_of(name).toward(way) == hand) {
+        var trial = copy party
+        is_blocked = trial.say(name, way.name).contains(" is blocked by ")
+        if not is_blocked { advice = "DON'T go {way.name}!" }
+        tried.push((way, is_blocked))
+      }
+
+      expect party.own_line(name).cut_text(" Jabs: ").0.ends_with(". {advice}")
+    }
+  }
+
+  tried
+}
+
+test "a player is warned off a move just if it leads under the hand, and isn't blocked" {
+  expect Set.of(seeds.flat_map(seed => audit_warnings(seed))).size == 2 * Way.all.size
+}
+
+// ---- Winning ------------------------------------------------------------------------------------
+
+test "a prickle under the slap doesn't settle a dead heat" {
+  var party = wedding_party()
+  _ = party.play_lines(["l", "r", "p u", "l"])
+  _ = party.play_lines(["s", "s", "u", "s"])
+  _ = party.play_lines(["s", "s", "p u u", "s"])
+  expect party.say("Ann", "p u u") == "> Prickling outside of ankle."
+  expect party.end_beat().has("SLAP on outside of ankle! It goes numb. Missed!")
+
+  // Bo and Ann take turns to open one path, while Cy and Di keep the hand away from it.
+  var news = party.play_lines(["s", "r", "s", "s"])
+  for turn, way in ["u", "u", "u", "u", "u", "u", "r", "u", "u", "u"] {
+    prickle = "p {way}"
+    (bo, ann): (Str, Str) = if turn % 2 == 0 { (prickle, "s") } else { ("s", prickle) }
+    _ = party.play_lines([bo, ann, "p u", "p u u"])
+    news = party.play_lines([way, way, "p u", "p u u"])
+  }
+
+  expect news.contains("Bo and Ann reach the hip together!\nBo and Ann WIN, with 5 patches woken.")
+  expect news.ends_with("\nMost wins: Bo 1, Ann 1.")
+}
+
+test "a leaver's wins don't pass to the next player of that name" {
+  var party = racing_party(["Mina", "Bo"])
+  party.wins = Map.of_pairs([("Mina", 2), ("Bo", 3)])
+  party.leave("Bo")
   _ = party.join("Bo")
-  for name in ["Mina", "Bo"] { party.leave(name) }
-  _ = party.join("Cy")
-  expect party.end_beat() == ["Cy joins in the toes.", "Race in 5..."]
+  scores = party.finish_race().cut_text("Most wins: ").1 else panic("no scores")
+  expect scores.starts_with("Mina 2, ") and not scores.contains("Bo")
 }
 
 // Plays several races, in which the people climb blindly, and now and then one comes or goes.
@@ -837,35 +894,4 @@ fn audit_wins(seed: Int) -> List<Int> {
 test "whoever gains a win is told so straight after the scores, and nobody else ever is" {
   races = seeds.flat_map(seed => audit_wins(seed))
   expect races.has(0) and races.has(1) and races.any(winners => winners > 1)
-}
-
-// Plays races at random. Whenever the hand is raised beside or above a player, they try that move
-// in a copy of the party. Returns each such way, and whether the move was refused as blocked.
-fn audit_warnings(seed: Int) -> List<(Way, Bool)> {
-  var party = racing_party(["ann", "ben", "cat"], seed), rng = random.new(seed)
-  var tried = List<(Way, Bool)>()
-  lines: List<Text> = ["u", "u", "l", "r", "p u", "p u", "p l u", "p u u", "p l l", "p d"]
-  for _ in 0..150 {
-    for name in copy party.people { party.babble(name, 2, lines, edit rng) }
-    _ = party.end_beat()
-    :racing(race) = party.phase else continue
-    hand = race.warning else continue
-    for name in party.people.filter(name => party.place_of(name) != hand) {
-      var advice = "Slap now."
-      for way in Way.all.filter(way => party.place_of(name).toward(way) == hand) {
-        var trial = copy party
-        is_blocked = trial.say(name, way.name).contains(" is blocked by ")
-        if not is_blocked { advice = "DON'T go {way.name}!" }
-        tried.push((way, is_blocked))
-      }
-
-      expect party.own_line(name).cut_text(" Jabs: ").0.ends_with(". {advice}")
-    }
-  }
-
-  tried
-}
-
-test "a player is warned off a move just if it leads under the hand, and isn't blocked" {
-  expect Set.of(seeds.flat_map(seed => audit_warnings(seed))).size == 2 * Way.all.size
 }
