@@ -394,11 +394,11 @@ test "players who jab at once hear nothing of it until the beat ends, and each s
     jabbing = "> Jabbing {names[ann]}. That would pull the hand to instep.\n"
     expect replies.all(reply => reply == jabbing)
     expect send(names[ann], "map\n") == map
-    jabbed = play_beat(names, ["", "", "", ""])[ann]
+    jabbed = next_bulletins(names)[ann]
     for player in [bo, cy] { expect jabbed.contains("{names[player]} jabs {names[ann]}.") }
 
-    for _ in 0..2 { _ = play_beat(names, ["", "", "", ""]) }
-    slapped = play_beat(names, ["", "", "", ""])
+    for _ in 0..2 { _ = next_bulletin(names) }
+    slapped = next_bulletins(names)
     expect slapped[ann].contains("{names[ann]} drops to the heel. Hit for ")
     for player in [bo, cy] { expect slapped[player].contains("You (0, 1 hit)") }
   })
@@ -417,7 +417,7 @@ test "each accepted jab is answered with where it would pull the hand" {
 
     // While the hand is raised, the forecast is for the next slap.
     expect send(bo, "j\n") == at_ann
-    fourth = play_beat(names, ["", "", "", ""])[0]
+    fourth = next_bulletin(names)
     expect fourth.contains("-- beat 4 --\nSLAP on instep!")
     expect fourth.contains("\nHand drifting toward front of ankle. {ann} is at front of ankle.\n")
 
@@ -426,20 +426,20 @@ test "each accepted jab is answered with where it would pull the hand" {
     expect send(di, "p u\nj {cy}\n") == "> Prickling heel.\n{at_cy} edge of foot.\n"
     stops_there = each(true, false)
     if stops_there {
-      expect play_beat(names, ["", "", "", ""])[0]
+      expect next_bulletin(names)
         .contains("\nHand drifting toward edge of foot. {cy} is at edge of foot.\n")
       return
     }
 
     expect send(di, "stay\nj {cy}\n") == "> Staying put.\n{at_cy} outside of ankle.\n"
-    expect play_beat(names, ["", "", "", ""])[0]
+    expect next_bulletin(names)
       .contains("-- beat 5 --\n{di} jabs {cy}.\nHand drifting toward outside of ankle.\n")
 
     expect send(bo, "j\n") == "No jab left. Wake more flesh.\n"
-    _ = play_beat(names, ["", "", "", ""])
+    _ = next_bulletin(names)
 
     expect send(cy, "j\n") == at_ann
-    expect play_beat(names, ["", "", "", ""])[0]
+    expect next_bulletin(names)
       .contains("\nHAND RAISED over front of ankle! {ann} is at front of ankle.\n")
   })
 }
@@ -451,14 +451,17 @@ fn race_with_ann_a_step_ahead_of_the_hand() -> List<Text> {
   _ = play_beat(names, ["p r u", "p u u", "", "p u"])
   _ = play_beat(names, ["", "u", "", "p u"])
   _ = play_beat(names, ["", "", "", "p u"])
-  _ = play_beat(names, ["", "", "", ""])
+  _ = next_bulletin(names)
   _ = play_beat(names, ["", "", "", "j {names[1]}"])
   _ = play_beat(names, ["", "u", "", ""])
   names
 }
 
-// Plays a beat in which nobody types anything more, and returns the first player's bulletin.
-fn next_bulletin(names: [Text]) -> Text { play_beat(names, ["", "", "", ""])[0] }
+// Plays a beat in which nobody types anything more, and returns each player's bulletin.
+fn next_bulletins(names: [Text]) -> List<Text> { names.map(name => send_until(name, "", "You (")) }
+
+// The same, but returns just the first player's.
+fn next_bulletin(names: [Text]) -> Text { next_bulletins(names)[0] }
 
 test "a prickle at a rival counts the player's own jab" {
   with_server(() => {
@@ -500,7 +503,7 @@ test "a prickle at a rival is refused if it would save them, and the order befor
     expect send(di, "l\n") == "> Moving to middle toe.\n"
     expect send(di, "p {ann}\n") == "Any prickle from here would pull the hand away from {ann}.\n"
 
-    bulletins = play_beat(names, ["", "", "", ""])
+    bulletins = next_bulletins(names)
     for bulletin in bulletins {
       expect bulletin.starts_with("\n-- beat 7 --\nHAND RAISED over front of shin!")
     }
@@ -533,7 +536,7 @@ test "everyone hears, once, that a computer tingle has made way" {
   with_server(() => {
     bot = start_race_of_three()
     _ = send("Di", "Di\n")
-    for bulletin in play_beat(["Bo", "Ann", "Cy", "Di"], ["", "", "", ""]) {
+    for bulletin in next_bulletins(["Bo", "Ann", "Cy", "Di"]) {
       expect bulletin.starts_with("Di joins in the toes.\n{bot} makes way.\n\n-- beat 2 --")
     }
 
