@@ -153,7 +153,7 @@ end only that connection.
 ## The code
 - The rules are in src/leg.stet, src/hand.stet and src/race.stet, and the occasions in
   src/occasion.stet. src/count.stet adds to a count.
-- src/party.stet runs one race after another. src/bot.stet and src/tug.stet choose orders and jabs.
+- src/party.stet runs one race after another. src/bot.stet and src/aiming.stet choose orders and jabs.
 - src/command.stet reads what players type, and src/bulletin.stet and src/chart.stet write to them.
 - src/room.stet keeps the beat and each player's outbox (src/outbox.stet), and src/talk.stet handles
   each connection.

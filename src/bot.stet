@@ -2,7 +2,7 @@
 import random
 import ./leg { Patch, Way, hip }
 import ./race { Plan, Race }
-import ./tug
+import ./aiming
 
 // Each number is a chance, in percent:
 // - spite: of aiming at a rival, when one prickle could put the hand in their way
@@ -70,9 +70,9 @@ fn ambush(routes: Routes, from: Patch, edit rng: random.Rng) -> Plan? {
   rivals = routes.race.tingles.filter(rival => rival.at != from and rival.at.level >= from.level)
   for rival in rivals.sorted_by(rival => -rival.at.level) {
     trap = routes.next_patch(rival.at, edit rng) else continue
-    target = tug.best_prickle(routes.race, from, trap)
+    target = aiming.best_prickle(routes.race, from, trap)
     if trap != from and routes.race.drift([target]) == trap {
-      return Plan { order: :prickle(target), victim: rival.name }
+      return Plan { order: :prickle(target), aims_at: rival.name }
     }
   }
 

@@ -38,25 +38,20 @@ pub fn slap_line(slap: Slap) -> Text {
   "SLAP on {slap.at.name()}! It goes numb. {harm}{hits}"
 }
 
-// Says who had it in for whom, in one line or none. It goes by the order of the tingles, so that
-// it doesn't show who typed first.
-pub fn gossip(race: Race, plans: Map<Text, Plan>) -> List<Text> {
-  tugs = race.tingles.filter_map(tingle => {
-    victim = try plans.get(tingle.name)?.victim
-    "{tingle.name} aims at {victim}."
-  })
-
-  if tugs.is_empty() { [] } else { [tugs.first_items(max_names).join(" ")] }
+// Says who aims at whom, in one line or none.
+pub fn aim_news(race: Race, plans: Map<Text, Plan>) -> List<Text> {
+  who_does_what(race, "aims at", tingle => plans.get(tingle.name)?.aims_at)
 }
 
-// Says who jabs whom, in the same way as `gossip`. `race` is as it was before the beat.
+// Says who jabs whom, in one line or none. `race` is as it was before the beat.
 pub fn jab_news(race: Race, jabs: Map<Text, Text>) -> List<Text> {
-  made = race.tingles.filter_map(tingle => {
-    victim = try race.jabbed_by(tingle, jabs)
-    "{tingle.name} jabs {victim.name}."
-  })
+  who_does_what(race, "jabs", tingle => race.jabbed_by(tingle, jabs)?.name)
+}
 
-  if made.is_empty() { [] } else { [made.first_items(max_names).join(" ")] }
+// This goes by the order of the tingles, so that it doesn't show who typed first.
+fn who_does_what(race: Race, verb: Str, rival_of: fn(Tingle) -> Text?) -> List<Text> {
+  deeds = race.tingles.filter_map(tingle => "{tingle.name} {verb} {try rival_of(tingle)}.")
+  if deeds.is_empty() { [] } else { [deeds.first_items(max_names).join(" ")] }
 }
 
 pub fn hand_line(race: Race) -> Text {

@@ -110,10 +110,10 @@ test "the finish names the winners, and the others in a dead heat" {
   expect finish_line(race) == line
 }
 
-test "gossip names three at most, and doesn't show who typed first" {
-  plan = Plan { order: :prickle(arch), victim: "A" }
+test "a bulletin tells of three aims at most, and doesn't show who typed first" {
+  plan = Plan { order: :prickle(arch), aims_at: "A" }
   plans: Map<Text, Plan> = Map.of_pairs([("E", plan), ("D", plan), ("C", plan), ("B", plan)])
-  expect gossip(race_of(["A", "B", "C", "D", "E"]), plans)
+  expect aim_news(race_of(["A", "B", "C", "D", "E"]), plans)
     == ["B aims at A. C aims at A. D aims at A."]
 }
 

@@ -7,7 +7,7 @@ pub type Direction = along(Way) | down
 pub type Command =
   | go(Direction)
   | prickle(List<Direction>)  // The route from the tingle to the patch.
-  | tug(Text)  // Prickle whatever drags the hand toward the tingle of this name, in lower case.
+  | aim_at(Text)  // Prickle whatever drags the hand toward the tingle of this name, in lower case.
   | jab(Text?)  // A name in lower case, or none for the leading rival.
   | stay
   | map
@@ -50,7 +50,7 @@ fn parse_prickle(words: [Str]) -> Command? {
     [word] => if parse_direction(word) is some(direction) {
       :prickle([direction])
     } else {
-      :tug(word)
+      :aim_at(word)
     }
     [first, second] => :prickle([try parse_direction(first), try parse_direction(second)])
     else => none
@@ -79,7 +79,7 @@ pub fn parse(line: [u8]) -> Command? {
 // Nobody may have a name that "prickle NAME" would take for a place, or a bulletin for its reader.
 pub fn is_reserved(name: Str) -> Bool {
   word = name.lower_ascii()
-  word == "you" or parse_prickle([word]) is not some(:tug(_))
+  word == "you" or parse_prickle([word]) is not some(:aim_at(_))
 }
 
 // Returns none if the route leaves the leg.

@@ -5,7 +5,7 @@ expect parse("r") == :go(:along(:right))
 expect parse("down") == :go(:down)
 expect parse("prickle here") == :prickle([])
 expect parse("p down left") == :prickle([:down, :along(:left)])
-expect parse("prickle Mina") == :tug("mina")
+expect parse("prickle Mina") == :aim_at("mina")
 expect is_reserved("Up") and is_reserved("here") and is_reserved("You") and not is_reserved("Mina")
 expect parse("Jab Mina") == :jab("mina")
 expect parse("jab") == :jab(none)

@@ -9,7 +9,7 @@ import ./count
 import ./leg { Patch, Side, heel, hip }
 import ./occasion
 import ./race { Order, Plan, Race, Slap, Tingle, is_at_start, kept_twice }
-import ./tug
+import ./aiming
 
 const gathering_beats = 5
 const places = 4  // Computer tingles bring a smaller field up to this.
@@ -366,10 +366,10 @@ fn find_rival(race: Race, name: Str, typed: Str) -> Tingle? {
   rivals.first_where(rival => rivals.size == 1 or rival.name.size == typed.size)
 }
 
-fn Party.tug(edit self, name: Str, typed: Str) -> Text {
+fn Party.aim_at(edit self, name: Str, typed: Str) -> Text {
   proved require @people.has(name)
   claim if succeeds {
-    @has_noted(old self, name, @plans.get(name)?.order) and @is_tugging_as_told(name, result)
+    @has_noted(old self, name, @plans.get(name)?.order) and @is_aiming_as_told(name, result)
   } else {
     identical(self, old self)
   }
@@ -385,16 +385,16 @@ fn Party.tug(edit self, name: Str, typed: Str) -> Text {
   }
 
   race = @current_race()
-  victim = find_rival(race, name, typed)
+  rival = find_rival(race, name, typed)
     else fail Refusal { message: "Prickle where? Give a direction, or one rival's name." }
   struck = @jabbed_patch(race, name)
-  target = tug.best_prickle(race, race.entrant(name).at, victim.at, struck)
-  if tug.pulls_away(race, struck, target, victim.at) {
-    fail Refusal { message: "Any prickle from here would pull the hand away from {victim.name}." }
+  target = aiming.best_prickle(race, race.entrant(name).at, rival.at, struck)
+  if aiming.pulls_away(race, struck, target, rival.at) {
+    fail Refusal { message: "Any prickle from here would pull the hand away from {rival.name}." }
   }
 
-  reply = "> Prickling {target.name()}, to drag the hand toward {victim.name}."
-  @plans[name] = Plan { order: :prickle(target), victim: victim.name }
+  reply = "> Prickling {target.name()}, to drag the hand toward {rival.name}."
+  @plans[name] = Plan { order: :prickle(target), aims_at: rival.name }
   reply
 }
 
@@ -430,10 +430,10 @@ spec fn is_nearer(hand: Patch?, other: Patch?, rival: Patch) -> Bool {
   hand is some(here) and other is some(there) and here.steps_to(rival) < there.steps_to(rival)
 }
 
-spec fn Party.is_tugging_as_told(self, name: Str, reply: Str) -> Bool {
-  @plans.get(name) is some(Plan { order: :prickle(target), victim: some(victim) })
-    and victim != name
-    and reply == "> Prickling {target.name()}, to drag the hand toward {victim}."
+spec fn Party.is_aiming_as_told(self, name: Str, reply: Str) -> Bool {
+  @plans.get(name) is some(Plan { order: :prickle(target), aims_at: some(rival) })
+    and rival != name
+    and reply == "> Prickling {target.name()}, to drag the hand toward {rival}."
 }
 
 fn Party.jab(edit self, name: Str, typed: Text?) -> Text {
@@ -523,10 +523,10 @@ pub fn Party.answer(edit self, name: Str, typed: Command?) -> Text fails nothing
       some(:prickle(route))
         if command.follow(from, route) is some(target) and race.can_prickle(from, target) =>
           order == :prickle(target) and result == "> Prickling {target.name()}."
-      some(:tug(whom))
+      some(:aim_at(whom))
         if find_rival(race, name, whom) is some(rival)
           and not (old self).can_only_pull_away(race, name, rival.at) =>
-            @is_tugging_as_told(name, result) and @has_best_order(race, name, rival.at)
+            @is_aiming_as_told(name, result) and @has_best_order(race, name, rival.at)
       some(:jab(whom)) if allowed_victim(race, name, whom) is some(victim) => @has_noted_jab(
         old self,
         name,
@@ -543,7 +543,7 @@ pub fn Party.answer(edit self, name: Str, typed: Command?) -> Text fails nothing
   match typed {
     some(:go(direction)) => @go(name, direction)
     some(:prickle(route)) => @prickle(name, route)
-    some(:tug(victim)) => @tug(name, victim)
+    some(:aim_at(rival)) => @aim_at(name, rival)
     some(:jab(victim)) => @jab(name, victim)
     some(:stay) => @stay(name)
     some(:map) => @map(name)
@@ -752,7 +752,7 @@ fn Party.play_beat(edit self) -> List<Text> {
   @rng = bots.rng
   plans = merge(replace(edit @plans, Map()), bots.plans)
   jabs = merge(replace(edit @jabs, Map()), bots.jabs)
-  gossip = bulletin.gossip(race, plans) + bulletin.jab_news(race, jabs)
+  aims_and_jabs = bulletin.aim_news(race, plans) + bulletin.jab_news(race, jabs)
   orders = orders_in(plans)
   prove every name in was.people {
     if was.has_idle_rivals(race, name) {
@@ -778,7 +778,7 @@ fn Party.play_beat(edit self) -> List<Text> {
 
   var lines: List<Text> = ["", "-- beat {race.beats_played} --"]
   if slap is some(landed) { lines.push(bulletin.slap_line(landed)) }
-  if race.winners().is_empty() { return lines + gossip + [bulletin.hand_line(race)] }
+  if race.winners().is_empty() { return lines + aims_and_jabs + [bulletin.hand_line(race)] }
 
   lines.push(bulletin.finish_line(race))
   lines.push(occasion.for_race(@races_run).ending)

@@ -122,7 +122,7 @@ type Event =
   | come_or_go(Guest)
   | go(Guest, Heading)
   | prickle(Guest, Heading, Heading?)
-  | tug(Guest, Guest)
+  | aim_at(Guest, Guest)
   | jab(Guest, Guest?)
   | beat
 
@@ -131,7 +131,7 @@ fn Event.typing(self) -> (Guest, Text)? {
   match self {
     :go(guest, heading) => (guest, "{heading.name}")
     :prickle(guest, first, second) => (guest, "prickle {first.name} {second?.name else ""}")
-    :tug(guest, rival) => (guest, "prickle {rival.name}")
+    :aim_at(guest, rival) => (guest, "prickle {rival.name}")
     :jab(guest, victim) => (guest, "jab {victim?.name else ""}")
     :come_or_go(_) | :beat => none
   }
@@ -567,14 +567,14 @@ test "a forecast comes true if no rival acts, and asking for more of them change
 
 // ---- Aiming at a rival --------------------------------------------------------------------------
 
-test "a tug needs to pick out one rival" {
+test "a prickle at a rival needs to pick out one rival" {
   var party = racing_party(["Mina", "Min", "Bo"])
   expect party.say("Bo", "p min").ends_with("toward Min.")
   expect party.say("Bo", each("p mi", "p bo", "p zed"))
     == "Prickle where? Give a direction, or one rival's name."
 }
 
-test "a tug goes for where the rival is" {
+test "a prickle at a rival goes for where they are" {
   var party = racing_party(["ann", "ben", "cat", "dan"])
   ann = party.place_of("ann")
   victim = party.people.first_where(name => party.place_of(name) == ann.toward(:left))
@@ -629,7 +629,7 @@ const every_prickle: List<Text> = [
 // Plays a race at random. Before each beat, one player types a few lines in a copy of the party,
 // where no rival acts, and ends by prickling at a rival. Returns how many of those were accepted,
 // and how many refused.
-fn audit_tugs(seed: Int) -> (Int, Int) {
+fn audit_aims(seed: Int) -> (Int, Int) {
   var party = wedding_party(), rng = random.new(seed), accepted = 0, refused = 0
   names = copy party.people
   lines: List<Text> = ["u", "u", "l", "r", "p u", "p u", "p l u", "p ann", "j", "j cy", "j di", "s"]
@@ -650,16 +650,16 @@ fn audit_tugs(seed: Int) -> (Int, Int) {
     })
 
     best = misses.min() else panic("there's always something to prickle")
-    var tugged = copy skipped, unprickled = copy skipped
+    var aimed = copy skipped, unprickled = copy skipped
     unprickled.plans.swap_remove(name)
-    reply = tugged.say(name, "p {rival}")
+    reply = aimed.say(name, "p {rival}")
     if unprickled.miss_after_beat(stood) is some(miss) and miss < best {
       expect reply == "Any prickle from here would pull the hand away from {rival}."
-      expect tugged.plans == skipped.plans and tugged.jabs == skipped.jabs
+      expect aimed.plans == skipped.plans and aimed.jabs == skipped.jabs
       refused += 1
     } else {
       expect reply.ends_with(", to drag the hand toward {rival}.")
-      expect tugged.miss_after_beat(stood) == best
+      expect aimed.miss_after_beat(stood) == best
       if skipped.miss_after_beat(stood) is some(miss) { expect best <= miss }
       accepted += 1
     }
@@ -669,7 +669,7 @@ fn audit_tugs(seed: Int) -> (Int, Int) {
 }
 
 test "if no rival acts, nothing would have left the hand nearer than a prickle at a rival does" {
-  audits = seeds.map(seed => audit_tugs(seed))
+  audits = seeds.map(seed => audit_aims(seed))
   expect audits.sum(((accepted, _)) => accepted) >= 20 * seeds.size
   expect audits.sum(((_, refused)) => refused) >= 10
 }
@@ -745,7 +745,7 @@ test "a forecast shows nothing of the victim's move, or of a rival's prickle or 
   expect not party.end_beat().join("\n").contains("outside of ankle")
 }
 
-test "a tug is kept secret until the beat ends, and then everyone hears of it" {
+test "a prickle at a rival is kept secret until the beat ends, and then everyone hears of it" {
   var party = racing_party(["Mina", "Bo"])
   expect party.say("Bo", "p mi").ends_with(", to drag the hand toward Mina.")
   expect not party.outlook("Mina").join("").contains("aims")

@@ -14,7 +14,7 @@ pub type JabCount = Int where 0 <= it <= max_jabs
 pub type Order = move(Way) | prickle(Patch)
 
 // An order, and whom it's meant to drag the hand toward, which everyone hears after the beat.
-pub data Plan { order: Order, victim: Text? = none }
+pub data Plan { order: Order, aims_at: Text? = none }
 
 pub data Tingle {
   name: Text,

@@ -4,13 +4,13 @@ import ./race { Obstacle, Order }
 
 fn at(level: Level, side: Side) -> Patch { Patch { level, side } }
 
-test "the first prickle goes on the victim, or as near as it can reach" {
+test "the first prickle goes on the rival, or as near as it can reach" {
   race = Race.new(4, :back)
   expect best_prickle(race, at(4, :back), at(5, :inside)) == at(5, :inside)
   expect best_prickle(race, at(1, :back), at(8, :back)) == at(3, :back)
 }
 
-test "a later prickle overshoots, to pull the average onto the victim" {
+test "a later prickle overshoots, to pull the average onto the rival" {
   var race = Race.new(4, :back)
   race.enter("Mina")
   _ = race.play_beat(Map.of_pairs([("Mina", Order.prickle(at(1, :inside)))]))

@@ -1,15 +1,16 @@
-// Works out where to prickle to drag the hand onto someone, since a beat is too short for sums.
+// Aiming at a rival, as `prickle NAME` does. It works out where to prickle to drag the hand toward
+// them, since a beat is too short for sums.
 import ./leg { Patch }
 import ./race { Race }
 
-// The patch within reach that brings the hand nearest to `victim`, going by the prickles of earlier
+// The patch within reach that brings the hand nearest to `goal`, going by the prickles of earlier
 // beats, and any jab at `struck`. Other things being equal it's one that is awake already, so that
 // it opens no path.
-pub fn best_prickle(race: Race, from: Patch, victim: Patch, struck: Patch? = none) -> Patch {
+pub fn best_prickle(race: Race, from: Patch, goal: Patch, struck: Patch? = none) -> Patch {
   claim race.can_prickle(from, result)
   claim every patch: Patch {
     if race.can_prickle(from, patch) {
-      miss(race, struck, result, victim) <= miss(race, struck, patch, victim)
+      miss(race, struck, result, goal) <= miss(race, struck, patch, goal)
     }
   }
 
@@ -23,23 +24,19 @@ pub fn best_prickle(race: Race, from: Patch, victim: Patch, struck: Patch? = non
   leg.all_patches()
       .filter(patch => race.can_prickle(from, patch))
       .min_by(
-        patch => (
-          miss(race, struck, patch, victim),
-          patch.steps_to(victim),
-          not race.awake.has(patch),
-        )
+        patch => (miss(race, struck, patch, goal), patch.steps_to(goal), not race.awake.has(patch))
       )
     else panic("no occasion walls a tingle in")
 }
 
-// Whether this prickle would leave the hand further from `victim` than no prickle would. It can't
+// Whether this prickle would leave the hand further from `goal` than no prickle would. It can't
 // if nothing else is pulling the hand.
-pub fn pulls_away(race: Race, struck: Patch?, prickle: Patch, victim: Patch) -> Bool {
+pub fn pulls_away(race: Race, struck: Patch?, prickle: Patch, goal: Patch) -> Bool {
   race.forecast(struck, none) is some(hand)
-    and miss(race, struck, prickle, victim) > hand.steps_to(victim)
+    and miss(race, struck, prickle, goal) > hand.steps_to(goal)
 }
 
-fn miss(race: Race, struck: Patch?, prickle: Patch, victim: Patch) -> Int {
+fn miss(race: Race, struck: Patch?, prickle: Patch, goal: Patch) -> Int {
   hand = race.forecast(struck, :prickle(prickle)) else panic("one prickle is enough to aim at")
-  hand.steps_to(victim)
+  hand.steps_to(goal)
 }
