@@ -90,11 +90,12 @@ pub fn outlook(race: Race, you: Tingle) -> List<Text> {
   rivals = standings(race, you.name)
   leaders = rivals.first_items(max_names).map(rival => "{rival.name} {position(rival)}.")
   jabs = if you.jabs > 0 { " Jabs: {you.jabs}." } else { "" }
-  own = "You {position(you)}. {choices(race, you.at)}{jabs}"
+  own = "You {position(you)}. {advice(race, you.at)}{jabs}"
   if leaders.is_empty() { [own] } else { [leaders.join(" "), own] }
 }
 
-fn choices(race: Race, at: Patch) -> Text {
+// Says which ways are open from this patch, and what to expect of the hand.
+fn advice(race: Race, at: Patch) -> Text {
   open = Way.all.filter(way => race.step(at, way) is some(next) and next != race.warning)
   ways = open.map(way => "{way.name}").join(", ")
   if race.warning == at {

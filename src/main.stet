@@ -16,8 +16,8 @@ data Options is cli.Cli {
   beat: Beat = 2.5s,    // the time that players have for each order
 }
 
-// src/secrecy.stet proves that none of a connection's ways to the room shows anyone's order. Give a
-// new one a proof there before you list it here.
+// src/secrecy.stet proves that none of a connection's ways to the room shows anyone's order or jab.
+// Give a new one a proof there before you list it here.
 claim never uses Shared except [
   talk.join,
   talk.leave,

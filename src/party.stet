@@ -86,7 +86,7 @@ spec fn is_field_of(race: Race, people: [Text]) -> Bool {
 }
 
 // The two are the same in all but the orders and jabs for the coming beat.
-pub spec fn Party.differs_only_in_orders_from(self, other: Party) -> Bool {
+pub spec fn Party.differs_only_in_choices_from(self, other: Party) -> Bool {
   identical(self, Party { ..other, plans: @plans, jabs: @jabs })
 }
 
@@ -96,7 +96,7 @@ fn Party.order_of(self, name: Str) -> Order? { @plans.get(name)?.order }
 pub fn Party.choices_of(self, name: Str) -> (Order?, Text?) { (@order_of(name), @jabs.get(name)) }
 
 // Where the victim of this player's jab for the coming beat stands now, or none if there's no jab.
-fn Party.jabbed_patch(self, race: Race, name: Str) -> Patch? {
+fn Party.victim_at(self, race: Race, name: Str) -> Patch? {
   race.tingles.first_where(rival => @jabs.get(name) == rival.name)?.at
 }
 
@@ -302,7 +302,7 @@ fn Party.current_race(self) -> read Race {
 
 // Nothing has changed since `was` but this player's order and jab, which are now these.
 spec fn Party.has_noted_both(self, was: Party, name: Str, order: Order?, victim: Text?) -> Bool {
-  @differs_only_in_orders_from(was)
+  @differs_only_in_choices_from(was)
     and @plans.get(name)?.order == order
     and every other: Text { other == name or @plans.get(other) == was.plans.get(other) }
     and @jabs.get(name) == victim
@@ -387,9 +387,9 @@ fn Party.aim_at(edit self, name: Str, typed: Str) -> Text {
   race = @current_race()
   rival = find_rival(race, name, typed)
     else fail Refusal { message: "Prickle where? Give a direction, or one rival's name." }
-  struck = @jabbed_patch(race, name)
-  target = aiming.best_prickle(race, race.entrant(name).at, rival.at, struck)
-  if aiming.pulls_away(race, struck, target, rival.at) {
+  victim_at = @victim_at(race, name)
+  target = aiming.best_prickle(race, race.entrant(name).at, rival.at, victim_at)
+  if aiming.pulls_away(race, victim_at, target, rival.at) {
     fail Refusal { message: "Any prickle from here would pull the hand away from {rival.name}." }
   }
 
@@ -403,10 +403,10 @@ fn Party.aim_at(edit self, name: Str, typed: Str) -> Text {
 spec fn Party.can_only_pull_away(self, race: Race, name: Str, rival: Patch) -> Bool {
   require race.has_entrant(name)
 
-  struck = @jabbed_patch(race, name)
+  victim_at = @victim_at(race, name)
   every patch: Patch {
     if race.can_prickle(race.entrant(name).at, patch) {
-      is_nearer(race.forecast(struck, none), race.forecast(struck, :prickle(patch)), rival)
+      is_nearer(race.forecast(victim_at, none), race.forecast(victim_at, :prickle(patch)), rival)
     }
   }
 }
@@ -416,11 +416,11 @@ spec fn Party.can_only_pull_away(self, race: Race, name: Str, rival: Patch) -> B
 spec fn Party.has_best_order(self, race: Race, name: Str, rival: Patch) -> Bool {
   require race.has_entrant(name)
 
-  struck = @jabbed_patch(race, name)
-  hand = race.forecast(struck, @order_of(name))
-  not is_nearer(race.forecast(struck, none), hand, rival) and every patch: Patch {
+  victim_at = @victim_at(race, name)
+  hand = race.forecast(victim_at, @order_of(name))
+  not is_nearer(race.forecast(victim_at, none), hand, rival) and every patch: Patch {
     if race.can_prickle(race.entrant(name).at, patch) {
-      not is_nearer(race.forecast(struck, :prickle(patch)), hand, rival)
+      not is_nearer(race.forecast(victim_at, :prickle(patch)), hand, rival)
     }
   }
 }
@@ -607,7 +607,7 @@ pub fn Party.end_beat(edit self) -> List<Text> {
   // slap.
   claim every Race.play_beat(played, _, _) returned _ {
     was.phase is :racing(current) and every i, tingle in current.tingles {
-      is_bot(tingle.name) or has_obeyed(played, current, i, was.plans.get(tingle.name)?.order)
+      is_bot(tingle.name) or did_as_ordered(played, current, i, was.plans.get(tingle.name)?.order)
     }
   }
 
@@ -661,7 +661,7 @@ spec fn Party.has_idle_rivals(self, race: Race, name: Str) -> Bool {
 }
 
 // In the beat from `earlier` to `race`, the tingle at this index did as it was ordered.
-spec fn has_obeyed(race: Race, earlier: Race, index: Int, order: Order?) -> Bool {
+spec fn did_as_ordered(race: Race, earlier: Race, index: Int, order: Order?) -> Bool {
   tingle = earlier.tingles.get(index) else return false
   goal = if order is some(:move(way)) { tingle.at.toward(way) } else { tingle.at }
   race.tingles.get(index)?.at == (if earlier.warning == goal { heel } else { goal })
@@ -742,7 +742,7 @@ fn Party.play_beat(edit self) -> List<Text> {
     was.phase is :racing(current) and every name in was.people {
       if was.has_idle_rivals(current, name) {
         (played.warning else played.drift())
-          == current.forecast(was.jabbed_patch(current, name), was.order_of(name))
+          == current.forecast(was.victim_at(current, name), was.order_of(name))
       }
     }
   }
@@ -757,7 +757,7 @@ fn Party.play_beat(edit self) -> List<Text> {
   prove every name in was.people {
     if was.has_idle_rivals(race, name) {
       race.acts_alone(race.entrant(name), orders, jabs)
-        and race.jabbed_by(race.entrant(name), jabs)?.at == was.jabbed_patch(race, name)
+        and race.jabbed_by(race.entrant(name), jabs)?.at == was.victim_at(race, name)
         and orders.get(name) == was.order_of(name)
     }
   }
@@ -767,7 +767,7 @@ fn Party.play_beat(edit self) -> List<Text> {
   prove every name in was.people {
     if was.has_idle_rivals(earlier, name) {
       (race.warning else race.drift())
-        == earlier.forecast(was.jabbed_patch(earlier, name), was.order_of(name))
+        == earlier.forecast(was.victim_at(earlier, name), was.order_of(name))
     }
   } by {
     spec actor = earlier.entrant(name)

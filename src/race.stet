@@ -208,7 +208,7 @@ fn Race.place_after(self, tingle: Tingle, order: Order?) -> Patch {
 // What becomes of one tingle depends on its own order and jab, and on the race as it was before the
 // beat.
 fn Race.after_order(self, tingle: Tingle, order: Order?, jabs: Map<Text, Text>) -> Tingle {
-  claim has_obeyed(self, tingle, result, order, jabs)
+  claim is_outcome(self, tingle, result, order, jabs)
 
   var after = tingle
   after.at = @place_after(tingle, order)
@@ -224,12 +224,13 @@ fn Race.after_order(self, tingle: Tingle, order: Order?, jabs: Map<Text, Text>) 
 // Where the hand would aim if these prickles were added to those so far.
 pub fn Race.drift(self, extra: [Patch] = []) -> Patch? { hand.aim(@prickles + extra, @last_side) }
 
-// Where the hand would aim if one tingle's order, and any jab of theirs at `struck`, were all that
-// happened in the coming beat. Returns none if nothing would be pulling it.
-pub fn Race.forecast(self, struck: Patch?, order: Order?) -> Patch? {
-  claim result == hand.aim(@prickles + prickles_for(struck) + prickles_in(order), @last_side)
+// Where the hand would aim if one tingle's order and jab were all that happened in the coming beat.
+// `victim_at` is where the jab's victim stands now, or none if there's no jab. Returns none if
+// nothing would be pulling the hand.
+pub fn Race.forecast(self, victim_at: Patch?, order: Order?) -> Patch? {
+  claim result == hand.aim(@prickles + prickles_for(victim_at) + prickles_in(order), @last_side)
 
-  var pulls = if struck is some(patch) {
+  var pulls = if victim_at is some(patch) {
     List.filled(prickles_per_jab, patch)
   } else {
     List<Patch>()
@@ -239,8 +240,8 @@ pub fn Race.forecast(self, struck: Patch?, order: Order?) -> Patch? {
   @drift(pulls)
 }
 
-spec fn prickles_for(struck: Patch?) -> [Patch] {
-  if struck is some(patch) { List.filled(10, patch) } else { [] }
+spec fn prickles_for(victim_at: Patch?) -> [Patch] {
+  if victim_at is some(patch) { List.filled(10, patch) } else { [] }
 }
 
 spec fn prickles_in(order: Order?) -> [Patch] {
@@ -366,7 +367,7 @@ pub fn Race.play_beat(edit self, orders: Map<Text, Order>, jabs: Map<Text, Text>
   }
 
   is_time_to_aim = @beats_to_warning() == 1
-  @pull_hand(orders, jabs)
+  @add_jab_pulls(orders, jabs)
   @carry_out(orders, jabs)
   @beats_played = count.next(@beats_played)
 
@@ -421,7 +422,7 @@ proof fn only_one_gives(tingles: [Tingle], index: Int, pull: fn(Tingle) -> Patch
 
 // Adds the beat's jabs to what pulls the hand. This goes by where the tingles were, so it has to
 // come before they move.
-fn Race.pull_hand(edit self, orders: Map<Text, Order>, jabs: Map<Text, Text>) {
+fn Race.add_jab_pulls(edit self, orders: Map<Text, Order>, jabs: Map<Text, Text>) {
   spec before = old self
   claim identical(self, Race { ..before, prickles: @prickles, jabs_since_aim: @jabs_since_aim })
   claim @prickles == before.prickles + strikes_of(before, orders, jabs)
@@ -441,6 +442,7 @@ fn Race.pull_hand(edit self, orders: Map<Text, Order>, jabs: Map<Text, Text>) {
   @jabs_since_aim.extend(made)
 }
 
+// The patch that this tingle's jab strikes, which is where its victim's own order takes them.
 fn Race.struck_by(self, tingle: Tingle, orders: Map<Text, Order>, jabs: Map<Text, Text>) -> Patch? {
   claim result == strike_of(self, tingle, orders, jabs)
   claim if result is some(patch) { patch.level > toes }
@@ -463,7 +465,7 @@ fn Race.carry_out(edit self, orders: Map<Text, Order>, jabs: Map<Text, Text>) {
 
   claim @tingles.size == before.tingles.size
   claim every i, tingle in before.tingles {
-    has_obeyed(before, tingle, @tingles[i], orders.get(tingle.name), jabs)
+    is_outcome(before, tingle, @tingles[i], orders.get(tingle.name), jabs)
   }
 
   prickled = @tingles.filter_map(tingle => @prickled_by(tingle, orders.get(tingle.name)))
@@ -473,7 +475,8 @@ fn Race.carry_out(edit self, orders: Map<Text, Order>, jabs: Map<Text, Text>) {
   @prickles.extend(prickled)
 }
 
-spec fn has_obeyed(
+// `after` is what this tingle's own order and jab make of it, before any slap.
+spec fn is_outcome(
   race: Race,
   tingle: Tingle,
   after: Tingle,

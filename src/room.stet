@@ -78,7 +78,7 @@ pub fn Room.leave(edit self, name: Str) {
 pub fn Room.obey(edit self, edit tx: Tx, name: Str, typed: Command?) {
   require @outboxes.has(name)
   claim never panics
-  claim @party.differs_only_in_orders_from((old self).party)
+  claim @party.differs_only_in_choices_from((old self).party)
   claim @party.choices_of(name) == choices_after(old @party, name, typed)
   claim every other: Text {
     other == name or @party.choices_of(other) == (old @party).choices_of(other)

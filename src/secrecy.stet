@@ -1,12 +1,13 @@
-// Proves that until a beat ends, nothing that a player is sent depends on anyone else's order.
-// Nothing calls this code. There's a function for each way that a connection can reach the room,
-// which src/main.stet lists. Each acts in two rooms that look alike, and finds that they still do.
+// Proves that until a beat ends, nothing that a player is sent depends on anyone else's choice,
+// which is their order and their jab. Nothing calls this code. There's a function for each way that
+// a connection can reach the room, which src/main.stet lists. Each acts in two rooms that look
+// alike, and finds that they still do.
 part of room
 
 // The rooms may differ in the other players' orders and jabs for the coming beat, and in what other
 // players have been told.
 spec fn look_alike(one: Room, other: Room, viewer: Str) -> Bool {
-  one.party.differs_only_in_orders_from(other.party)
+  one.party.differs_only_in_choices_from(other.party)
     and one.party.choices_of(viewer) == other.party.choices_of(viewer)
     and identical(one.outboxes.get(viewer), other.outboxes.get(viewer))
 }
@@ -32,15 +33,15 @@ fn choices_after(party: Party, name: Str, typed: Command?) -> (Order?, Text?) {
   draft.choices_of(name)
 }
 
-proof fn replies_show_no_order(one: Party, other: Party, name: Str, typed: Command?) {
-  require one.differs_only_in_orders_from(other) and one.people.has(name)
+proof fn replies_show_no_choice(one: Party, other: Party, name: Str, typed: Command?) {
+  require one.differs_only_in_choices_from(other) and one.people.has(name)
   require one.choices_of(name) == other.choices_of(name)
   claim reply_of(one, name, typed) == reply_of(other, name, typed)
   claim choices_after(one, name, typed) == choices_after(other, name, typed)
 }
 
 // The viewer types the same in both rooms, but a rival may type anything in each.
-pub fn typing_shows_no_order(
+pub fn typing_shows_no_choice(
   edit one: Room,
   edit other: Room,
   edit tx: Tx,
@@ -57,7 +58,7 @@ pub fn typing_shows_no_order(
     reply_of(one.party, typist, line) == reply_of(other.party, typist, line)
       and choices_after(one.party, typist, line) == choices_after(other.party, typist, line)
   } by {
-    replies_show_no_order(one.party, other.party, typist, line)
+    replies_show_no_choice(one.party, other.party, typist, line)
   }
 
   one.obey(edit tx, typist, line)
@@ -65,7 +66,7 @@ pub fn typing_shows_no_order(
   proof_only(look_alike(one, other, viewer))
 }
 
-pub fn joining_shows_no_order(
+pub fn joining_shows_no_choice(
   edit one: Room,
   edit other: Room,
   edit tx: Tx,
@@ -78,7 +79,7 @@ pub fn joining_shows_no_order(
   has_joined_one = one.join(edit tx, name)
   has_joined_other = other.join(edit tx, name)
   prove has_joined_one == has_joined_other
-  prove one.party.differs_only_in_orders_from(other.party)
+  prove one.party.differs_only_in_choices_from(other.party)
   prove if has_joined_one { one.outboxes.has(name) and other.outboxes.has(name) }
   prove if has_joined_one {
     one.outboxes.get(name)?.is_last == other.outboxes.get(name)?.is_last
@@ -92,7 +93,7 @@ pub fn joining_shows_no_order(
   proof_only(has_joined_one == has_joined_other and look_alike(one, other, viewer))
 }
 
-pub fn leaving_shows_no_order(
+pub fn leaving_shows_no_choice(
   edit one: Room,
   edit other: Room,
   viewer: Str,
@@ -106,7 +107,7 @@ pub fn leaving_shows_no_order(
   proof_only(look_alike(one, other, viewer))
 }
 
-pub fn reading_shows_no_order(
+pub fn reading_shows_no_choice(
   edit one: Room,
   edit other: Room,
   viewer: Str,
