@@ -1,6 +1,7 @@
+import ./choice { Order, choices_from }
 import ./leg { Level, Side }
 import ./occasion
-import ./race { Obstacle, Order }
+import ./race { Obstacle }
 
 fn at(level: Level, side: Side) -> Patch { Patch { level, side } }
 
@@ -13,7 +14,7 @@ test "the first prickle goes on the rival, or as near as it can reach" {
 test "a later prickle overshoots, to pull the average onto the rival" {
   var race = Race.new(4, :back)
   race.enter("Mina")
-  _ = race.play_beat(Map.of_pairs([("Mina", Order.prickle(at(1, :inside)))]))
+  _ = race.play_beat(choices_from([("Mina", Order.prickle(at(1, :inside)))]))
   prickle = best_prickle(race, at(3, :inside), at(3, :inside))
   expect prickle == at(4, :inside)
   expect race.drift([prickle]) == at(3, :inside)
@@ -31,6 +32,6 @@ test "of two prickles that are as good, it takes the one that opens no path" {
   var race = Race.new(2, :back, [Obstacle { at: at(1, :front), name: "a pebble" }])
   race.enter("Mina")
   race.enter("Bo")
-  _ = race.play_beat(Map.of_pairs([("Bo", Order.prickle(woken))]))
+  _ = race.play_beat(choices_from([("Bo", Order.prickle(woken))]))
   expect best_prickle(race, at(0, :front), at(0, :front)) == woken
 }

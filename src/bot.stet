@@ -1,7 +1,8 @@
 // The computer tingles. They're given only the Race, so they know no more than the players do.
 import random
+import ./choice { Choice }
 import ./leg { Patch, Way, hip }
-import ./race { Plan, Race }
+import ./race { Race }
 import ./aiming
 
 // Each number is a chance, in percent:
@@ -16,8 +17,18 @@ pub table Bot | title: Str | spite: Int | caution: Int | daze: Int | fright: Int
   fizz        | "Fizz"     | 50         | 60           | 8         | 25          | 50
 }
 
-// Returns none to stay put.
-pub fn Bot.plan(self, race: Race, edit rng: random.Rng) -> Plan? {
+pub fn Bot.choose(self, race: Race, edit rng: random.Rng) -> Choice {
+  proved require race.has_entrant(@title)
+  claim never panics
+  claim terminates
+
+  var choice = @pick_order(race, edit rng) else Choice {}
+  choice.jab_victim = @pick_victim(race, edit rng)
+  choice
+}
+
+// Returns a choice that has no jab yet, or none to stay put.
+fn Bot.pick_order(self, race: Race, edit rng: random.Rng) -> Choice? {
   proved require race.has_entrant(@title)
   claim never panics
   claim terminates
@@ -27,33 +38,33 @@ pub fn Bot.plan(self, race: Race, edit rng: random.Rng) -> Plan? {
 
   routes = Routes.new(race)
   if race.warning == from and routes.best_exit(from) is some(way) {
-    return Plan { order: :move(way) }
+    return Choice { order: :move(way) }
   }
 
   is_last_chance = race.beats_to_warning() == 1
-  if is_last_chance and rng.below(100) < @spite and ambush(routes, from, edit rng) is some(plan) {
-    return plan
+  if is_last_chance and rng.below(100) < @spite and ambush(routes, from, edit rng) is some(choice) {
+    return choice
   }
 
   way = try routes.best_way(from, edit rng)
   next = try from.toward(way)
   if race.warning == next { return prickle_beyond(routes, next, edit rng) }
-  if not race.awake.has(next) { return Plan { order: :prickle(next) } }
+  if not race.awake.has(next) { return Choice { order: :prickle(next) } }
 
   is_dead_end = next.level < hip and race.step(next, :up) is none
   if is_dead_end
       and rng.below(100) < @caution
-      and prickle_beyond(routes, next, edit rng) is some(plan) {
-    return plan
+      and prickle_beyond(routes, next, edit rng) is some(choice) {
+    return choice
   }
 
-  Plan { order: :move(way) }
+  Choice { order: :move(way) }
 }
 
-// Names the highest rival, to be jabbed alongside the plan, or returns none. It waits until the
+// Names the highest rival, to be jabbed alongside the order, or returns none. It waits until the
 // hand is about to take aim, when the victim has just one move left, and spares anyone on its own
 // patch.
-pub fn Bot.jab(self, race: Race, edit rng: random.Rng) -> Text? {
+fn Bot.pick_victim(self, race: Race, edit rng: random.Rng) -> Text? {
   proved require race.has_entrant(@title)
   claim never panics
   claim terminates
@@ -66,13 +77,13 @@ pub fn Bot.jab(self, race: Race, edit rng: random.Rng) -> Text? {
 
 // A prickle that would put the hand where a rival who is level or ahead will want to be next. If
 // they've stepped there by the warning they may be trapped, and if they haven't they have to wait.
-fn ambush(routes: Routes, from: Patch, edit rng: random.Rng) -> Plan? {
+fn ambush(routes: Routes, from: Patch, edit rng: random.Rng) -> Choice? {
   rivals = routes.race.tingles.filter(rival => rival.at != from and rival.at.level >= from.level)
   for rival in rivals.sorted_by(rival => -rival.at.level) {
     trap = routes.next_patch(rival.at, edit rng) else continue
     target = aiming.best_prickle(routes.race, from, trap)
     if trap != from and routes.race.drift([target]) == trap {
-      return Plan { order: :prickle(target), aims_at: rival.name }
+      return Choice { order: :prickle(target), aims_at: rival.name }
     }
   }
 
@@ -80,9 +91,9 @@ fn ambush(routes: Routes, from: Patch, edit rng: random.Rng) -> Plan? {
 }
 
 // Wakes the patch after the next one, unless it's awake already.
-fn prickle_beyond(routes: Routes, next: Patch, edit rng: random.Rng) -> Plan? {
+fn prickle_beyond(routes: Routes, next: Patch, edit rng: random.Rng) -> Choice? {
   beyond = try routes.next_patch(next, edit rng)
-  if routes.race.awake.has(beyond) { none } else { Plan { order: :prickle(beyond) } }
+  if routes.race.awake.has(beyond) { none } else { Choice { order: :prickle(beyond) } }
 }
 
 // How many beats it takes to get from each patch to the hip. Obstacles are left out.

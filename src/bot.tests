@@ -1,5 +1,5 @@
+import ./choice { Choices, Order }
 import ./occasion
-import ./race { Order }
 
 fn is_legal(race: Race, from: Patch, order: Order) -> Bool {
   match order {
@@ -24,23 +24,21 @@ fn Tally.add_race(edit self, races_run: Size, seed: Int) {
   for bot in rng.sample(Bot.all, Bot.all.size) { race.enter(bot.title) }
   while race.winners().is_empty() {
     expect race.beats_played < 200
-    var orders = Map<Text, Order>(), jabs = Map<Text, Text>()
+    var choices = Choices.new()
     for bot in Bot.all {
-      if bot.jab(race, edit rng) is some(victim) {
-        jabs[bot.title] = victim
-        expect race.jabbed_by(race.entrant(bot.title), jabs)?.name == victim
+      choice = bot.choose(race, edit rng)
+      choices.set(bot.title, choice)
+      if choice.order is some(order) { expect is_legal(race, race.entrant(bot.title).at, order) }
+      if choice.jab_victim is some(victim) {
+        expect race.jabbed_by(race.entrant(bot.title), choices)?.name == victim
         @jabbers.push(bot.title)
       }
-
-      plan = bot.plan(race, edit rng) else continue
-      expect is_legal(race, race.entrant(bot.title).at, plan.order)
-      orders[bot.title] = plan.order
     }
 
     @dodges += race.tingles.count(
-      tingle => race.warning == tingle.at and orders.get(tingle.name) is some(:move(_))
+      tingle => race.warning == tingle.at and choices.order_of(tingle.name) is some(:move(_))
     )
-    if race.play_beat(orders, jabs) is some(slap) {
+    if race.play_beat(choices) is some(slap) {
       @drops += slap.victims.size
       @scorers.extend(slap.scorers)
     }

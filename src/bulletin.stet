@@ -1,7 +1,8 @@
 // The words of each beat's bulletin. They have to be read in a moment, so even with a crowd they
 // name only a few tingles.
+import ./choice { Choices }
 import ./leg { Patch, Way, hip }
-import ./race { Plan, Race, Slap, Tingle }
+import ./race { Race, Slap, Tingle }
 
 const max_names = 3
 
@@ -39,13 +40,13 @@ pub fn slap_line(slap: Slap) -> Text {
 }
 
 // Says who aims at whom, in one line or none.
-pub fn aim_news(race: Race, plans: Map<Text, Plan>) -> List<Text> {
-  who_does_what(race, "aims at", tingle => plans.get(tingle.name)?.aims_at)
+pub fn aim_news(race: Race, choices: Choices) -> List<Text> {
+  who_does_what(race, "aims at", tingle => choices.made_by(tingle.name).aims_at)
 }
 
 // Says who jabs whom, in one line or none. `race` is as it was before the beat.
-pub fn jab_news(race: Race, jabs: Map<Text, Text>) -> List<Text> {
-  who_does_what(race, "jabs", tingle => race.jabbed_by(tingle, jabs)?.name)
+pub fn jab_news(race: Race, choices: Choices) -> List<Text> {
+  who_does_what(race, "jabs", tingle => race.jabbed_by(tingle, choices)?.name)
 }
 
 // This goes by the order of the tingles, so that it doesn't show who typed first.

@@ -1,5 +1,6 @@
+import ./choice { Choice, Order, choices_from }
 import ./leg { heel }
-import ./race { Obstacle, Order }
+import ./race { Obstacle }
 
 expect list_names(["Mina"]) == "Mina"
 expect list_names(["Mina", "Bo"]) == "Mina and Bo"
@@ -20,7 +21,7 @@ fn race_after(beats: [(Order, Order)], tempo: Int = 4) -> Race {
   race.enter("Mina")
   race.enter("Bo")
   for (mina, bo) in beats {
-    _ = race.play_beat(Map.of_pairs([("Mina", mina), ("Bo", bo)]))
+    _ = race.play_beat(choices_from([("Mina", mina), ("Bo", bo)]))
   }
 
   race
@@ -81,13 +82,13 @@ fn race_of(names: [Str]) -> Race {
 
 // Each of the leaders prickles and climbs a level, and the followers climb with them.
 fn climb(edit race: Race, leaders: [Str], followers: [Str] = []) {
-  var prickles = Map<Text, Order>(), moves = Map<Text, Order>()
+  var prickles = Choices.new(), moves = Choices.new()
   for name in leaders {
-    prickles[name] = :prickle(race.entrant(name).at.toward(:up) else panic("it's at the hip"))
-    moves[name] = :move(:up)
+    above = race.entrant(name).at.toward(:up) else panic("it's at the hip")
+    prickles.set(name, Choice { order: :prickle(above) })
   }
 
-  for name in followers { moves[name] = :move(:up) }
+  for name in leaders + followers { moves.set(name, Choice { order: :move(:up) }) }
   _ = race.play_beat(prickles)
   _ = race.play_beat(moves)
 }
@@ -111,9 +112,12 @@ test "the finish names the winners, and the others in a dead heat" {
 }
 
 test "a bulletin tells of three aims at most, and doesn't show who typed first" {
-  plan = Plan { order: :prickle(arch), aims_at: "A" }
-  plans: Map<Text, Plan> = Map.of_pairs([("E", plan), ("D", plan), ("C", plan), ("B", plan)])
-  expect aim_news(race_of(["A", "B", "C", "D", "E"]), plans)
+  var choices = Choices.new()
+  for name in ["E", "D", "C", "B"] {
+    choices.set(name, Choice { order: :prickle(arch), aims_at: "A" })
+  }
+
+  expect aim_news(race_of(["A", "B", "C", "D", "E"]), choices)
     == ["B aims at A. C aims at A. D aims at A."]
 }
 
@@ -123,8 +127,8 @@ expect score_line(Map.of_pairs([("A", 1), ("B", 2), ("C", 3), ("D", 4), ("E", 5)
 test "a bulletin tells of three jabs at most, and doesn't show who typed first" {
   var race = race_of(["A", "B", "C", "D", "E"])
   climb(edit race, ["A"])
-  expect jab_news(race, Map()).is_empty()
-  expect jab_news(race, Map.of_pairs([("E", "A"), ("D", "A"), ("C", "A"), ("B", "A")]))
+  expect jab_news(race, Choices.new()).is_empty()
+  expect jab_news(race, choices_from(jabs: [("E", "A"), ("D", "A"), ("C", "A"), ("B", "A")]))
     == ["B jabs A. C jabs A. D jabs A."]
 }
 

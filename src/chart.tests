@@ -1,15 +1,15 @@
+import ./choice { Order, choices_from }
 import ./occasion
-import ./race { Order }
 
 test "the map shows the tingles, the flesh, the obstacles and the hand" {
   var race = Race.new(3, :back, occasion.for_race(0).obstacles)
   race.enter("Mina")
   race.enter("Bo")
   instep = Order.prickle(Patch { level: 1, side: :front })
-  _ = race.play_beat(Map.of_pairs([("Bo", instep)]))
+  _ = race.play_beat(choices_from([("Bo", instep)]))
   expect draw(race, race.entrant("Mina")).lines()[9] == "foot         .      (o)      .       ."
 
-  _ = race.play_beat(Map.of_pairs([("Bo", Order.move(:up))]))
+  _ = race.play_beat(choices_from([("Bo", Order.move(:up))]))
   expect draw(race, race.entrant("Mina")) == """
                inside  front   outside back
     hip          .       .       .       .

@@ -4,11 +4,12 @@ import random
 import ./bot { Bot }
 import ./bulletin
 import ./chart
+import ./choice { Choice, Choices, Order, no_choice }
 import ./command { Command, Direction }
 import ./count
 import ./leg { Patch, Side, heel, hip }
 import ./occasion
-import ./race { Order, Plan, Race, Slap, Tingle, is_at_start, kept_twice }
+import ./race { Race, Slap, Tingle, is_at_start, kept_twice }
 import ./aiming
 
 const gathering_beats = 5
@@ -19,8 +20,7 @@ type Phase = gathering(beats_left: Size) | racing(Race)
 pub type Party {
   pub readonly people: List<Text> = [],
   phase: Phase = :gathering(gathering_beats),
-  plans: Map<Text, Plan> = Map(),  // For the coming beat. They're secret until it ends.
-  jabs: Map<Text, Text> = Map(),   // Each jabber's victim, for the coming beat. They're secret too.
+  choices: Choices = Choices.new(),  // For the coming beat. They're secret until it ends.
   races_run: Size = 0,
   wins: Map<Text, Int> = Map(),
   just_won: List<Text> = [],       // Who won a race at the last beat.
@@ -50,13 +50,22 @@ pub type Party {
   claim if @phase is :racing(race) { race.tingles.all(tingle => tingle.at.level < hip) }
 
   // An order is only kept for someone who is racing, and only if it can be carried out.
-  claim every name, plan in @plans {
-    @people.has(name) and @phase is :racing(race) and can_carry_out(race, name, plan.order)
+  claim every name: Text {
+    if @choices.order_of(name) is some(order) {
+      @people.has(name) and @phase is :racing(race) and can_carry_out(race, name, order)
+    }
   }
 
   // The same goes for a jab.
-  claim every name, victim in @jabs {
-    @people.has(name) and @phase is :racing(race) and can_jab(race, name, victim)
+  claim every name: Text {
+    if @choices.made_by(name).jab_victim is some(victim) {
+      @people.has(name) and @phase is :racing(race) and can_jab(race, name, victim)
+    }
+  }
+
+  // An aim is only kept with its order.
+  claim every name: Text {
+    @choices.made_by(name).aims_at is none or @choices.order_of(name) is not none
   }
 
   // A leaver's wins are gone, so whoever takes their name starts from nothing.
@@ -85,19 +94,16 @@ spec fn is_field_of(race: Race, people: [Text]) -> Bool {
     and every tingle in race.tingles { people.has(tingle.name) or is_bot(tingle.name) }
 }
 
-// The two are the same in all but the orders and jabs for the coming beat.
+// The two are the same in all but the choices for the coming beat.
 pub spec fn Party.differs_only_in_choices_from(self, other: Party) -> Bool {
-  identical(self, Party { ..other, plans: @plans, jabs: @jabs })
+  identical(self, Party { ..other, choices: @choices })
 }
 
-fn Party.order_of(self, name: Str) -> Order? { @plans.get(name)?.order }
-
-// This player's order for the coming beat, and the victim of their jab.
-pub fn Party.choices_of(self, name: Str) -> (Order?, Text?) { (@order_of(name), @jabs.get(name)) }
+pub fn Party.choice_of(self, name: Str) -> read Choice { @choices.made_by(name) }
 
 // Where the victim of this player's jab for the coming beat stands now, or none if there's no jab.
 fn Party.victim_at(self, race: Race, name: Str) -> Patch? {
-  race.tingles.first_where(rival => @jabs.get(name) == rival.name)?.at
+  race.tingles.first_where(rival => @choice_of(name).jab_victim == rival.name)?.at
 }
 
 pub fn Party.new(seed: Int) -> Party { Party { rng: random.new(seed) } }
@@ -114,7 +120,7 @@ pub fn Party.is_name_free(self, name: Str) -> Bool {
 pub fn Party.join(edit self, name: Str) -> Text {
   require @is_name_free(name)
   claim never panics
-  claim @people == old @people + [name] and identical(@plans, old @plans)
+  claim @people == old @people + [name]
   claim not @wins.has(name) and identical(@wins, old @wins) and @races_run == old @races_run
 
   // The newcomer starts in the toes. Nobody else is disturbed but the hindmost computer tingle.
@@ -124,7 +130,7 @@ pub fn Party.join(edit self, name: Str) -> Text {
       and after.tingles.all(tingle => before.tingles.has(tingle) or is_at_start(tingle))
       and before.tingles.all(tingle => after.tingles.has(tingle) or is_hindmost_bot(before, tingle))
   } else {
-    identical(@phase, old @phase)
+    identical(@phase, old @phase) and identical(@choices, old @choices)
   }
 
   // A tingle that makes way has left the race. All that stay keep their places and their counts.
@@ -134,12 +140,13 @@ pub fn Party.join(edit self, name: Str) -> Text {
     }
   }
 
-  // Jabs stand, in this beat and from earlier ones, unless one of their tingles has made way.
+  // Orders stand. So do jabs, in this beat and from earlier ones, unless one of their tingles has
+  // made way.
   claim if old @phase is :racing(before) and @phase is :racing(after) {
-    after.has_kept_jabs_of(before) and every jabber: Text {
-      victim = (old @jabs).get(jabber)
-      @jabs.get(jabber)
-        == if victim is some(rival) and after.has_entrant(rival) { victim } else { none }
+    after.has_kept_jabs_of(before) and every other: Text {
+      earlier = (old self).choice_of(other)
+      is_off = earlier.jab_victim is some(victim) and not after.has_entrant(victim)
+      @choice_of(other) == if is_off { Choice { ..earlier, jab_victim: none } } else { earlier }
     }
   }
 
@@ -155,7 +162,7 @@ pub fn Party.join(edit self, name: Str) -> Text {
   prove is_field_of(race, @people)
   fill_places(edit race)
   prove is_field_of(race, @people)
-  @jabs.retain((_, victim) => race.has_entrant(victim))  // A computer tingle may have made way.
+  @choices.call_off_jabs(victim => not race.has_entrant(victim))  // It may have made way.
   @made_way.extend(@announced_bots.filter(bot => not race.has_entrant(bot.title)))
   outlook = bulletin.outlook(race, race.entrant(name)).join("\n")
   "{introduction}\nThe race is on! Catch up along the others' paths.\n"
@@ -171,10 +178,6 @@ pub fn Party.leave(edit self, name: Str) {
   proved require @people.has(name)
   claim never panics
   claim @people == (old @people).filter(other => other != name)
-  claim every other: Text {
-    other == name or @plans.get(other) == (old @plans).get(other)
-  }
-
   claim if @people.is_empty() {
     @phase == :gathering(5) and @races_run == 0 and @wins.is_empty()
   } else {
@@ -190,10 +193,13 @@ pub fn Party.leave(edit self, name: Str) {
       and before.tingles.all(tingle => after.tingles.has(tingle) or tingle.name == name)
   }
 
-  // Jabs stand, in this beat and from earlier ones, unless they're the leaver's or at the leaver.
-  claim every jabber: Text {
-    victim = (old @jabs).get(jabber)
-    @jabs.get(jabber) == if jabber == name or victim == name { none } else { victim }
+  // The others' orders stand. So do jabs, in this beat and from earlier ones, unless they're the
+  // leaver's or at the leaver.
+  claim @choice_of(name) == no_choice and every other: Text {
+    earlier = (old self).choice_of(other)
+    other == name
+      or @choice_of(other)
+        == if earlier.jab_victim == name { Choice { ..earlier, jab_victim: none } } else { earlier }
   }
 
   claim if old @phase is :racing(before) and @phase is :racing(after) {
@@ -201,8 +207,8 @@ pub fn Party.leave(edit self, name: Str) {
   }
 
   @people.retain(other => other != name)
-  @plans.swap_remove(name)
-  @jabs.retain((jabber, victim) => jabber != name and victim != name)
+  @choices.forget(name)
+  @choices.call_off_jabs(victim => victim == name)
   @wins.swap_remove(name)
   if @people.is_empty() {
     self = Party { rng: @rng }  // The next person to arrive starts afresh, at the wedding.
@@ -216,12 +222,18 @@ pub fn Party.leave(edit self, name: Str) {
     fill_places(edit race)
     prove is_field_of(race, @people)
     prove every tingle in earlier.tingles { tingle.name == name or race.tingles.has(tingle) }
-    prove every other, plan in @plans { can_carry_out(race, other, plan.order) } by {
-      order_stands(earlier, race, other, plan.order)
+    prove every other: Text {
+      if @choices.order_of(other) is some(order) { can_carry_out(race, other, order) }
+    } by {
+      if @choices.order_of(other) is some(order) { order_stands(earlier, race, other, order) }
     }
 
-    prove every jabber, victim in @jabs { can_jab(race, jabber, victim) } by {
-      jab_stands(earlier, race, jabber, victim, name)
+    prove every jabber: Text {
+      if @choices.made_by(jabber).jab_victim is some(victim) { can_jab(race, jabber, victim) }
+    } by {
+      if @choices.made_by(jabber).jab_victim is some(victim) {
+        jab_stands(earlier, race, jabber, victim, name)
+      }
     }
 
     prove race.has_kept_jabs_of(earlier) by { kept_twice(earlier, between, race) }
@@ -300,18 +312,11 @@ fn Party.current_race(self) -> read Race {
   race
 }
 
-// Nothing has changed since `was` but this player's order and jab, which are now these.
-spec fn Party.has_noted_both(self, was: Party, name: Str, order: Order?, victim: Text?) -> Bool {
+// Nothing has changed since `was` but this player's choice, which is now this one.
+spec fn Party.has_noted(self, was: Party, name: Str, choice: Choice) -> Bool {
   @differs_only_in_choices_from(was)
-    and @plans.get(name)?.order == order
-    and every other: Text { other == name or @plans.get(other) == was.plans.get(other) }
-    and @jabs.get(name) == victim
-    and every other: Text { other == name or @jabs.get(other) == was.jabs.get(other) }
-}
-
-// Nothing has changed since `was` but this player's order, which is now this one.
-spec fn Party.has_noted(self, was: Party, name: Str, order: Order?) -> Bool {
-  @has_noted_both(was, name, order, was.jabs.get(name))
+    and @choice_of(name) == choice
+    and every other: Text { other == name or @choice_of(other) == was.choice_of(other) }
 }
 
 // This and the other orders return what to tell the player.
@@ -322,7 +327,9 @@ fn Party.go(edit self, name: Str, direction: Direction) -> Text {
   claim if old @phase is :racing(race)
       and direction is :along(way)
       and race.step(race.entrant(name).at, way) is some(next) {
-    succeeds and @has_noted(old self, name, :move(way)) and result == "> Moving to {next.name()}."
+    succeeds
+      and @has_noted(old self, name, (old self).choice_of(name).with_order(:move(way)))
+      and result == "> Moving to {next.name()}."
   } else {
     fails and identical(self, old self)
   }
@@ -333,7 +340,7 @@ fn Party.go(edit self, name: Str, direction: Direction) -> Text {
   if from.toward(way) is some(patch) { refuse_obstacle(race, patch) }
   next = race.step(from, way)
     else fail Refusal { message: "That way is numb. First: prickle {way.name}" }
-  @plans[name] = Plan { order: :move(way) }
+  @choices.set(name, @choice_of(name).with_order(:move(way)))
   "> Moving to {next.name()}."
 }
 
@@ -343,7 +350,7 @@ fn Party.prickle(edit self, name: Str, route: [Direction]) -> Text {
       and command.follow(race.entrant(name).at, route) is some(target)
       and race.can_prickle(race.entrant(name).at, target) {
     succeeds
-      and @has_noted(old self, name, :prickle(target))
+      and @has_noted(old self, name, (old self).choice_of(name).with_order(:prickle(target)))
       and result == "> Prickling {target.name()}."
   } else {
     fails and identical(self, old self)
@@ -355,7 +362,7 @@ fn Party.prickle(edit self, name: Str, route: [Direction]) -> Text {
   target = command.follow(from, route) else fail off_the_leg
   refuse_obstacle(race, target)
   if not race.can_prickle(from, target) { fail off_the_leg }
-  @plans[name] = Plan { order: :prickle(target) }
+  @choices.set(name, @choice_of(name).with_order(:prickle(target)))
   "> Prickling {target.name()}."
 }
 
@@ -369,7 +376,8 @@ fn find_rival(race: Race, name: Str, typed: Str) -> Tingle? {
 fn Party.aim_at(edit self, name: Str, typed: Str) -> Text {
   proved require @people.has(name)
   claim if succeeds {
-    @has_noted(old self, name, @plans.get(name)?.order) and @is_aiming_as_told(name, result)
+    @has_noted(old self, name, @choice_of(name).with_jab((old self).choice_of(name).jab_victim))
+      and @is_aiming_as_told(name, result)
   } else {
     identical(self, old self)
   }
@@ -394,7 +402,7 @@ fn Party.aim_at(edit self, name: Str, typed: Str) -> Text {
   }
 
   reply = "> Prickling {target.name()}, to drag the hand toward {rival.name}."
-  @plans[name] = Plan { order: :prickle(target), aims_at: rival.name }
+  @choices.set(name, @choice_of(name).with_order(:prickle(target), aims_at: rival.name))
   reply
 }
 
@@ -417,7 +425,7 @@ spec fn Party.has_best_order(self, race: Race, name: Str, rival: Patch) -> Bool 
   require race.has_entrant(name)
 
   victim_at = @victim_at(race, name)
-  hand = race.forecast(victim_at, @order_of(name))
+  hand = race.forecast(victim_at, @choices.order_of(name))
   not is_nearer(race.forecast(victim_at, none), hand, rival) and every patch: Patch {
     if race.can_prickle(race.entrant(name).at, patch) {
       not is_nearer(race.forecast(victim_at, :prickle(patch)), hand, rival)
@@ -431,7 +439,7 @@ spec fn is_nearer(hand: Patch?, other: Patch?, rival: Patch) -> Bool {
 }
 
 spec fn Party.is_aiming_as_told(self, name: Str, reply: Str) -> Bool {
-  @plans.get(name) is some(Plan { order: :prickle(target), aims_at: some(rival) })
+  @choice_of(name) is Choice { order: some(:prickle(target)), aims_at: some(rival), .. }
     and rival != name
     and reply == "> Prickling {target.name()}, to drag the hand toward {rival}."
 }
@@ -440,8 +448,8 @@ fn Party.jab(edit self, name: Str, typed: Text?) -> Text {
   proved require @people.has(name)
   claim if old @phase is :racing(race) and allowed_victim(race, name, typed) is some(victim) {
     succeeds
-      and @has_noted_jab(old self, name, victim.name)
-      and tells_of_jab(result, victim, race.forecast(victim.at, @order_of(name)))
+      and @has_noted(old self, name, (old self).choice_of(name).with_jab(victim.name))
+      and tells_of_jab(result, victim, race.forecast(victim.at, @choices.order_of(name)))
   } else {
     fails and identical(self, old self)
   }
@@ -456,8 +464,9 @@ fn Party.jab(edit self, name: Str, typed: Text?) -> Text {
   }
 
   // This goes by where the victim stands, since where the jab will strike would show their order.
-  forecast = race.forecast(victim.at, @order_of(name)) else panic("one jab is enough to aim at")
-  @jabs[name] = victim.name
+  forecast =
+    race.forecast(victim.at, @choices.order_of(name)) else panic("one jab is enough to aim at")
+  @choices.set(name, @choice_of(name).with_jab(victim.name))
   "> Jabbing {victim.name}. That would pull the hand to {forecast.name()}."
 }
 
@@ -473,11 +482,6 @@ spec fn tells_of_jab(reply: Str, victim: Tingle, forecast: Patch?) -> Bool {
     and reply == "> Jabbing {victim.name}. That would pull the hand to {patch.name()}."
 }
 
-// Nothing has changed since `was` but this player's jab, which is now at this victim.
-spec fn Party.has_noted_jab(self, was: Party, name: Str, victim: Str) -> Bool {
-  @has_noted_both(was, name, was.plans.get(name)?.order, victim)
-}
-
 fn pick_victim(race: Race, name: Str, typed: Text?) -> Tingle? {
   claim if result is some(victim) { race.tingles.has(victim) and victim.name != name }
 
@@ -491,10 +495,9 @@ fn refuse_obstacle(race: Race, patch: Patch) {
 }
 
 fn Party.stay(edit self, name: Str) -> Text {
-  claim @has_noted_both(old self, name, none, none)
+  claim @has_noted(old self, name, no_choice)
 
-  @plans.swap_remove(name)
-  @jabs.swap_remove(name)
+  @choices.forget(name)
   "> Staying put."
 }
 
@@ -510,13 +513,13 @@ pub fn Party.answer(edit self, name: Str, typed: Command?) -> Text fails nothing
   proved require @people.has(name)
 
   // All that a line can change is its own player's order and jab.
-  claim @has_noted_both(old self, name, @plans.get(name)?.order, @jabs.get(name))
+  claim @has_noted(old self, name, @choice_of(name))
 
   // An order that can be carried out replaces the one before it, and any other line leaves that.
   // The same goes for a jab.
   claim if old @phase is :racing(race) {
     from = race.entrant(name).at
-    order = @plans.get(name)?.order
+    order = @choices.order_of(name)
     match typed {
       some(:go(:along(way))) if race.step(from, way) is some(next) =>
         order == :move(way) and result == "> Moving to {next.name()}."
@@ -527,18 +530,19 @@ pub fn Party.answer(edit self, name: Str, typed: Command?) -> Text fails nothing
         if find_rival(race, name, whom) is some(rival)
           and not (old self).can_only_pull_away(race, name, rival.at) =>
             @is_aiming_as_told(name, result) and @has_best_order(race, name, rival.at)
-      some(:jab(whom)) if allowed_victim(race, name, whom) is some(victim) => @has_noted_jab(
+      some(:jab(whom)) if allowed_victim(race, name, whom) is some(victim) => @has_noted(
         old self,
         name,
-        victim.name,
+        (old self).choice_of(name).with_jab(victim.name),
       ) and tells_of_jab(result, victim, race.forecast(victim.at, order))
-      some(:stay) => order is none and not @jabs.has(name)
+      some(:stay) => @choice_of(name) == no_choice
       else => identical(self, old self)
     }
   }
 
   // No order replaces a jab.
-  claim typed is some(:jab(_) | :stay) or @jabs.get(name) == (old @jabs).get(name)
+  claim typed is some(:jab(_) | :stay)
+    or @choice_of(name).jab_victim == (old self).choice_of(name).jab_victim
 
   match typed {
     some(:go(direction)) => @go(name, direction)
@@ -575,44 +579,44 @@ pub fn Party.end_beat(edit self) -> List<Text> {
 
   // During a race, one beat of it is played.
   claim Race.play_beat.calls.size == if was.phase is :racing(_) { 1 } else { 0 }
-  claim before Race.play_beat(race, _, _) {
+  claim before Race.play_beat(race, _) {
     was.phase is :racing(current) and identical(race, current)
   }
 
-  // It's played with the order that each person last had accepted, and no order is used again.
-  claim before Race.play_beat(_, orders, _) {
-    every name in was.people { orders.get(name) == was.plans.get(name)?.order }
+  // It's played with what each person last had accepted, and no choice is used again.
+  claim before Race.play_beat(_, choices) {
+    every name in was.people { choices.made_by(name) == was.choice_of(name) }
   }
 
-  // So is each person's last accepted jab. Nobody is told "Jabbing" in vain.
-  claim before Race.play_beat(race, _, jabs) {
+  claim every name: Text { @choice_of(name) == no_choice }
+
+  // Nobody is told "Jabbing" in vain.
+  claim before Race.play_beat(race, choices) {
     every tingle in race.tingles {
-      is_bot(tingle.name) or race.jabbed_by(tingle, jabs)?.name == was.jabs.get(tingle.name)
+      is_bot(tingle.name)
+        or race.jabbed_by(tingle, choices)?.name == was.choice_of(tingle.name).jab_victim
     }
   }
 
-  claim @plans.is_empty() and @jabs.is_empty()
-
-  // The computer tingles go by the race and the generator alone, which no order has touched.
-  claim before Race.play_beat(current, orders, jabs) {
+  // The computer tingles go by the race and the generator alone, which no choice has touched.
+  claim before Race.play_beat(current, choices) {
     every bot: Bot {
-      orders.get(bot.title) == choices_of_bots(current, was.rng).plans.get(bot.title)?.order
-        and jabs.get(bot.title) == choices_of_bots(current, was.rng).jabs.get(bot.title)
+      choices.made_by(bot.title) == turn_of_bots(current, was.rng).choices.made_by(bot.title)
     }
   }
 
-  claim if was.phase is :racing(current) { @rng == choices_of_bots(current, was.rng).rng }
+  claim if was.phase is :racing(current) { @rng == turn_of_bots(current, was.rng).rng }
 
   // Nobody is told "Moving" or "Prickling" in vain, and nobody moves unasked, unless it's by a
   // slap.
-  claim every Race.play_beat(played, _, _) returned _ {
+  claim every Race.play_beat(played, _) returned _ {
     was.phase is :racing(current) and every i, tingle in current.tingles {
-      is_bot(tingle.name) or did_as_ordered(played, current, i, was.plans.get(tingle.name)?.order)
+      is_bot(tingle.name) or did_as_ordered(played, current, i, was.choices.order_of(tingle.name))
     }
   }
 
   // If the beat brings anyone to the hip, the race ends, and each of its winners gains one win.
-  claim every Race.play_beat(played, _, _) returned _ {
+  claim every Race.play_beat(played, _) returned _ {
     if played.tingles.all(tingle => tingle.at.level < hip) {
       @phase is :racing(race)
         and identical(race, played)
@@ -625,7 +629,7 @@ pub fn Party.end_beat(edit self) -> List<Text> {
     }
   }
 
-  claim every Race.play_beat(played, _, _) returned slap { tells_of(result, played, slap) }
+  claim every Race.play_beat(played, _) returned slap { tells_of(result, played, slap) }
 
   // A person's bulletin ends by telling them that they've won, just if they've gained a win.
   claim every name in @people {
@@ -654,10 +658,10 @@ pub fn Party.end_beat(edit self) -> List<Text> {
 // No other person has an order or a jab for the coming beat, and nor will any computer tingle.
 spec fn Party.has_idle_rivals(self, race: Race, name: Str) -> Bool {
   opaque
-  bots = choices_of_bots(race, @rng)
-  bots.plans.is_empty()
-    and bots.jabs.is_empty()
-    and every other: Text { other == name or not (@plans.has(other) or @jabs.has(other)) }
+  every other: Text {
+    turn_of_bots(race, @rng).choices.made_by(other) == no_choice
+      and (other == name or @choice_of(other) == no_choice)
+  }
 }
 
 // In the beat from `earlier` to `race`, the tingle at this index did as it was ordered.
@@ -734,40 +738,38 @@ fn Party.start_race(edit self) -> List<Text> {
 fn Party.play_beat(edit self) -> List<Text> {
   spec was = old self
   proved require @phase is :racing(_) and @just_won.is_empty()
-  claim every Race.play_beat(played, _, _) returned slap { tells_of(result, played, slap) }
+  claim every Race.play_beat(played, _) returned slap { tells_of(result, played, slap) }
   claim is_who_gained(@just_won, @wins, was.wins)
 
   // If no rival acts, the hand ends up where the forecast for a player's order and jab puts it.
-  claim every Race.play_beat(played, _, _) returned _ {
+  claim every Race.play_beat(played, _) returned _ {
     was.phase is :racing(current) and every name in was.people {
       if was.has_idle_rivals(current, name) {
         (played.warning else played.drift())
-          == current.forecast(was.victim_at(current, name), was.order_of(name))
+          == current.forecast(was.victim_at(current, name), was.choices.order_of(name))
       }
     }
   }
 
   :racing(race) = edit @phase else panic("no race is on")
-  bots = choices_of_bots(race, @rng)
+  bots = turn_of_bots(race, @rng)
   @rng = bots.rng
-  plans = merge(replace(edit @plans, Map()), bots.plans)
-  jabs = merge(replace(edit @jabs, Map()), bots.jabs)
-  aims_and_jabs = bulletin.aim_news(race, plans) + bulletin.jab_news(race, jabs)
-  orders = orders_in(plans)
+  choices = with_bots(replace(edit @choices, Choices.new()), bots.choices)
+  aims_and_jabs = bulletin.aim_news(race, choices) + bulletin.jab_news(race, choices)
   prove every name in was.people {
     if was.has_idle_rivals(race, name) {
-      race.acts_alone(race.entrant(name), orders, jabs)
-        and race.jabbed_by(race.entrant(name), jabs)?.at == was.victim_at(race, name)
-        and orders.get(name) == was.order_of(name)
+      race.acts_alone(race.entrant(name), choices)
+        and race.jabbed_by(race.entrant(name), choices)?.at == was.victim_at(race, name)
+        and choices.order_of(name) == was.choices.order_of(name)
     }
   }
 
   spec earlier = race
-  slap = race.play_beat(orders, jabs)
+  slap = race.play_beat(choices)
   prove every name in was.people {
     if was.has_idle_rivals(earlier, name) {
       (race.warning else race.drift())
-        == earlier.forecast(was.victim_at(earlier, name), was.order_of(name))
+        == earlier.forecast(was.victim_at(earlier, name), was.choices.order_of(name))
     }
   } by {
     spec actor = earlier.entrant(name)
@@ -790,34 +792,25 @@ fn Party.play_beat(edit self) -> List<Text> {
 }
 
 // What the computer tingles will do in a beat, and the generator as their choices left it.
-data Choices { plans: Map<Text, Plan>, jabs: Map<Text, Text>, rng: random.Rng }
+data BotsTurn { choices: Choices, rng: random.Rng }
 
-fn choices_of_bots(race: Race, take rng: random.Rng) -> Choices {
-  claim every name, _ in result.plans { is_bot(name) }
-  claim every name, _ in result.jabs { is_bot(name) }
+fn turn_of_bots(race: Race, take rng: random.Rng) -> BotsTurn {
+  claim every name: Text { is_bot(name) or result.choices.made_by(name) == no_choice }
 
-  var plans = Map<Text, Plan>(), jabs = Map<Text, Text>()
-  for bot in bots_in(race) {
-    if bot.plan(race, edit rng) is some(plan) { plans[bot.title] = plan }
-    if bot.jab(race, edit rng) is some(victim) { jabs[bot.title] = victim }
-  }
-
-  Choices { plans, jabs, rng }
+  var choices = Choices.new()
+  for bot in bots_in(race) { choices.set(bot.title, bot.choose(race, edit rng)) }
+  BotsTurn { choices, rng }
 }
 
-fn merge<T: Equal + Copy>(take chosen: Map<Text, T>, others: Map<Text, T>) -> Map<Text, T> {
+// Adds the computer tingles' choices to the people's.
+fn with_bots(take choices: Choices, bots: Choices) -> Choices {
   claim every name: Text {
-    result.get(name) == (others.get(name) else (old chosen).get(name))
+    result.made_by(name)
+      == if is_bot(name) { bots.made_by(name) } else { (old choices).made_by(name) }
   }
 
-  for name, choice in others { chosen[name] = choice }
-  chosen
-}
-
-fn orders_in(plans: Map<Text, Plan>) -> Map<Text, Order> {
-  claim every name: Text { result.get(name) == plans.get(name)?.order }
-
-  Map.of_pairs(plans.map((name, plan) => (name, plan.order)))
+  for bot in Bot.all { choices.set(bot.title, bots.made_by(bot.title)) }
+  choices
 }
 
 // Returns the winners' names.

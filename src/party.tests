@@ -45,6 +45,9 @@ fn Party.level_of(self, name: Str) -> Int { @current_race().entrant(name).at.lev
 
 fn Party.own_line(self, name: Str) -> Text { @outlook(name)[1] }
 
+// Nobody has an order or a jab for the coming beat.
+fn Party.is_undecided(self) -> Bool { @people.all(name => @choice_of(name) == no_choice) }
+
 const seeds: List<Int> = List.filled_by(40, seed => seed)
 
 type Guest = ann | ben | cat | dan | eve | fay
@@ -94,7 +97,7 @@ test "a latecomer starts in the toes, and doesn't inherit a namesake's order" {
   _ = party.say("Bo", "u")
   party.leave("Bo")
   _ = party.join("Bo")
-  expect party.plans.is_empty()
+  expect party.is_undecided()
   expect party.level_of("Bo") == 0
 }
 
@@ -262,7 +265,7 @@ test "the last order of a beat counts, and is used once" {
   _ = party.say("Mina", "p u")
   _ = party.end_beat()
   expect party.level_of("Mina") == 0
-  expect party.plans.is_empty()
+  expect party.is_undecided()
 }
 
 test "a refused order leaves the one before it standing" {
@@ -274,9 +277,9 @@ test "a refused order leaves the one before it standing" {
     expect party.say("Mina", line) == "You can only prickle from the foot to the hip."
   }
 
-  expect party.plans.has("Mina")
+  expect party.choice_of("Mina").order is some(:prickle(_))
   _ = party.say("Mina", "stay")
-  expect party.plans.is_empty()
+  expect party.is_undecided()
 }
 
 test "an obstacle is named when it gets in the way" {
@@ -387,7 +390,7 @@ test "a jab at a computer tingle is off if it makes way" {
   place = party.place_of(bot).name()
   expect party.say("Mina", "j") == "> Jabbing {bot}. That would pull the hand to {place}."
   _ = party.join("Di")
-  expect party.jabs.is_empty()
+  expect party.is_undecided()
   expect not party.end_beat().join("\n").contains(" jabs ")
   expect party.own_line("Mina").ends_with(" Jabs: 1.")
 }
@@ -651,11 +654,11 @@ fn audit_aims(seed: Int) -> (Int, Int) {
 
     best = misses.min() else panic("there's always something to prickle")
     var aimed = copy skipped, unprickled = copy skipped
-    unprickled.plans.swap_remove(name)
+    unprickled.choices.set(name, Choice { jab_victim: skipped.choice_of(name).jab_victim })
     reply = aimed.say(name, "p {rival}")
     if unprickled.miss_after_beat(stood) is some(miss) and miss < best {
       expect reply == "Any prickle from here would pull the hand away from {rival}."
-      expect aimed.plans == skipped.plans and aimed.jabs == skipped.jabs
+      expect names.all(player => aimed.choice_of(player) == skipped.choice_of(player))
       refused += 1
     } else {
       expect reply.ends_with(", to drag the hand toward {rival}.")

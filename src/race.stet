@@ -1,5 +1,6 @@
-// The rules of one race. A Race holds only what every player may know, so the orders for the coming
-// beat are kept outside it, and arrive all together in `play_beat`.
+// The rules of one race. A Race holds only what every player may know, so the choices for the
+// coming beat are kept outside it, and arrive all together in `play_beat`.
+import ./choice { Choice, Choices, Order }
 import ./count
 import ./hand
 import ./leg { Patch, Side, Way, heel, hip, toes }
@@ -10,11 +11,6 @@ const patches_per_jab = 3
 const prickles_per_jab = 10
 
 pub type JabCount = Int where 0 <= it <= max_jabs
-
-pub type Order = move(Way) | prickle(Patch)
-
-// An order, and whom it's meant to drag the hand toward, which everyone hears after the beat.
-pub data Plan { order: Order, aims_at: Text? = none }
 
 pub data Tingle {
   name: Text,
@@ -192,12 +188,12 @@ fn Race.prickled_by(self, tingle: Tingle, order: Order?) -> Patch? {
 // Flesh under the raised hand is slapped in the same beat, so a prickle leaves it numb.
 fn Race.would_wake(self, patch: Patch) -> Bool { not @awake.has(patch) and @warning != patch }
 
-// `jabs` has each jabber's victim, by name. Returns none if this tingle has no jab that it can
-// make.
-pub fn Race.jabbed_by(self, tingle: Tingle, jabs: Map<Text, Text>) -> read Tingle? {
-  claim result == victim_of(@tingles, tingle, jabs.get(tingle.name))
+// Returns none if this tingle has chosen no jab that it can make.
+pub fn Race.jabbed_by(self, tingle: Tingle, choices: Choices) -> read Tingle? {
+  claim result == victim_of(@tingles, tingle, choices)
 
-  @tingles.first_where(rival => jabs.get(tingle.name) == rival.name and tingle.can_jab(rival))
+  name = try choices.made_by(tingle.name).jab_victim
+  @tingles.first_where(rival => rival.name == name and tingle.can_jab(rival))
 }
 
 // Where a tingle's order takes it, before any slap.
@@ -207,12 +203,13 @@ fn Race.place_after(self, tingle: Tingle, order: Order?) -> Patch {
 
 // What becomes of one tingle depends on its own order and jab, and on the race as it was before the
 // beat.
-fn Race.after_order(self, tingle: Tingle, order: Order?, jabs: Map<Text, Text>) -> Tingle {
-  claim is_outcome(self, tingle, result, order, jabs)
+fn Race.after_choice(self, tingle: Tingle, choices: Choices) -> Tingle {
+  claim is_outcome(self, tingle, result, choices)
 
+  order = choices.order_of(tingle.name)
   var after = tingle
   after.at = @place_after(tingle, order)
-  if @jabbed_by(tingle, jabs) is not none { after.jabs -= 1 }
+  if @jabbed_by(tingle, choices) is not none { after.jabs -= 1 }
   if @prickled_by(tingle, order) is some(target) and @would_wake(target) {
     after.woken = count.next(after.woken)
     if after.woken % patches_per_jab == 0 { after.earn_jab() }
@@ -253,17 +250,17 @@ pub fn Race.beats_to_warning(self) -> Int { @tempo - (@beats_played + 1) % @temp
 
 // Resolves everyone's orders and jabs together, and then the hand acts. A tingle with no order, or
 // an impossible one, stays put. An impossible jab isn't spent.
-pub fn Race.play_beat(edit self, orders: Map<Text, Order>, jabs: Map<Text, Text> = Map()) -> Slap? {
+pub fn Race.play_beat(edit self, choices: Choices) -> Slap? {
   spec before = old self
   spec fresh = before.tingles.filter_map(
-    tingle => prickle_of(before.obstacles, tingle.at, orders.get(tingle.name))
+    tingle => prickle_of(before.obstacles, tingle.at, choices.order_of(tingle.name))
   )
-  spec pulls = before.prickles + strikes_of(before, orders, jabs) + fresh
+  spec pulls = before.prickles + strikes_of(before, choices) + fresh
 
   // Each tingle goes where its own order takes it, unless that is where the warning said.
   claim @tingles.size == before.tingles.size
   claim every i, tingle in before.tingles {
-    goal = destination(before.awake, tingle.at, orders.get(tingle.name))
+    goal = destination(before.awake, tingle.at, choices.order_of(tingle.name))
     @tingles[i].name == tingle.name
       and @tingles[i].at == if before.warning == goal { heel } else { goal }
   }
@@ -284,14 +281,15 @@ pub fn Race.play_beat(edit self, orders: Map<Text, Order>, jabs: Map<Text, Text>
   claim if result is some(slap) {
     every name: Text {
       slap.victims.has(name) == any tingle in before.tingles {
-        tingle.name == name and destination(before.awake, tingle.at, orders.get(name)) == slap.at
+        tingle.name == name
+          and destination(before.awake, tingle.at, choices.order_of(name)) == slap.at
       }
     }
   }
 
   // A tingle is credited just if the patch that it prickled was numb before, and is awake now.
   claim every i, tingle in before.tingles {
-    target = prickle_of(before.obstacles, tingle.at, orders.get(tingle.name))
+    target = prickle_of(before.obstacles, tingle.at, choices.order_of(tingle.name))
     has_woken = target is some(patch) and not before.awake.has(patch) and @awake.has(patch)
     @tingles[i].woken == tingle.woken + if has_woken { 1 } else { 0 }
   }
@@ -304,9 +302,10 @@ pub fn Race.play_beat(edit self, orders: Map<Text, Order>, jabs: Map<Text, Text>
   // A jab is spent just if it's one of those that pull the hand. Then the tingle earns one if its
   // count has reached a multiple of three, and one if it's slapped, and keeps two at most.
   claim every i, tingle in before.tingles {
-    spent = if strike_of(before, tingle, orders, jabs) is none { 0 } else { 1 }
+    spent = if strike_of(before, tingle, choices) is none { 0 } else { 1 }
     is_third = @tingles[i].woken > tingle.woken and @tingles[i].woken % 3 == 0
-    is_slapped = before.warning == destination(before.awake, tingle.at, orders.get(tingle.name))
+    is_slapped =
+      before.warning == destination(before.awake, tingle.at, choices.order_of(tingle.name))
     earned = (if is_third { 1 } else { 0 }) + (if is_slapped { 1 } else { 0 })
     spent <= tingle.jabs and @tingles[i].jabs == min(tingle.jabs - spent + earned, 2)
   }
@@ -326,7 +325,7 @@ pub fn Race.play_beat(edit self, orders: Map<Text, Order>, jabs: Map<Text, Text>
 
   // A warning has behind it just the jabs that were made since the hand last took aim.
   claim every jab: Jab {
-    is_pulling = before.jabs_since_aim.has(jab) or is_made(before.tingles, jabs, jab)
+    is_pulling = before.jabs_since_aim.has(jab) or is_made(before.tingles, choices, jab)
     if (@beats_played + 1) % @tempo == 0 {
       @jabs_behind_warning.has(jab) == is_pulling and not @jabs_since_aim.has(jab)
     } else {
@@ -351,24 +350,24 @@ pub fn Race.play_beat(edit self, orders: Map<Text, Order>, jabs: Map<Text, Text>
 
   // If no tingle acts but one, the hand ends up where that one's forecast said.
   claim every actor in before.tingles {
-    if before.acts_alone(actor, orders, jabs) {
+    if before.acts_alone(actor, choices) {
       (@warning else @drift())
-        == before.forecast(before.jabbed_by(actor, jabs)?.at, orders.get(actor.name))
+        == before.forecast(before.jabbed_by(actor, choices)?.at, choices.order_of(actor.name))
     }
   }
 
   prove every i, actor in before.tingles {
-    if before.acts_alone(actor, orders, jabs) {
-      strikes_of(before, orders, jabs) == prickles_for(before.jabbed_by(actor, jabs)?.at)
-        and fresh == prickles_in(orders.get(actor.name))
+    if before.acts_alone(actor, choices) {
+      strikes_of(before, choices) == prickles_for(before.jabbed_by(actor, choices)?.at)
+        and fresh == prickles_in(choices.order_of(actor.name))
     }
   } by {
-    pulls_alone(before, i, orders, jabs)
+    pulls_alone(before, i, choices)
   }
 
   is_time_to_aim = @beats_to_warning() == 1
-  @add_jab_pulls(orders, jabs)
-  @carry_out(orders, jabs)
+  @add_jab_pulls(choices)
+  @carry_out(choices)
   @beats_played = count.next(@beats_played)
 
   slap = @land_slap()
@@ -377,36 +376,31 @@ pub fn Race.play_beat(edit self, orders: Map<Text, Order>, jabs: Map<Text, Text>
 }
 
 // No other tingle has an order or a jab, and any prickle of this one's can be made.
-pub spec fn Race.acts_alone(
-  self,
-  tingle: Tingle,
-  orders: Map<Text, Order>,
-  jabs: Map<Text, Text>,
-) -> Bool {
-  (if orders.get(tingle.name) is some(:prickle(target)) { @can_prickle(tingle.at, target) })
+pub spec fn Race.acts_alone(self, tingle: Tingle, choices: Choices) -> Bool {
+  (if choices.order_of(tingle.name) is some(:prickle(target)) { @can_prickle(tingle.at, target) })
     and every rival in @tingles {
       rival.name == tingle.name
-        or (orders.get(rival.name) is none and @jabbed_by(rival, jabs) is none)
+        or (choices.order_of(rival.name) is none and @jabbed_by(rival, choices) is none)
     }
 }
 
-proof fn pulls_alone(race: Race, index: Int, orders: Map<Text, Order>, jabs: Map<Text, Text>) {
+proof fn pulls_alone(race: Race, index: Int, choices: Choices) {
   require 0 <= index < race.tingles.size
 
   spec actor = race.tingles[index]
-  claim if race.acts_alone(actor, orders, jabs) {
-    strikes_of(race, orders, jabs) == prickles_for(race.jabbed_by(actor, jabs)?.at)
+  claim if race.acts_alone(actor, choices) {
+    strikes_of(race, choices) == prickles_for(race.jabbed_by(actor, choices)?.at)
       and race.tingles.filter_map(
-        tingle => prickle_of(race.obstacles, tingle.at, orders.get(tingle.name))
-      ) == prickles_in(orders.get(actor.name))
+        tingle => prickle_of(race.obstacles, tingle.at, choices.order_of(tingle.name))
+      ) == prickles_in(choices.order_of(actor.name))
   }
 
-  if race.acts_alone(actor, orders, jabs) {
-    only_one_gives(race.tingles, index, tingle => strike_of(race, tingle, orders, jabs))
+  if race.acts_alone(actor, choices) {
+    only_one_gives(race.tingles, index, tingle => strike_of(race, tingle, choices))
     only_one_gives(
       race.tingles,
       index,
-      tingle => prickle_of(race.obstacles, tingle.at, orders.get(tingle.name)),
+      tingle => prickle_of(race.obstacles, tingle.at, choices.order_of(tingle.name)),
     )
   }
 }
@@ -422,40 +416,40 @@ proof fn only_one_gives(tingles: [Tingle], index: Int, pull: fn(Tingle) -> Patch
 
 // Adds the beat's jabs to what pulls the hand. This goes by where the tingles were, so it has to
 // come before they move.
-fn Race.add_jab_pulls(edit self, orders: Map<Text, Order>, jabs: Map<Text, Text>) {
+fn Race.add_jab_pulls(edit self, choices: Choices) {
   spec before = old self
   claim identical(self, Race { ..before, prickles: @prickles, jabs_since_aim: @jabs_since_aim })
-  claim @prickles == before.prickles + strikes_of(before, orders, jabs)
+  claim @prickles == before.prickles + strikes_of(before, choices)
   claim every jab: Jab {
     @jabs_since_aim.has(jab)
-      == (before.jabs_since_aim.has(jab) or is_made(before.tingles, jabs, jab))
+      == (before.jabs_since_aim.has(jab) or is_made(before.tingles, choices, jab))
   }
 
-  struck = @tingles.filter_map(tingle => @struck_by(tingle, orders, jabs))
+  struck = @tingles.filter_map(tingle => @struck_by(tingle, choices))
   made = @tingles.filter_map(tingle => Jab {
     jabber: tingle.name,
-    victim: (try @jabbed_by(tingle, jabs)).name,
+    victim: (try @jabbed_by(tingle, choices)).name,
   })
 
-  prove struck == before.tingles.filter_map(tingle => strike_of(before, tingle, orders, jabs))
+  prove struck == before.tingles.filter_map(tingle => strike_of(before, tingle, choices))
   @prickles.extend(struck.flat_map(patch => List.filled(prickles_per_jab, patch)))
   @jabs_since_aim.extend(made)
 }
 
 // The patch that this tingle's jab strikes, which is where its victim's own order takes them.
-fn Race.struck_by(self, tingle: Tingle, orders: Map<Text, Order>, jabs: Map<Text, Text>) -> Patch? {
-  claim result == strike_of(self, tingle, orders, jabs)
+fn Race.struck_by(self, tingle: Tingle, choices: Choices) -> Patch? {
+  claim result == strike_of(self, tingle, choices)
   claim if result is some(patch) { patch.level > toes }
 
-  victim = try @jabbed_by(tingle, jabs)
-  @place_after(victim, orders.get(victim.name))
+  victim = try @jabbed_by(tingle, choices)
+  @place_after(victim, choices.order_of(victim.name))
 }
 
 // Moves the tingles, wakes what they prickle, and settles how many jabs that leaves them.
-fn Race.carry_out(edit self, orders: Map<Text, Order>, jabs: Map<Text, Text>) {
+fn Race.carry_out(edit self, choices: Choices) {
   spec before = old self
   spec fresh = before.tingles.filter_map(
-    tingle => prickle_of(before.obstacles, tingle.at, orders.get(tingle.name))
+    tingle => prickle_of(before.obstacles, tingle.at, choices.order_of(tingle.name))
   )
   claim identical(self, Race { ..before, tingles: @tingles, awake: @awake, prickles: @prickles })
   claim @prickles == before.prickles + fresh
@@ -464,29 +458,22 @@ fn Race.carry_out(edit self, orders: Map<Text, Order>, jabs: Map<Text, Text>) {
   }
 
   claim @tingles.size == before.tingles.size
-  claim every i, tingle in before.tingles {
-    is_outcome(before, tingle, @tingles[i], orders.get(tingle.name), jabs)
-  }
+  claim every i, tingle in before.tingles { is_outcome(before, tingle, @tingles[i], choices) }
 
-  prickled = @tingles.filter_map(tingle => @prickled_by(tingle, orders.get(tingle.name)))
-  @tingles = @tingles.map(tingle => @after_order(tingle, orders.get(tingle.name), jabs))
+  prickled = @tingles.filter_map(tingle => @prickled_by(tingle, choices.order_of(tingle.name)))
+  @tingles = @tingles.map(tingle => @after_choice(tingle, choices))
   prove prickled == fresh
   @awake.extend(prickled)
   @prickles.extend(prickled)
 }
 
 // `after` is what this tingle's own order and jab make of it, before any slap.
-spec fn is_outcome(
-  race: Race,
-  tingle: Tingle,
-  after: Tingle,
-  order: Order?,
-  jabs: Map<Text, Text>,
-) -> Bool {
+spec fn is_outcome(race: Race, tingle: Tingle, after: Tingle, choices: Choices) -> Bool {
+  order = choices.order_of(tingle.name)
   has_woken = prickle_of(race.obstacles, tingle.at, order) is some(patch)
     and not race.awake.has(patch)
     and race.warning != patch
-  spent = if victim_of(race.tingles, tingle, jabs.get(tingle.name)) is none { 0 } else { 1 }
+  spent = if victim_of(race.tingles, tingle, choices) is none { 0 } else { 1 }
   after.name == tingle.name
     and after.hits == tingle.hits
     and after.at == destination(race.awake, tingle.at, order)
@@ -582,9 +569,9 @@ spec fn prickle_of(obstacles: [Obstacle], from: Patch, order: Order?) -> Patch? 
 }
 
 // A jab counts if the tingle has one in hand, and names a rival who is in the race, above the toes.
-spec fn victim_of(tingles: [Tingle], jabber: Tingle, name: Text?) -> Tingle? {
+spec fn victim_of(tingles: [Tingle], jabber: Tingle, choices: Choices) -> Tingle? {
   tingles.first_where(
-    rival => name == rival.name
+    rival => choices.made_by(jabber.name).jab_victim == rival.name
       and jabber.jabs >= 1
       and rival.name != jabber.name
       and rival.at.level > 0
@@ -592,27 +579,21 @@ spec fn victim_of(tingles: [Tingle], jabber: Tingle, name: Text?) -> Tingle? {
 }
 
 // A jab strikes where its victim's own order takes them.
-spec fn strike_of(
-  race: Race,
-  jabber: Tingle,
-  orders: Map<Text, Order>,
-  jabs: Map<Text, Text>,
-) -> Patch? {
-  victim = try victim_of(race.tingles, jabber, jabs.get(jabber.name))
-  destination(race.awake, victim.at, orders.get(victim.name))
+spec fn strike_of(race: Race, jabber: Tingle, choices: Choices) -> Patch? {
+  victim = try victim_of(race.tingles, jabber, choices)
+  destination(race.awake, victim.at, choices.order_of(victim.name))
 }
 
 // The prickles that the jabs count as, which is ten for each.
-spec fn strikes_of(race: Race, orders: Map<Text, Order>, jabs: Map<Text, Text>) -> [Patch] {
+spec fn strikes_of(race: Race, choices: Choices) -> [Patch] {
   race.tingles
-    .filter_map(tingle => strike_of(race, tingle, orders, jabs))
+    .filter_map(tingle => strike_of(race, tingle, choices))
     .flat_map(patch => List.filled(10, patch))
 }
 
-spec fn is_made(tingles: [Tingle], jabs: Map<Text, Text>, jab: Jab) -> Bool {
+spec fn is_made(tingles: [Tingle], choices: Choices, jab: Jab) -> Bool {
   any tingle in tingles {
-    tingle.name == jab.jabber
-      and victim_of(tingles, tingle, jabs.get(tingle.name))?.name == jab.victim
+    tingle.name == jab.jabber and victim_of(tingles, tingle, choices)?.name == jab.victim
   }
 }
 

@@ -1,4 +1,5 @@
 import ./bulletin
+import ./choice { choices_from }
 import ./leg { Level }
 
 fn at(level: Level, side: Side) -> Patch { Patch { level, side } }
@@ -18,10 +19,10 @@ fn Race.play(
   bo: Order? = none,
   jabs: [(Text, Text)] = [],
 ) -> Slap? {
-  var orders = Map<Text, Order>()
-  if mina is some(order) { orders["Mina"] = order }
-  if bo is some(order) { orders["Bo"] = order }
-  @play_beat(orders, Map.of_pairs(jabs))
+  var orders = List<(Text, Order)>()
+  if mina is some(order) { orders.push(("Mina", order)) }
+  if bo is some(order) { orders.push(("Bo", order)) }
+  @play_beat(choices_from(orders, jabs))
 }
 
 fn Race.places(self) -> List<Patch> { @tingles.map(tingle => tingle.at) }

@@ -4,11 +4,11 @@ part secrecy
 
 import shared_state { SharedState, Table, Tx, Visitor }
 import tasks
+import ./choice { Choice }
 import ./command { Command }
 import ./count
 import ./outbox { Outbox }
 import ./party { Party }
-import ./race { Order }
 
 const output_added = tasks.Notify.new()
 
@@ -79,9 +79,9 @@ pub fn Room.obey(edit self, edit tx: Tx, name: Str, typed: Command?) {
   require @outboxes.has(name)
   claim never panics
   claim @party.differs_only_in_choices_from((old self).party)
-  claim @party.choices_of(name) == choices_after(old @party, name, typed)
+  claim @party.choice_of(name) == choice_after(old @party, name, typed)
   claim every other: Text {
-    other == name or @party.choices_of(other) == (old @party).choices_of(other)
+    other == name or @party.choice_of(other) == (old @party).choice_of(other)
   }
 
   claim every other: Text {

@@ -8,7 +8,7 @@ part of room
 // players have been told.
 spec fn look_alike(one: Room, other: Room, viewer: Str) -> Bool {
   one.party.differs_only_in_choices_from(other.party)
-    and one.party.choices_of(viewer) == other.party.choices_of(viewer)
+    and one.party.choice_of(viewer) == other.party.choice_of(viewer)
     and identical(one.outboxes.get(viewer), other.outboxes.get(viewer))
 }
 
@@ -22,22 +22,22 @@ fn reply_of(party: Party, name: Str, typed: Command?) -> Text {
   draft.answer(name, typed)
 }
 
-// The order and the jab that this line would leave its player with. A later reply could show them.
-fn choices_after(party: Party, name: Str, typed: Command?) -> (Order?, Text?) {
+// The choice that this line would leave its player with. A later reply could show it.
+fn choice_after(party: Party, name: Str, typed: Command?) -> Choice {
   proved require party.people.has(name)
   claim never panics
   claim terminates
 
   var draft = copy party
   _ = draft.answer(name, typed)
-  draft.choices_of(name)
+  draft.choice_of(name)
 }
 
 proof fn replies_show_no_choice(one: Party, other: Party, name: Str, typed: Command?) {
   require one.differs_only_in_choices_from(other) and one.people.has(name)
-  require one.choices_of(name) == other.choices_of(name)
+  require one.choice_of(name) == other.choice_of(name)
   claim reply_of(one, name, typed) == reply_of(other, name, typed)
-  claim choices_after(one, name, typed) == choices_after(other, name, typed)
+  claim choice_after(one, name, typed) == choice_after(other, name, typed)
 }
 
 // The viewer types the same in both rooms, but a rival may type anything in each.
@@ -56,7 +56,7 @@ pub fn typing_shows_no_choice(
 
   prove if typist == viewer and one.party.people.has(typist) {
     reply_of(one.party, typist, line) == reply_of(other.party, typist, line)
-      and choices_after(one.party, typist, line) == choices_after(other.party, typist, line)
+      and choice_after(one.party, typist, line) == choice_after(other.party, typist, line)
   } by {
     replies_show_no_choice(one.party, other.party, typist, line)
   }
