@@ -1,16 +1,17 @@
 // One race after another, for whoever is connected. The party collects orders during a beat, and
 // says what to tell everyone when the beat ends. It knows nothing of sockets or clocks.
+part typing
+
 import random
+import ./answer { Answer }
 import ./bot { Bot }
 import ./bulletin
-import ./chart
 import ./choice { Choice, Choices, Order, no_choice }
-import ./command { Command, Direction }
+import ./command { Command }
 import ./count
 import ./leg { Patch, Side, heel, hip }
 import ./occasion
 import ./race { Race, Slap, Tingle, is_at_start, kept_twice }
-import ./aiming
 
 const gathering_beats = 5
 const places = 4  // Computer tingles bring a smaller field up to this.
@@ -94,17 +95,7 @@ spec fn is_field_of(race: Race, people: [Text]) -> Bool {
     and every tingle in race.tingles { people.has(tingle.name) or is_bot(tingle.name) }
 }
 
-// The two are the same in all but the choices for the coming beat.
-pub spec fn Party.differs_only_in_choices_from(self, other: Party) -> Bool {
-  identical(self, Party { ..other, choices: @choices })
-}
-
 pub fn Party.choice_of(self, name: Str) -> read Choice { @choices.made_by(name) }
-
-// Where the victim of this player's jab for the coming beat stands now, or none if there's no jab.
-fn Party.victim_at(self, race: Race, name: Str) -> Patch? {
-  race.tingles.first_where(rival => @choice_of(name).jab_victim == rival.name)?.at
-}
 
 pub fn Party.new(seed: Int) -> Party { Party { rng: random.new(seed) } }
 
@@ -304,261 +295,6 @@ fn fill_places(edit race: Race) {
   race.withdraw(hindmost.title)
 }
 
-// Why an order wasn't taken. The player's earlier order for this beat, if any, still stands.
-data Refusal { message: Text }
-
-fn Party.current_race(self) -> read Race {
-  :racing(race) = @phase else fail Refusal { message: "Not yet! The race hasn't started." }
-  race
-}
-
-// Nothing has changed since `was` but this player's choice, which is now this one.
-spec fn Party.has_noted(self, was: Party, name: Str, choice: Choice) -> Bool {
-  @differs_only_in_choices_from(was)
-    and @choice_of(name) == choice
-    and every other: Text { other == name or @choice_of(other) == was.choice_of(other) }
-}
-
-// This and the other orders return what to tell the player.
-fn Party.go(edit self, name: Str, direction: Direction) -> Text {
-  proved require @people.has(name)
-
-  // A move is taken just if it can be made, and the reply says where it leads.
-  claim if old @phase is :racing(race)
-      and direction is :along(way)
-      and race.step(race.entrant(name).at, way) is some(next) {
-    succeeds
-      and @has_noted(old self, name, (old self).choice_of(name).with_order(:move(way)))
-      and result == "> Moving to {next.name()}."
-  } else {
-    fails and identical(self, old self)
-  }
-
-  race = @current_race()
-  :along(way) = direction else fail Refusal { message: "Tingles can't go down. That takes a slap." }
-  from = race.entrant(name).at
-  if from.toward(way) is some(patch) { refuse_obstacle(race, patch) }
-  next = race.step(from, way)
-    else fail Refusal { message: "That way is numb. First: prickle {way.name}" }
-  @choices.set(name, @choice_of(name).with_order(:move(way)))
-  "> Moving to {next.name()}."
-}
-
-fn Party.prickle(edit self, name: Str, route: [Direction]) -> Text {
-  proved require @people.has(name)
-  claim if old @phase is :racing(race)
-      and command.follow(race.entrant(name).at, route) is some(target)
-      and race.can_prickle(race.entrant(name).at, target) {
-    succeeds
-      and @has_noted(old self, name, (old self).choice_of(name).with_order(:prickle(target)))
-      and result == "> Prickling {target.name()}."
-  } else {
-    fails and identical(self, old self)
-  }
-
-  race = @current_race()
-  from = race.entrant(name).at
-  off_the_leg = Refusal { message: "You can only prickle from the foot to the hip." }
-  target = command.follow(from, route) else fail off_the_leg
-  refuse_obstacle(race, target)
-  if not race.can_prickle(from, target) { fail off_the_leg }
-  @choices.set(name, @choice_of(name).with_order(:prickle(target)))
-  "> Prickling {target.name()}."
-}
-
-// `typed` is a name, or the start of just one rival's, in lower case.
-fn find_rival(race: Race, name: Str, typed: Str) -> Tingle? {
-  rivals =
-    race.tingles.filter(rival => rival.name != name and rival.name.lower_ascii().starts_with(typed))
-  rivals.first_where(rival => rivals.size == 1 or rival.name.size == typed.size)
-}
-
-fn Party.aim_at(edit self, name: Str, typed: Str) -> Text {
-  proved require @people.has(name)
-  claim if succeeds {
-    @has_noted(old self, name, @choice_of(name).with_jab((old self).choice_of(name).jab_victim))
-      and @is_aiming_as_told(name, result)
-  } else {
-    identical(self, old self)
-  }
-
-  claim if old @phase is :racing(race) and find_rival(race, name, typed) is some(rival) {
-    if (old self).can_only_pull_away(race, name, rival.at) {
-      fails
-    } else {
-      succeeds and @has_best_order(race, name, rival.at)
-    }
-  } else {
-    fails
-  }
-
-  race = @current_race()
-  rival = find_rival(race, name, typed)
-    else fail Refusal { message: "Prickle where? Give a direction, or one rival's name." }
-  victim_at = @victim_at(race, name)
-  target = aiming.best_prickle(race, race.entrant(name).at, rival.at, victim_at)
-  if aiming.pulls_away(race, victim_at, target, rival.at) {
-    fail Refusal { message: "Any prickle from here would pull the hand away from {rival.name}." }
-  }
-
-  reply = "> Prickling {target.name()}, to drag the hand toward {rival.name}."
-  @choices.set(name, @choice_of(name).with_order(:prickle(target), aims_at: rival.name))
-  reply
-}
-
-// Every prickle within reach would leave the hand further from the rival than none would. This and
-// the next go by the forecast, which `play_beat` shows to come true if no rival acts.
-spec fn Party.can_only_pull_away(self, race: Race, name: Str, rival: Patch) -> Bool {
-  require race.has_entrant(name)
-
-  victim_at = @victim_at(race, name)
-  every patch: Patch {
-    if race.can_prickle(race.entrant(name).at, patch) {
-      is_nearer(race.forecast(victim_at, none), race.forecast(victim_at, :prickle(patch)), rival)
-    }
-  }
-}
-
-// Neither another prickle nor none at all would leave the hand nearer to the rival than this
-// player's order does.
-spec fn Party.has_best_order(self, race: Race, name: Str, rival: Patch) -> Bool {
-  require race.has_entrant(name)
-
-  victim_at = @victim_at(race, name)
-  hand = race.forecast(victim_at, @choices.order_of(name))
-  not is_nearer(race.forecast(victim_at, none), hand, rival) and every patch: Patch {
-    if race.can_prickle(race.entrant(name).at, patch) {
-      not is_nearer(race.forecast(victim_at, :prickle(patch)), hand, rival)
-    }
-  }
-}
-
-// A hand that's at rest is neither nearer nor further than another.
-spec fn is_nearer(hand: Patch?, other: Patch?, rival: Patch) -> Bool {
-  hand is some(here) and other is some(there) and here.steps_to(rival) < there.steps_to(rival)
-}
-
-spec fn Party.is_aiming_as_told(self, name: Str, reply: Str) -> Bool {
-  @choice_of(name) is Choice { order: some(:prickle(target)), aims_at: some(rival), .. }
-    and rival != name
-    and reply == "> Prickling {target.name()}, to drag the hand toward {rival}."
-}
-
-fn Party.jab(edit self, name: Str, typed: Text?) -> Text {
-  proved require @people.has(name)
-  claim if old @phase is :racing(race) and allowed_victim(race, name, typed) is some(victim) {
-    succeeds
-      and @has_noted(old self, name, (old self).choice_of(name).with_jab(victim.name))
-      and tells_of_jab(result, victim, race.forecast(victim.at, @choices.order_of(name)))
-  } else {
-    fails and identical(self, old self)
-  }
-
-  race = @current_race()
-  jabber = race.entrant(name)
-  if jabber.jabs == 0 { fail Refusal { message: "No jab left. Wake more flesh." } }
-  victim = pick_victim(race, name, typed)
-    else fail Refusal { message: "Jab whom? Give one rival's name." }
-  if not jabber.can_jab(victim) {
-    fail Refusal { message: "{victim.name} is in the toes, out of reach." }
-  }
-
-  // This goes by where the victim stands, since where the jab will strike would show their order.
-  forecast =
-    race.forecast(victim.at, @choices.order_of(name)) else panic("one jab is enough to aim at")
-  @choices.set(name, @choice_of(name).with_jab(victim.name))
-  "> Jabbing {victim.name}. That would pull the hand to {forecast.name()}."
-}
-
-// A jab is taken just if the player has one in hand, and picks out a rival who is above the toes.
-spec fn allowed_victim(race: Race, name: Str, typed: Text?) -> Tingle? {
-  victim = try pick_victim(race, name, typed)
-  has_one = race.tingles.any(tingle => tingle.name == name and tingle.jabs >= 1)
-  if has_one and victim.at.level > 0 { victim } else { none }
-}
-
-spec fn tells_of_jab(reply: Str, victim: Tingle, forecast: Patch?) -> Bool {
-  forecast is some(patch)
-    and reply == "> Jabbing {victim.name}. That would pull the hand to {patch.name()}."
-}
-
-fn pick_victim(race: Race, name: Str, typed: Text?) -> Tingle? {
-  claim if result is some(victim) { race.tingles.has(victim) and victim.name != name }
-
-  if typed is some(start) { return find_rival(race, name, start) }
-  bulletin.standings(race, name).first()
-}
-
-fn refuse_obstacle(race: Race, patch: Patch) {
-  obstacle = race.obstacle_at(patch) else return
-  fail Refusal { message: "The {patch.name()} is blocked by {obstacle.name}. Go round." }
-}
-
-fn Party.stay(edit self, name: Str) -> Text {
-  claim @has_noted(old self, name, no_choice)
-
-  @choices.forget(name)
-  "> Staying put."
-}
-
-fn Party.map(self, name: Str) -> Text {
-  proved require @people.has(name)
-
-  race = @current_race()
-  chart.draw(race, race.entrant(name))
-}
-
-// Carries out what a player typed, and returns the reply. A line that wasn't understood is none.
-pub fn Party.answer(edit self, name: Str, typed: Command?) -> Text fails nothing {
-  proved require @people.has(name)
-
-  // All that a line can change is its own player's order and jab.
-  claim @has_noted(old self, name, @choice_of(name))
-
-  // An order that can be carried out replaces the one before it, and any other line leaves that.
-  // The same goes for a jab.
-  claim if old @phase is :racing(race) {
-    from = race.entrant(name).at
-    order = @choices.order_of(name)
-    match typed {
-      some(:go(:along(way))) if race.step(from, way) is some(next) =>
-        order == :move(way) and result == "> Moving to {next.name()}."
-      some(:prickle(route))
-        if command.follow(from, route) is some(target) and race.can_prickle(from, target) =>
-          order == :prickle(target) and result == "> Prickling {target.name()}."
-      some(:aim_at(whom))
-        if find_rival(race, name, whom) is some(rival)
-          and not (old self).can_only_pull_away(race, name, rival.at) =>
-            @is_aiming_as_told(name, result) and @has_best_order(race, name, rival.at)
-      some(:jab(whom)) if allowed_victim(race, name, whom) is some(victim) => @has_noted(
-        old self,
-        name,
-        (old self).choice_of(name).with_jab(victim.name),
-      ) and tells_of_jab(result, victim, race.forecast(victim.at, order))
-      some(:stay) => @choice_of(name) == no_choice
-      else => identical(self, old self)
-    }
-  }
-
-  // No order replaces a jab.
-  claim typed is some(:jab(_) | :stay)
-    or @choice_of(name).jab_victim == (old self).choice_of(name).jab_victim
-
-  match typed {
-    some(:go(direction)) => @go(name, direction)
-    some(:prickle(route)) => @prickle(name, route)
-    some(:aim_at(rival)) => @aim_at(name, rival)
-    some(:jab(victim)) => @jab(name, victim)
-    some(:stay) => @stay(name)
-    some(:map) => @map(name)
-    some(:help) => command.help
-    some(:quit) => "You fizzle out. Goodbye."
-    none => "Eh? Try: up, left, right, prickle up, map, help."
-  } catch refusal {
-    refusal.message
-  }
-}
-
 // Ends the beat, and returns the lines that everyone is to be told.
 pub fn Party.end_beat(edit self) -> List<Text> {
   spec was = old self
@@ -746,7 +482,7 @@ fn Party.play_beat(edit self) -> List<Text> {
     was.phase is :racing(current) and every name in was.people {
       if was.has_idle_rivals(current, name) {
         (played.warning else played.drift())
-          == current.forecast(was.victim_at(current, name), was.choices.order_of(name))
+          == current.forecast(current.victim_at(was.choice_of(name)), was.choices.order_of(name))
       }
     }
   }
@@ -759,7 +495,7 @@ fn Party.play_beat(edit self) -> List<Text> {
   prove every name in was.people {
     if was.has_idle_rivals(race, name) {
       race.acts_alone(race.entrant(name), choices)
-        and race.jabbed_by(race.entrant(name), choices)?.at == was.victim_at(race, name)
+        and race.jabbed_by(race.entrant(name), choices)?.at == race.victim_at(was.choice_of(name))
         and choices.order_of(name) == was.choices.order_of(name)
     }
   }
@@ -769,7 +505,7 @@ fn Party.play_beat(edit self) -> List<Text> {
   prove every name in was.people {
     if was.has_idle_rivals(earlier, name) {
       (race.warning else race.drift())
-        == earlier.forecast(was.victim_at(earlier, name), was.choices.order_of(name))
+        == earlier.forecast(earlier.victim_at(was.choice_of(name)), was.choices.order_of(name))
     }
   } by {
     spec actor = earlier.entrant(name)

@@ -221,9 +221,13 @@ fn Race.after_choice(self, tingle: Tingle, choices: Choices) -> Tingle {
 // Where the hand would aim if these prickles were added to those so far.
 pub fn Race.drift(self, extra: [Patch] = []) -> Patch? { hand.aim(@prickles + extra, @last_side) }
 
+// Where the victim of this choice's jab stands now, or none if it has no jab.
+pub fn Race.victim_at(self, choice: Choice) -> Patch? {
+  @tingles.first_where(rival => choice.jab_victim == rival.name)?.at
+}
+
 // Where the hand would aim if one tingle's order and jab were all that happened in the coming beat.
-// `victim_at` is where the jab's victim stands now, or none if there's no jab. Returns none if
-// nothing would be pulling the hand.
+// Returns none if nothing would be pulling it.
 pub fn Race.forecast(self, victim_at: Patch?, order: Order?) -> Patch? {
   claim result == hand.aim(@prickles + prickles_for(victim_at) + prickles_in(order), @last_side)
 

@@ -4,7 +4,6 @@ part secrecy
 
 import shared_state { SharedState, Table, Tx, Visitor }
 import tasks
-import ./choice { Choice }
 import ./command { Command }
 import ./count
 import ./outbox { Outbox }
@@ -76,10 +75,11 @@ pub fn Room.leave(edit self, name: Str) {
 
 // Only the player who typed a line hears of it.
 pub fn Room.obey(edit self, edit tx: Tx, name: Str, typed: Command?) {
+  spec answer = (old @party).answer_to(name, typed)
   require @outboxes.has(name)
   claim never panics
   claim @party.differs_only_in_choices_from((old self).party)
-  claim @party.choice_of(name) == choice_after(old @party, name, typed)
+  claim @party.choice_of(name) == (answer.new_choice else (old @party).choice_of(name))
   claim every other: Text {
     other == name or @party.choice_of(other) == (old @party).choice_of(other)
   }
@@ -90,9 +90,8 @@ pub fn Room.obey(edit self, edit tx: Tx, name: Str, typed: Command?) {
 
   claim @outboxes.get(name) is some(after)
     and (old @outboxes).get(name) is some(earlier)
-    and after.text == earlier.text_after(reply_of(old @party, name, typed))
-    and after.is_last
-      == (typed == :quit or earlier.is_last_after(reply_of(old @party, name, typed)))
+    and after.text == earlier.text_after(answer.reply)
+    and after.is_last == (typed == :quit or earlier.is_last_after(answer.reply))
 
   // The party hears the line once, and what it makes of it is kept.
   claim Party.answer.calls.size == 1

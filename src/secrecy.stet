@@ -12,32 +12,10 @@ spec fn look_alike(one: Room, other: Room, viewer: Str) -> Bool {
     and identical(one.outboxes.get(viewer), other.outboxes.get(viewer))
 }
 
-// What the party would say to this line.
-fn reply_of(party: Party, name: Str, typed: Command?) -> Text {
-  proved require party.people.has(name)
-  claim never panics
-  claim terminates
-
-  var draft = copy party
-  draft.answer(name, typed)
-}
-
-// The choice that this line would leave its player with. A later reply could show it.
-fn choice_after(party: Party, name: Str, typed: Command?) -> Choice {
-  proved require party.people.has(name)
-  claim never panics
-  claim terminates
-
-  var draft = copy party
-  _ = draft.answer(name, typed)
-  draft.choice_of(name)
-}
-
-proof fn replies_show_no_choice(one: Party, other: Party, name: Str, typed: Command?) {
+proof fn answers_show_no_choice(one: Party, other: Party, name: Str, typed: Command?) {
   require one.differs_only_in_choices_from(other) and one.people.has(name)
   require one.choice_of(name) == other.choice_of(name)
-  claim reply_of(one, name, typed) == reply_of(other, name, typed)
-  claim choice_after(one, name, typed) == choice_after(other, name, typed)
+  claim one.answer_to(name, typed) == other.answer_to(name, typed)
 }
 
 // The viewer types the same in both rooms, but a rival may type anything in each.
@@ -55,10 +33,9 @@ pub fn typing_shows_no_choice(
   claim result
 
   prove if typist == viewer and one.party.people.has(typist) {
-    reply_of(one.party, typist, line) == reply_of(other.party, typist, line)
-      and choice_after(one.party, typist, line) == choice_after(other.party, typist, line)
+    one.party.answer_to(typist, line) == other.party.answer_to(typist, line)
   } by {
-    replies_show_no_choice(one.party, other.party, typist, line)
+    answers_show_no_choice(one.party, other.party, typist, line)
   }
 
   one.obey(edit tx, typist, line)
