@@ -1,6 +1,6 @@
 // The computer tingles. They're given only the Race, so they know no more than the players do.
 import random
-import ./choice { Choice }
+import ./choice { Choice, Choices, no_choice }
 import ./leg { Patch, Way, hip }
 import ./race { Race }
 import ./aiming
@@ -17,7 +17,22 @@ pub table Bot | title: Str | spite: Int | caution: Int | daze: Int | fright: Int
   fizz        | "Fizz"     | 50         | 60           | 8         | 25          | 50
 }
 
-pub fn Bot.choose(self, race: Race, edit rng: random.Rng) -> Choice {
+pub spec fn is_bot(name: Str) -> Bool { name == "Pins" or name == "Needles" or name == "Fizz" }
+
+pub fn bots_in(race: Race) -> List<Bot> { Bot.all.filter(bot => race.has_entrant(bot.title)) }
+
+// What the computer tingles will do in a beat, and the generator as their choices left it.
+pub data BotsTurn { choices: Choices, rng: random.Rng }
+
+pub fn turn_of_bots(race: Race, take rng: random.Rng) -> BotsTurn {
+  claim every name: Text { is_bot(name) or result.choices.made_by(name) == no_choice }
+
+  var choices = Choices.new()
+  for bot in bots_in(race) { choices.set(bot.title, bot.choose(race, edit rng)) }
+  BotsTurn { choices, rng }
+}
+
+fn Bot.choose(self, race: Race, edit rng: random.Rng) -> Choice {
   proved require race.has_entrant(@title)
   claim never panics
   claim terminates

@@ -4,17 +4,17 @@ part typing
 
 import random
 import ./answer { Answer }
-import ./bot { Bot }
+import ./bot { Bot, bots_in, is_bot, turn_of_bots }
 import ./bulletin
 import ./choice { Choice, Choices, Order, no_choice }
 import ./command { Command }
 import ./count
-import ./leg { Patch, Side, heel, hip }
+import ./field { is_field_of, is_full_field, is_hindmost_bot }
+import ./leg { heel, hip }
 import ./occasion
 import ./race { Race, Slap, Tingle, is_at_start, kept_twice }
 
 const gathering_beats = 5
-const places = 4  // Computer tingles bring a smaller field up to this.
 
 type Phase = gathering(beats_left: Size) | racing(Race)
 
@@ -35,10 +35,7 @@ pub type Party {
 
   // Everyone who is here is in the race, and computer tingles bring it up to four, and no further.
   claim if @phase is :racing(race) {
-    not @people.is_empty()
-      and is_field_of(race, @people)
-      and race.tingles.size >= 4
-      and (race.tingles.size == 4 or race.tingles.all(tingle => not is_bot(tingle.name)))
+    not @people.is_empty() and is_field_of(race, @people) and is_full_field(race)
   }
 
   // A race has the obstacles and the tempo of the occasion that's announced for it.
@@ -72,8 +69,6 @@ pub type Party {
   // A leaver's wins are gone, so whoever takes their name starts from nothing.
   claim every name, total in @wins { total >= 1 and (@people.has(name) or is_bot(name)) }
 
-spec fn is_bot(name: Str) -> Bool { name == "Pins" or name == "Needles" or name == "Fizz" }
-
 spec fn can_carry_out(race: Race, name: Str, order: Order) -> Bool {
   any tingle in race.tingles {
     tingle.name == name and match order {
@@ -87,12 +82,6 @@ spec fn can_jab(race: Race, name: Str, victim: Str) -> Bool {
   name != victim
     and race.tingles.any(tingle => tingle.name == name and tingle.jabs >= 1)
     and race.tingles.any(tingle => tingle.name == victim and tingle.at.level > 0)
-}
-
-// The race holds all of these people, and nobody else but computer tingles.
-spec fn is_field_of(race: Race, people: [Text]) -> Bool {
-  (every name in people { race.has_entrant(name) })
-    and every tingle in race.tingles { people.has(tingle.name) or is_bot(tingle.name) }
 }
 
 pub fn Party.choice_of(self, name: Str) -> read Choice { @choices.made_by(name) }
@@ -151,18 +140,13 @@ pub fn Party.join(edit self, name: Str) -> Text {
   :racing(race) = edit @phase else return introduction
   race.enter(name)
   prove is_field_of(race, @people)
-  fill_places(edit race)
+  field.fill_places(edit race)
   prove is_field_of(race, @people)
   @choices.call_off_jabs(victim => not race.has_entrant(victim))  // It may have made way.
   @made_way.extend(@announced_bots.filter(bot => not race.has_entrant(bot.title)))
   outlook = bulletin.outlook(race, race.entrant(name)).join("\n")
   "{introduction}\nThe race is on! Catch up along the others' paths.\n"
     + "{bulletin.hand_line(race)}\n{outlook}"
-}
-
-spec fn is_hindmost_bot(race: Race, tingle: Tingle) -> Bool {
-  is_bot(tingle.name)
-    and every other in race.tingles { not is_bot(other.name) or tingle.at.level <= other.at.level }
 }
 
 pub fn Party.leave(edit self, name: Str) {
@@ -210,7 +194,7 @@ pub fn Party.leave(edit self, name: Str) {
 
     // These steps keep the proof quick.
     prove is_field_of(race, @people)
-    fill_places(edit race)
+    field.fill_places(edit race)
     prove is_field_of(race, @people)
     prove every tingle in earlier.tingles { tingle.name == name or race.tingles.has(tingle) }
     prove every other: Text {
@@ -241,58 +225,6 @@ proof fn jab_stands(before: Race, after: Race, jabber: Str, victim: Str, leaver:
   require can_jab(before, jabber, victim) and jabber != leaver and victim != leaver
   require every tingle in before.tingles { tingle.name == leaver or after.tingles.has(tingle) }
   claim can_jab(after, jabber, victim)
-}
-
-fn bots_in(race: Race) -> List<Bot> { Bot.all.filter(bot => race.has_entrant(bot.title)) }
-
-// Adds computer tingles to empty places, or has the hindmost make way for a newcomer.
-fn fill_places(edit race: Race) {
-  spec before = old race
-  proved require race.tingles.size >= 3 and race.tingles.any(tingle => not is_bot(tingle.name))
-  claim race.has_same_leg_as(before) and race.has_kept_jabs_of(before)
-  claim if before.tingles.size <= 4 {
-    race.tingles.size == 4
-  } else if before.tingles.any(tingle => is_bot(tingle.name)) {
-    race.tingles.size == before.tingles.size - 1
-  } else {
-    race.tingles == before.tingles
-  }
-
-  claim every tingle in race.tingles {
-    before.tingles.has(tingle)
-      or (before.tingles.size < 4 and is_bot(tingle.name) and is_at_start(tingle))
-  }
-
-  claim every tingle in before.tingles {
-    race.tingles.has(tingle) or (before.tingles.size > 4 and is_hindmost_bot(before, tingle))
-  }
-
-  for tried, bot in Bot.all {
-    // Only one place can be empty. While it is, each computer tingle tried so far is already
-    // racing.
-    invariant race.has_same_leg_as(before)
-    invariant identical(race.jabs_since_aim, before.jabs_since_aim)
-    invariant identical(race.jabs_behind_warning, before.jabs_behind_warning)
-    invariant if race.tingles.size == before.tingles.size {
-      race.tingles == before.tingles
-        and (race.tingles.size >= 4 or every i in 0..tried { race.has_entrant(Bot.all[i].title) })
-    } else {
-      before.tingles.size == 3
-        and race.tingles.size == 4
-        and race.tingles[..3] == before.tingles
-        and is_bot(race.tingles[3].name)
-        and is_at_start(race.tingles[3])
-    }
-
-    if race.tingles.size < places and not bots_in(race).has(bot) { race.enter(bot.title) }
-  }
-
-  if race.tingles.size <= places { return }
-  hindmost = bots_in(race).min_by(bot => race.entrant(bot.title).at.level) else return
-
-  // Stating this here keeps the proof quick.
-  prove is_hindmost_bot(before, race.entrant(hindmost.title))
-  race.withdraw(hindmost.title)
 }
 
 // Ends the beat, and returns the lines that everyone is to be told.
@@ -449,25 +381,7 @@ fn Party.start_race(edit self) -> List<Text> {
   proved require @phase is :gathering(_) and not @people.is_empty()
   claim @just_won == old @just_won
 
-  setting = occasion.for_race(@races_run)
-  hand_side = Side.all[@rng.below(Side.all.size)]
-  bots = @rng.sample(Bot.all, max(places - @people.size, 0))
-  titles: List<Text> = bots.map(bot => bot.title)
-  var names = @people + titles
-  spec unshuffled = names
-  prove names.all_distinct(name => name)
-  @rng.shuffle(edit names)
-  proof permutation_distinct(names, unshuffled, name => name)
-
-  var race = Race.new(setting.tempo, hand_side, setting.obstacles)
-  for entered, name in names {
-    invariant race.tingles.size == entered
-    invariant every i, tingle in race.tingles { tingle.name == names[i] and is_at_start(tingle) }
-
-    race.enter(name)
-  }
-
-  @phase = :racing(race)
+  @phase = :racing(field.line_up(@people, occasion.for_race(@races_run), edit @rng))
   ["", "GO!"]
 }
 
@@ -525,17 +439,6 @@ fn Party.play_beat(edit self) -> List<Text> {
   @races_run = count.next(@races_run)
   @phase = :gathering(gathering_beats)
   lines
-}
-
-// What the computer tingles will do in a beat, and the generator as their choices left it.
-data BotsTurn { choices: Choices, rng: random.Rng }
-
-fn turn_of_bots(race: Race, take rng: random.Rng) -> BotsTurn {
-  claim every name: Text { is_bot(name) or result.choices.made_by(name) == no_choice }
-
-  var choices = Choices.new()
-  for bot in bots_in(race) { choices.set(bot.title, bot.choose(race, edit rng)) }
-  BotsTurn { choices, rng }
 }
 
 // Adds the computer tingles' choices to the people's.

@@ -1,4 +1,4 @@
-import ./leg { Way }
+import ./leg { Patch, Side, Way }
 
 // ---- Helpers ------------------------------------------------------------------------------------
 
