@@ -13,6 +13,7 @@ import ./field { is_field_of, is_full_field, is_hindmost_bot }
 import ./leg { heel, hip }
 import ./occasion
 import ./race { Race, Slap, Tingle, is_at_start, kept_twice }
+import ./roll_call { RollCall }
 
 const gathering_beats = 5
 
@@ -24,10 +25,8 @@ pub type Party {
   choices: Choices = Choices.new(),  // For the coming beat. They're secret until it ends.
   races_run: Size = 0,
   wins: Map<Text, Int> = Map(),
-  just_won: List<Text> = [],       // Who won a race at the last beat.
-  announced: List<Text> = [],      // Who was here at the last beat.
-  announced_bots: List<Bot> = [],  // The computer tingles that were racing then.
-  made_way: Set<Bot> = Set(),      // Those of them that have made way since, even if they're back.
+  just_won: List<Text> = [],  // Who won a race at the last beat.
+  roll_call: RollCall = RollCall.new([], []),
   rng: random.Rng,
 }
   // A name stands for one tingle.
@@ -143,7 +142,7 @@ pub fn Party.join(edit self, name: Str) -> Text {
   field.fill_places(edit race)
   prove is_field_of(race, @people)
   @choices.call_off_jabs(victim => not race.has_entrant(victim))  // It may have made way.
-  @made_way.extend(@announced_bots.filter(bot => not race.has_entrant(bot.title)))
+  @roll_call.note_who_made_way(race)
   outlook = bulletin.outlook(race, race.entrant(name)).join("\n")
   "{introduction}\nThe race is on! Catch up along the others' paths.\n"
     + "{bulletin.hand_line(race)}\n{outlook}"
@@ -309,18 +308,15 @@ pub fn Party.end_beat(edit self) -> List<Text> {
 
   if @people.is_empty() { return [] }
   @just_won.clear()
-  comings_and_goings = bulletin.comings_and_goings(replace(edit @announced, @people), @people)
-  displaced = @announced_bots.filter(bot => @made_way.has(bot))
-  making_way = bulletin.making_way(displaced.map(bot => bot.title))
   news = match @phase {
     :gathering(0) => @start_race()
     :gathering(beats_left) => @count_down(beats_left)
     :racing(_) => @play_beat()
   }
 
-  @announced_bots = if @phase is :racing(race) { bots_in(race) } else { [] }
-  @made_way.clear()
-  comings_and_goings + making_way + news
+  comings_and_goings = @roll_call.news(@people)
+  @roll_call = RollCall.new(@people, if @phase is :racing(race) { bots_in(race) } else { [] })
+  comings_and_goings + news
 }
 
 // No other person has an order or a jab for the coming beat, and nor will any computer tingle.
