@@ -14,6 +14,7 @@ import ./leg { heel, hip }
 import ./occasion
 import ./race { Race, Slap, Tingle, is_at_start, kept_twice }
 import ./roll_call { RollCall }
+import ./scoreboard { Scoreboard, is_who_gained }
 
 const gathering_beats = 5
 
@@ -24,7 +25,7 @@ pub type Party {
   phase: Phase = :gathering(gathering_beats),
   choices: Choices = Choices.new(),  // For the coming beat. They're secret until it ends.
   races_run: Size = 0,
-  wins: Map<Text, Int> = Map(),
+  scoreboard: Scoreboard = Scoreboard.new(),
   just_won: List<Text> = [],  // Who won a race at the last beat.
   roll_call: RollCall = RollCall.new([], []),
   rng: random.Rng,
@@ -66,7 +67,7 @@ pub type Party {
   }
 
   // A leaver's wins are gone, so whoever takes their name starts from nothing.
-  claim every name, total in @wins { total >= 1 and (@people.has(name) or is_bot(name)) }
+  claim every name, _ in @scoreboard.wins { @people.has(name) or is_bot(name) }
 
 spec fn can_carry_out(race: Race, name: Str, order: Order) -> Bool {
   any tingle in race.tingles {
@@ -100,7 +101,9 @@ pub fn Party.join(edit self, name: Str) -> Text {
   require @is_name_free(name)
   claim never panics
   claim @people == old @people + [name]
-  claim not @wins.has(name) and identical(@wins, old @wins) and @races_run == old @races_run
+  claim not @scoreboard.wins.has(name)
+    and identical(@scoreboard, old @scoreboard)
+    and @races_run == old @races_run
 
   // The newcomer starts in the toes. Nobody else is disturbed but the hindmost computer tingle.
   claim if old @phase is :racing(before) {
@@ -153,10 +156,11 @@ pub fn Party.leave(edit self, name: Str) {
   claim never panics
   claim @people == (old @people).filter(other => other != name)
   claim if @people.is_empty() {
-    @phase == :gathering(5) and @races_run == 0 and @wins.is_empty()
+    @phase == :gathering(5) and @races_run == 0 and @scoreboard.wins.is_empty()
   } else {
-    @races_run == old @races_run
-      and every other: Text { other == name or @wins.get(other) == (old @wins).get(other) }
+    @races_run == old @races_run and every other: Text {
+      other == name or @scoreboard.wins.get(other) == (old @scoreboard).wins.get(other)
+    }
   }
 
   // The race goes on for those who stay, and any tingle that fills the place starts in the toes.
@@ -183,7 +187,7 @@ pub fn Party.leave(edit self, name: Str) {
   @people.retain(other => other != name)
   @choices.forget(name)
   @choices.call_off_jabs(victim => victim == name)
-  @wins.swap_remove(name)
+  @scoreboard.forget(name)
   if @people.is_empty() {
     self = Party { rng: @rng }  // The next person to arrive starts afresh, at the wedding.
   } else if edit @phase is :racing(race) {
@@ -235,7 +239,7 @@ pub fn Party.end_beat(edit self) -> List<Text> {
 
   // While anyone is here, the countdown runs, and then a race starts with everyone in the toes.
   claim if was.phase is :gathering(beats_left) and not @people.is_empty() {
-    identical(@wins, was.wins)
+    identical(@scoreboard, was.scoreboard)
       and @races_run == was.races_run
       and if beats_left > 0 {
         @phase == :gathering(beats_left - 1)
@@ -288,11 +292,11 @@ pub fn Party.end_beat(edit self) -> List<Text> {
       @phase is :racing(race)
         and identical(race, played)
         and @races_run == was.races_run
-        and identical(@wins, was.wins)
+        and identical(@scoreboard, was.scoreboard)
     } else {
       @phase == :gathering(5)
         and @races_run == was.races_run + 1
-        and has_credited(@wins, was.wins, played.winners())
+        and @scoreboard.has_credited(was.scoreboard, played.winners())
     }
   }
 
@@ -300,9 +304,9 @@ pub fn Party.end_beat(edit self) -> List<Text> {
 
   // A person's bulletin ends by telling them that they've won, just if they've gained a win.
   claim every name in @people {
-    earlier = was.wins.get(name) else 0
+    earlier = was.scoreboard.wins.get(name) else 0
     if earlier < Int.max_value() {
-      @outlook(name).has("You win!") == ((@wins.get(name) else 0) > earlier)
+      @outlook(name).has("You win!") == ((@scoreboard.wins.get(name) else 0) > earlier)
     }
   }
 
@@ -346,22 +350,6 @@ spec fn tells_of(lines: [Text], race: Race, slap: Slap?) -> Bool {
     }
 }
 
-// The winners have one more win than they had, and everyone else has as many.
-spec fn has_credited(wins: Map<Text, Int>, earlier: Map<Text, Int>, winners: [Tingle]) -> Bool {
-  every name: Text {
-    gain = if winners.any(winner => winner.name == name) { 1 } else { 0 }
-    (wins.get(name) else 0) == min((earlier.get(name) else 0) + gain, Int.max_value())
-  }
-}
-
-// These are just the names that have more wins than they had, among those with room for another.
-spec fn is_who_gained(names: [Text], wins: Map<Text, Int>, earlier: Map<Text, Int>) -> Bool {
-  every name: Text {
-    had = earlier.get(name) else 0
-    if had < Int.max_value() { names.has(name) == ((wins.get(name) else 0) > had) }
-  }
-}
-
 // Players were told of their first occasion as they joined.
 fn Party.count_down(edit self, beats_left: Size) -> List<Text> {
   require beats_left > 0
@@ -385,7 +373,7 @@ fn Party.play_beat(edit self) -> List<Text> {
   spec was = old self
   proved require @phase is :racing(_) and @just_won.is_empty()
   claim every Race.play_beat(played, _) returned slap { tells_of(result, played, slap) }
-  claim is_who_gained(@just_won, @wins, was.wins)
+  claim is_who_gained(@just_won, @scoreboard, was.scoreboard)
 
   // If no rival acts, the hand ends up where the forecast for a player's order and jab puts it.
   claim every Race.play_beat(played, _) returned _ {
@@ -430,8 +418,8 @@ fn Party.play_beat(edit self) -> List<Text> {
 
   lines.push(bulletin.finish_line(race))
   lines.push(occasion.for_race(@races_run).ending)
-  @just_won = credit(edit @wins, race.winners())
-  lines.push(bulletin.score_line(@wins))
+  @just_won = @scoreboard.credit(race.winners())
+  lines.push(bulletin.score_line(@scoreboard.wins))
   @races_run = count.next(@races_run)
   @phase = :gathering(gathering_beats)
   lines
@@ -446,20 +434,6 @@ fn with_bots(take choices: Choices, bots: Choices) -> Choices {
 
   for bot in Bot.all { choices.set(bot.title, bots.made_by(bot.title)) }
   choices
-}
-
-// Returns the winners' names.
-fn credit(edit wins: Map<Text, Int>, winners: [Tingle]) -> List<Text> {
-  proved require winners.all_distinct(winner => winner.name)
-  proved require every _, total in wins { total >= 1 }
-  claim every _, total in wins { total >= 1 }
-  claim has_credited(wins, old wins, winners) and is_who_gained(result, wins, old wins)
-  claim every name, total in wins {
-    winners.any(winner => winner.name == name) or (old wins).get(name) == total
-  }
-
-  for winner in winners { wins.increment(winner.name) }
-  winners.map(winner => winner.name)
 }
 
 // The lines that end one person's bulletin.

@@ -337,7 +337,10 @@ test "a prickle under the slap doesn't settle a dead heat" {
 
 test "a leaver's wins don't pass to the next player of that name" {
   var party = racing_party(["Mina", "Bo"])
-  party.wins = Map.of_pairs([("Mina", 2), ("Bo", 3)])
+  for name in ["Mina", "Mina", "Bo", "Bo", "Bo"] {
+    _ = party.scoreboard.credit([party.current_race().entrant(name)])
+  }
+
   party.leave("Bo")
   _ = party.join("Bo")
   scores = party.finish_race().cut_text("Most wins: ").1 else panic("no scores")
@@ -355,9 +358,9 @@ fn audit_wins(seed: Int) -> List<Int> {
       for line in ["p l", "l", "p u", "u"] { _ = party.say(name, line) }
     }
 
-    earlier = copy party.wins
+    earlier = copy party.scoreboard.wins
     news = party.end_beat()
-    winners = party.people.filter(name => party.wins.get(name) != earlier.get(name))
+    winners = party.people.filter(name => party.scoreboard.wins.get(name) != earlier.get(name))
     for name in party.people {
       lines = news + party.outlook(name)
       expect lines.count(line => line.contains("You win")) == if winners.has(name) { 1 } else { 0 }
@@ -365,7 +368,7 @@ fn audit_wins(seed: Int) -> List<Int> {
       expect (lines.last() == "You win!") == winners.has(name)
     }
 
-    if party.wins != earlier { winners_per_race.push(winners.size) }
+    if party.scoreboard.wins != earlier { winners_per_race.push(winners.size) }
   }
 
   winners_per_race

@@ -1,4 +1,5 @@
 // What typed lines do. The shared helpers are in src/party.tests.
+import ./leg { Patch }
 
 // ---- Positions for the tests of jabs, forecasts, aims and secrecy -------------------------------
 
@@ -389,7 +390,7 @@ test "a later jab doesn't change the patch that was picked" {
 
 // Plays the beat in a copy of the party, and returns how many steps that leaves the hand from this
 // patch. Returns none if the hand is at rest, or the race is over.
-fn Party.miss_after_beat(self, patch: leg.Patch) -> Int? {
+fn Party.miss_after_beat(self, patch: Patch) -> Int? {
   var party = copy self
   _ = party.end_beat()
   :racing(race) = party.phase else return none
