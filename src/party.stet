@@ -26,7 +26,6 @@ pub type Party {
   choices: Choices = Choices.new(),  // For the coming beat. They're secret until it ends.
   races_run: Size = 0,
   scoreboard: Scoreboard = Scoreboard.new(),
-  just_won: List<Text> = [],  // Who won a race at the last beat.
   roll_call: RollCall = RollCall.new([], []),
   rng: random.Rng,
 }
@@ -230,8 +229,10 @@ proof fn jab_stands(before: Race, after: Race, jabber: Str, victim: Str, leaver:
   claim can_jab(after, jabber, victim)
 }
 
-// Ends the beat, and returns the lines that everyone is to be told.
-pub fn Party.end_beat(edit self) -> List<Text> {
+// What a beat has to tell. Everyone gets these lines, and then their own, from `Party.own_lines`.
+pub data News { lines: List<Text>, winners: List<Text> = [] }
+
+pub fn Party.end_beat(edit self) -> News {
   spec was = old self
   claim never panics except [count.is_full]
   claim terminates
@@ -300,27 +301,21 @@ pub fn Party.end_beat(edit self) -> List<Text> {
     }
   }
 
-  claim every Race.play_beat(played, _) returned slap { tells_of(result, played, slap) }
+  claim every Race.play_beat(played, _) returned slap { tells_of(result.lines, played, slap) }
 
-  // A person's bulletin ends by telling them that they've won, just if they've gained a win.
-  claim every name in @people {
-    earlier = was.scoreboard.wins.get(name) else 0
-    if earlier < Int.max_value() {
-      @outlook(name).has("You win!") == ((@scoreboard.wins.get(name) else 0) > earlier)
-    }
-  }
+  // `own_lines` says "You win!" to just these.
+  claim is_who_gained(result.winners, @scoreboard, was.scoreboard)
 
-  if @people.is_empty() { return [] }
-  @just_won.clear()
-  news = match @phase {
-    :gathering(0) => @start_race()
-    :gathering(beats_left) => @count_down(beats_left)
+  if @people.is_empty() { return News { lines: [] } }
+  News { lines, winners } = match @phase {
+    :gathering(0) => News { lines: @start_race() }
+    :gathering(beats_left) => News { lines: @count_down(beats_left) }
     :racing(_) => @play_beat()
   }
 
   comings_and_goings = @roll_call.news(@people)
   @roll_call = RollCall.new(@people, if @phase is :racing(race) { bots_in(race) } else { [] })
-  comings_and_goings + news
+  News { lines: comings_and_goings + lines, winners }
 }
 
 // No other person has an order or a jab for the coming beat, and nor will any computer tingle.
@@ -363,17 +358,16 @@ fn Party.count_down(edit self, beats_left: Size) -> List<Text> {
 
 fn Party.start_race(edit self) -> List<Text> {
   proved require @phase is :gathering(_) and not @people.is_empty()
-  claim @just_won == old @just_won
 
   @phase = :racing(field.line_up(@people, occasion.for_race(@races_run), edit @rng))
   ["", "GO!"]
 }
 
-fn Party.play_beat(edit self) -> List<Text> {
+fn Party.play_beat(edit self) -> News {
   spec was = old self
-  proved require @phase is :racing(_) and @just_won.is_empty()
-  claim every Race.play_beat(played, _) returned slap { tells_of(result, played, slap) }
-  claim is_who_gained(@just_won, @scoreboard, was.scoreboard)
+  proved require @phase is :racing(_)
+  claim every Race.play_beat(played, _) returned slap { tells_of(result.lines, played, slap) }
+  claim is_who_gained(result.winners, @scoreboard, was.scoreboard)
 
   // If no rival acts, the hand ends up where the forecast for a player's order and jab puts it.
   claim every Race.play_beat(played, _) returned _ {
@@ -414,15 +408,17 @@ fn Party.play_beat(edit self) -> List<Text> {
 
   var lines: List<Text> = ["", "-- beat {race.beats_played} --"]
   if slap is some(landed) { lines.push(bulletin.slap_line(landed)) }
-  if race.winners().is_empty() { return lines + aims_and_jabs + [bulletin.hand_line(race)] }
+  if race.winners().is_empty() {
+    return News { lines: lines + aims_and_jabs + [bulletin.hand_line(race)] }
+  }
 
   lines.push(bulletin.finish_line(race))
   lines.push(occasion.for_race(@races_run).ending)
-  @just_won = @scoreboard.credit(race.winners())
+  winners = @scoreboard.credit(race.winners())
   lines.push(bulletin.score_line(@scoreboard.wins))
   @races_run = count.next(@races_run)
   @phase = :gathering(gathering_beats)
-  lines
+  News { lines, winners }
 }
 
 // Adds the computer tingles' choices to the people's.
@@ -437,11 +433,16 @@ fn with_bots(take choices: Choices, bots: Choices) -> Choices {
 }
 
 // The lines that end one person's bulletin.
-pub fn Party.outlook(self, name: Str) -> List<Text> {
+pub fn Party.own_lines(self, name: Str, news: News) -> List<Text> {
   proved require @people.has(name)
-  claim result.has("You win!") == @just_won.has(name)
+  claim result.has("You win!") == news.winners.has(name)
 
-  if @just_won.has(name) { return ["You win!"] }
+  if news.winners.has(name) { ["You win!"] } else { @outlook(name) }
+}
+
+fn Party.outlook(self, name: Str) -> List<Text> {
+  proved require @people.has(name)
+
   :racing(race) = @phase else return []
   bulletin.outlook(race, race.entrant(name))
 }

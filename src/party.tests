@@ -26,13 +26,13 @@ fn Party.say(edit self, name: Str, line: Str) -> Text { @answer(name, command.pa
 fn Party.play_lines(edit self, lines: [Str]) -> Text {
   for i, name in copy @people { expect @say(name, lines[i]).starts_with("> ") }
 
-  @end_beat().join("\n")
+  @end_beat().lines.join("\n")
 }
 
 // Plays until the race has been won, and returns the last bulletin.
 fn Party.finish_race(edit self) -> Text {
   for _ in 0..200 {
-    news = @end_beat().join("\n")
+    news = @end_beat().lines.join("\n")
     if @phase is :gathering(_) { return news }
   }
 
@@ -115,7 +115,7 @@ test "comings and goings are summed up once a beat" {
 
   party.leave("Bo")
   _ = party.join("Cy")
-  expect party.end_beat()[..4]
+  expect party.end_beat().lines[..4]
     == ["Cy joins in the toes.", "Bo fizzles out.", "Needles makes way.", ""]
 }
 
@@ -123,7 +123,7 @@ test "the race is dropped when the last person leaves" {
   var party = racing_party(["Mina"])
   party.leave("Mina")
   _ = party.join("Bo")
-  expect party.end_beat() == ["Bo joins in the toes.", "Race in 5..."]
+  expect party.end_beat().lines == ["Bo joins in the toes.", "Race in 5..."]
 }
 
 type Event =
@@ -191,7 +191,7 @@ test "nobody is said to have made way in a race that was dropped" {
   _ = party.join("Bo")
   for name in ["Mina", "Bo"] { party.leave(name) }
   _ = party.join("Cy")
-  expect party.end_beat() == ["Cy joins in the toes.", "Race in 5..."]
+  expect party.end_beat().lines == ["Cy joins in the toes.", "Race in 5..."]
 }
 
 // Plays two races or so, with up to five comings and goings in each beat. The computer tingles are
@@ -216,7 +216,7 @@ fn audit_making_way(seed: Int) -> Int {
       else => ["Pins, Needles and Fizz make way."]
     }
 
-    news = party.end_beat()
+    news = party.end_beat().lines
     expect news.filter(line => line.ends_with(" way.")) == lines
     opening = bulletin.comings_and_goings(before, party.people) + lines
     expect news[..opening.size] == opening
@@ -236,23 +236,23 @@ test "a bulletin names just the computer tingles that have left the race since t
 
 test "a countdown starts when someone arrives" {
   var party = Party.new(1)
-  for _ in 0..10 { expect party.end_beat().is_empty() }
+  for _ in 0..10 { expect party.end_beat().lines.is_empty() }
   expect party.join("Mina").contains("THE WEDDING SPEECH")
   expect party.say("Mina", "up") == "Not yet! The race hasn't started."
-  expect party.end_beat() == ["Mina joins in the toes.", "Race in 5..."]
-  for count in reverse 1..=4 { expect party.end_beat() == ["Race in {count}..."] }
-  expect party.end_beat().join("\n").contains("GO!")
+  expect party.end_beat().lines == ["Mina joins in the toes.", "Race in 5..."]
+  for count in reverse 1..=4 { expect party.end_beat().lines == ["Race in {count}..."] }
+  expect party.end_beat().lines.join("\n").contains("GO!")
 }
 
 test "a win ends the occasion, and the next one follows" (seed: Int) {
   var party = racing_party(["Mina"], seed), news = ""
   for _ in 0..200 {
-    if party.phase is :racing(_) { news = party.end_beat().join("\n") }
+    if party.phase is :racing(_) { news = party.end_beat().lines.join("\n") }
   }
 
   expect news.contains(" WIN") and news.contains("\nThe owner leaps up mid-toast")
   expect news.contains("\nMost wins: ") and news.ends_with(" 1.")
-  expect party.end_beat().has("THE TEA CEREMONY (a slap every 5 beats)")
+  expect party.end_beat().lines.has("THE TEA CEREMONY (a slap every 5 beats)")
   for _ in 0..gathering_beats { _ = party.end_beat() }
   expect party.current_race().tempo == 5
 }
@@ -260,7 +260,7 @@ test "a win ends the occasion, and the next one follows" (seed: Int) {
 test "each race has the obstacles and the tempo that were announced for it" {
   var party = Party.new(1), news = party.join("Mina")
   for races_run in 0..=occasion.all.size {
-    while party.phase is :gathering(_) { news.add("\n" + party.end_beat().join("\n")) }
+    while party.phase is :gathering(_) { news.add("\n" + party.end_beat().lines.join("\n")) }
     race = party.current_race()
     blocked = leg.all_patches().filter(patch => race.obstacle_at(patch) is not none)
     blocked_line = "\nBlocked: {blocked.map(patch => patch.name()).join(", ")}.\n"
@@ -320,7 +320,7 @@ test "a prickle under the slap doesn't settle a dead heat" {
   _ = party.play_lines(["s", "s", "u", "s"])
   _ = party.play_lines(["s", "s", "p u u", "s"])
   expect party.say("Ann", "p u u") == "> Prickling outside of ankle."
-  expect party.end_beat().has("SLAP on outside of ankle! It goes numb. Missed!")
+  expect party.end_beat().lines.has("SLAP on outside of ankle! It goes numb. Missed!")
 
   // Bo and Ann take turns to open one path, while Cy and Di keep the hand away from it.
   var news = party.play_lines(["s", "r", "s", "s"])
@@ -362,7 +362,7 @@ fn audit_wins(seed: Int) -> List<Int> {
     news = party.end_beat()
     winners = party.people.filter(name => party.scoreboard.wins.get(name) != earlier.get(name))
     for name in party.people {
-      lines = news + party.outlook(name)
+      lines = news.lines + party.own_lines(name, news)
       expect lines.count(line => line.contains("You win")) == if winners.has(name) { 1 } else { 0 }
       if winners.has(name) { expect lines[lines.size - 2].starts_with("Most wins: ") }
       expect (lines.last() == "You win!") == winners.has(name)

@@ -113,28 +113,29 @@ fn Room.end_beat(edit self, edit tx: Tx) {
   // The party plays one beat, and everyone is sent its bulletin, unless they're being dropped.
   claim Party.end_beat.calls.size == 1
   claim before Party.end_beat(party) { identical(party, old @party) }
-  claim every Party.end_beat(party) returned lines {
+  claim every Party.end_beat(party) returned news {
     identical(@party, party)
-      and every name in party.people { @has_told(old self, name, lines.join("\n")) }
+      and every name in party.people { @has_told(old self, name, news.lines.join("\n")) }
   }
 
-  news = @party.end_beat().join("\n")
+  news = @party.end_beat()
+  text = news.lines.join("\n")
   spec played = @party
   for done, name in copy @party.people {
     invariant every i, other in played.people {
       if i < done {
-        @has_told(old self, other, news)
+        @has_told(old self, other, text)
       } else {
         identical(@outboxes.get(other), (old @outboxes).get(other))
       }
     }
 
-    @send_bulletin(edit tx, name, news)
+    @send_bulletin(edit tx, name, text, @party.own_lines(name, news))
   }
 }
 
-// Sends the news that everyone gets, and then the player's own outlook.
-fn Room.send_bulletin(edit self, edit tx: Tx, name: Str, news: Str) {
+// Sends the news that everyone gets, and then the player's own lines.
+fn Room.send_bulletin(edit self, edit tx: Tx, name: Str, news: Str, own_lines: [Text]) {
   proved require @outboxes.has(name)
   claim identical(@party, old @party) and @has_told(old self, name, news)
   claim every other: Text {
@@ -142,7 +143,7 @@ fn Room.send_bulletin(edit self, edit tx: Tx, name: Str, news: Str) {
   }
 
   @tell(edit tx, name, news)
-  for line in @party.outlook(name) { @tell(edit tx, name, line) }
+  for line in own_lines { @tell(edit tx, name, line) }
 }
 
 // This is the first thing that the player has been told since `was`.

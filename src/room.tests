@@ -15,7 +15,8 @@ test "everyone in a crowd is sent the whole bulletin, and then their own outlook
     news = party.end_beat()
     room.end_beat(edit tx)
     for name in names {
-      expect room.take_outbox(name).text == (news + party.outlook(name)).join("\n") + "\n"
+      expect room.take_outbox(name).text
+        == (news.lines + party.own_lines(name, news)).join("\n") + "\n"
     }
   }
 }

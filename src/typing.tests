@@ -118,7 +118,7 @@ test "a jab goes alongside an order, in secret, and strikes where its victim ste
   }
 
   expect party.say("Ann", "map") == map
-  expect party.end_beat()[2..]
+  expect party.end_beat().lines[2..]
     == ["Bo jabs Ann.", "HAND RAISED over front of ankle! Ann is at front of ankle."]
   expect party.own_line("Bo") == "You (2) big toe. Open: up, left, right. Slap now."
   expect party.say("Bo", each("j an", "j zed", "j di")) == "No jab left. Wake more flesh."
@@ -129,14 +129,14 @@ test "only the last accepted jab counts" {
   _ = party.play_lines(["s", "p u", "p u", "s"])
   _ = party.play_lines(["s", "u", "u", "s"])
   for line in ["jab ANN", "j c", "j di", "j zed"] { _ = party.say("Bo", line) }
-  expect party.end_beat()[2..]
+  expect party.end_beat().lines[2..]
     == ["Bo jabs Cy.", "HAND RAISED over edge of foot! Cy is at edge of foot."]
 }
 
 test "stay takes back a jab as well as the order" {
   var party = party_with_a_jab()
   _ = party.say("Bo", "stay")
-  expect party.end_beat()[2..] == ["HAND RAISED over instep!"]
+  expect party.end_beat().lines[2..] == ["HAND RAISED over instep!"]
   expect party.own_line("Bo") == "You (1) big toe. Open: left, right. Slap now. Jabs: 1."
 }
 
@@ -144,7 +144,7 @@ test "a jab is off, and isn't spent, if its victim leaves and someone takes thei
   var party = party_with_a_jab()
   party.leave("Ann")
   _ = party.join("Ann")
-  expect party.end_beat()[2..] == ["HAND RAISED over instep!"]
+  expect party.end_beat().lines[2..] == ["HAND RAISED over instep!"]
   expect party.own_line("Bo") == "You (2) big toe. Open: up, left, right. Slap now. Jabs: 1."
   expect party.level_of("Ann") == 0 and party.own_line("Ann").ends_with(" Jabs: 1.")
 }
@@ -153,7 +153,7 @@ test "a jab is off if the jabber leaves and someone takes their name" {
   var party = party_with_a_jab()
   party.leave("Bo")
   expect party.join("Bo").ends_with(" Jabs: 1.")
-  expect party.end_beat()[2..] == ["HAND RAISED over instep!"]
+  expect party.end_beat().lines[2..] == ["HAND RAISED over instep!"]
   expect party.own_line("Bo").ends_with(" Jabs: 1.")
 }
 
@@ -165,7 +165,7 @@ test "a jab at a computer tingle is off if it makes way" {
   expect party.say("Mina", "j") == "> Jabbing {bot}. That would pull the hand to {place}."
   _ = party.join("Di")
   expect party.is_undecided()
-  expect not party.end_beat().join("\n").contains(" jabs ")
+  expect not party.end_beat().lines.join("\n").contains(" jabs ")
   expect party.own_line("Mina").ends_with(" Jabs: 1.")
 }
 
@@ -173,7 +173,7 @@ test "a slap on a jab's victim scores a hit, and earns them a jab to strike back
   var party = party_with_a_jab()
   _ = party.end_beat()
   expect party.say("Bo", "j an") == "No jab left. Wake more flesh."
-  expect party.end_beat()[2..]
+  expect party.end_beat().lines[2..]
     == ["SLAP on front of ankle! It goes numb. Ann drops to the heel. Hit for Bo.", "Hand at rest."]
   expect party.own_line("Ann") == "You (1) heel. Open: left, right. Slap in 4. Jabs: 2."
   expect party.outlook("Ann")[0].starts_with("Bo (2, 1 hit) big toe.")
@@ -196,7 +196,7 @@ test "a slap on a jab's victim scores a hit, and earns them a jab to strike back
 
 test "the computer tingles' jabs are played, and told of" {
   var party = racing_party(["Mina"]), news = ""
-  while party.phase is :racing(_) { news.add(party.end_beat().join("\n")) }
+  while party.phase is :racing(_) { news.add(party.end_beat().lines.join("\n")) }
   expect news.contains("Needles jabs ") and news.contains(" Hit for ")
 }
 
@@ -236,7 +236,7 @@ fn audit_race(seed: Int) -> Int {
       if reply == "> Staying put." { accepted.swap_remove(number) }
     }
 
-    news = party.end_beat().join("\n")
+    news = party.end_beat().lines.join("\n")
     if party.phase is not :racing(_) { break }
     for jabber, victim in accepted {
       if not (accounts[jabber].is_racing and accounts[victim].is_racing) { continue }
@@ -322,8 +322,8 @@ fn audit_forecasts(seed: Int) -> Int {
 
       for rival in names { _ = curious.say(name, "j {rival}") }
       _ = curious.say(name, jab)
-      news = alone.end_beat().join("\n")
-      expect curious.end_beat().join("\n") == news and curious.phase == alone.phase
+      news = alone.end_beat().lines.join("\n")
+      expect curious.end_beat().lines.join("\n") == news and curious.phase == alone.phase
       if alone.phase is not :racing(_) { continue }
 
       expect news.contains("HAND RAISED over {place}!")
@@ -385,7 +385,7 @@ test "a later jab doesn't change the patch that was picked" {
   var party = party_in_the_balance()
   _ = party.say("Di", "p ann")
   _ = party.say("Di", "j cy")
-  expect party.end_beat().has("Hand drifting toward edge of foot. Cy is at edge of foot.")
+  expect party.end_beat().lines.has("Hand drifting toward edge of foot. Cy is at edge of foot.")
 }
 
 // Plays the beat in a copy of the party, and returns how many steps that leaves the hand from this
@@ -519,12 +519,12 @@ test "a forecast shows nothing of the victim's move, or of a rival's prickle or 
   expect forecast.ends_with(" outside of ankle.")
   expect party.say(rival, line).starts_with("> ")
   expect party.say("Di", "j cy") == forecast
-  expect not party.end_beat().join("\n").contains("outside of ankle")
+  expect not party.end_beat().lines.join("\n").contains("outside of ankle")
 }
 
 test "a prickle at a rival is kept secret until the beat ends, and then everyone hears of it" {
   var party = racing_party(["Mina", "Bo"])
   expect party.say("Bo", "p mi").ends_with(", to drag the hand toward Mina.")
   expect not party.outlook("Mina").join("").contains("aims")
-  expect party.end_beat().has("Bo aims at Mina.")
+  expect party.end_beat().lines.has("Bo aims at Mina.")
 }
