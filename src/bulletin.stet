@@ -26,7 +26,27 @@ fn who_is_at(race: Race, patch: Patch) -> Text {
   if names.is_empty() { "" } else { " {subject(names, "is", "are")} at {patch.name()}." }
 }
 
-pub fn slap_line(slap: Slap) -> Text {
+// What everyone hears of the beat that has just been played.
+pub fn beat_lines(race: Race, slap: Slap?, aims_and_jabs: [Text]) -> List<Text> {
+  claim tells_of(result, race, slap)
+
+  var lines: List<Text> = ["", "-- beat {race.beats_played} --"]
+  if slap is some(landed) { lines.push(slap_line(landed)) }
+  if race.tingles.any(tingle => tingle.at.level == hip) { return lines + [finish_line(race)] }
+  lines + aims_and_jabs + [hand_line(race)]
+}
+
+// A bulletin tells of the slap, and of the finish or else the hand.
+pub spec fn tells_of(lines: [Text], race: Race, slap: Slap?) -> Bool {
+  (if slap is some(landed) { lines.has(slap_line(landed)) })
+    and if race.tingles.any(tingle => tingle.at.level == hip) {
+      lines.has(finish_line(race))
+    } else {
+      lines.has(hand_line(race))
+    }
+}
+
+fn slap_line(slap: Slap) -> Text {
   claim result.starts_with("SLAP on {slap.at.name()}!")
 
   harm = if slap.victims.is_empty() {

@@ -12,7 +12,7 @@ import ./count
 import ./field { is_field_of, is_full_field, is_hindmost_bot }
 import ./leg { heel, hip }
 import ./occasion
-import ./race { Race, Slap, Tingle, is_at_start, kept_twice }
+import ./race { Race, Tingle, is_at_start, kept_twice }
 import ./roll_call { RollCall }
 import ./scoreboard { Scoreboard, is_who_gained }
 
@@ -301,7 +301,9 @@ pub fn Party.end_beat(edit self) -> News {
     }
   }
 
-  claim every Race.play_beat(played, _) returned slap { tells_of(result.lines, played, slap) }
+  claim every Race.play_beat(played, _) returned slap {
+    bulletin.tells_of(result.lines, played, slap)
+  }
 
   // `own_lines` says "You win!" to just these.
   claim is_who_gained(result.winners, @scoreboard, was.scoreboard)
@@ -335,16 +337,6 @@ spec fn did_as_ordered(race: Race, earlier: Race, index: Int, order: Order?) -> 
     and if order is some(:prickle(target)) { race.awake.has(target) or earlier.warning == target }
 }
 
-// A bulletin tells of the slap, and of the finish or else the hand.
-spec fn tells_of(lines: [Text], race: Race, slap: Slap?) -> Bool {
-  (if slap is some(landed) { lines.has(bulletin.slap_line(landed)) })
-    and if race.tingles.any(tingle => tingle.at.level == hip) {
-      lines.has(bulletin.finish_line(race))
-    } else {
-      lines.has(bulletin.hand_line(race))
-    }
-}
-
 // Players were told of their first occasion as they joined.
 fn Party.count_down(edit self, beats_left: Size) -> List<Text> {
   require beats_left > 0
@@ -366,7 +358,10 @@ fn Party.start_race(edit self) -> List<Text> {
 fn Party.play_beat(edit self) -> News {
   spec was = old self
   proved require @phase is :racing(_)
-  claim every Race.play_beat(played, _) returned slap { tells_of(result.lines, played, slap) }
+  claim every Race.play_beat(played, _) returned slap {
+    bulletin.tells_of(result.lines, played, slap)
+  }
+
   claim is_who_gained(result.winners, @scoreboard, was.scoreboard)
 
   // If no rival acts, the hand ends up where the forecast for a player's order and jab puts it.
@@ -406,19 +401,22 @@ fn Party.play_beat(edit self) -> News {
 
   prove is_field_of(race, @people)  // Stating this here keeps the proof quick.
 
-  var lines: List<Text> = ["", "-- beat {race.beats_played} --"]
-  if slap is some(landed) { lines.push(bulletin.slap_line(landed)) }
-  if race.winners().is_empty() {
-    return News { lines: lines + aims_and_jabs + [bulletin.hand_line(race)] }
-  }
-
-  lines.push(bulletin.finish_line(race))
-  lines.push(occasion.for_race(@races_run).ending)
-  winners = @scoreboard.credit(race.winners())
-  lines.push(bulletin.score_line(@scoreboard.wins))
-  @races_run = count.next(@races_run)
+  lines = bulletin.beat_lines(race, slap, aims_and_jabs)
+  winners = race.winners()
+  if winners.is_empty() { return News { lines } }
   @phase = :gathering(gathering_beats)
-  News { lines, winners }
+  @end_occasion(lines, winners)
+}
+
+// Credits the winners, adds the closing words to `lines`, and moves on to the next occasion.
+fn Party.end_occasion(edit self, take lines: List<Text>, winners: [Tingle]) -> News {
+  proved require @phase is :gathering(_) and winners.all_distinct(winner => winner.name)
+  proved require every winner in winners { @people.has(winner.name) or is_bot(winner.name) }
+
+  names = @scoreboard.credit(winners)
+  closing = [occasion.for_race(@races_run).ending, bulletin.score_line(@scoreboard.wins)]
+  @races_run = count.next(@races_run)
+  News { lines: lines + closing, winners: names }
 }
 
 // Adds the computer tingles' choices to the people's.
