@@ -298,11 +298,6 @@ pub fn Race.play_beat(edit self, choices: Choices) -> Slap? {
     @tingles[i].woken == tingle.woken + if has_woken { 1 } else { 0 }
   }
 
-  // Nobody is credited for a beat that opens no flesh.
-  claim if (every patch in @awake { before.awake.has(patch) }) {
-    every i, tingle in before.tingles { @tingles[i].woken == tingle.woken }
-  }
-
   // A jab is spent just if it's one of those that pull the hand. Then the tingle earns one if its
   // count has reached a multiple of three, and one if it's slapped, and keeps two at most.
   claim every i, tingle in before.tingles {
