@@ -51,30 +51,11 @@ pub fn Party.end_beat(edit self) -> News {
 
   claim if was.phase is :racing(current) { @rng == turn_of_bots(current, was.rng).rng }
 
-  // Nobody is told "Moving" or "Prickling" in vain, and nobody moves unasked, unless it's by a
-  // slap.
-  claim every Race.play_beat(played, _) returned _ {
-    was.phase is :racing(current) and every i, tingle in current.tingles {
-      is_bot(tingle.name) or did_as_ordered(played, current, i, was.choices.order_of(tingle.name))
-    }
-  }
-
-  // If the beat brings anyone to the hip, the race ends, and each of its winners gains one win.
-  claim every Race.play_beat(played, _) returned _ {
-    if played.tingles.all(tingle => tingle.at.level < hip) {
-      @phase is :racing(race)
-        and identical(race, played)
-        and @races_run == was.races_run
-        and identical(@scoreboard, was.scoreboard)
-    } else {
-      @phase == :gathering(5)
-        and @races_run == was.races_run + 1
-        and @scoreboard.has_credited(was.scoreboard, played.winners())
-    }
-  }
-
+  // Everyone does as they were told they would, the race goes on or ends, and the bulletin says so.
   claim every Race.play_beat(played, _) returned slap {
-    bulletin.tells_of(result.lines, played, slap)
+    was.had_orders_followed_in(played)
+      and @has_moved_on(was, played)
+      and bulletin.tells_of(result.lines, played, slap)
   }
 
   // `own_lines` says "You win!" to just these.
@@ -98,6 +79,27 @@ spec fn Party.has_idle_rivals(self, race: Race, name: Str) -> Bool {
   every other: Text {
     turn_of_bots(race, @rng).choices.made_by(other) == no_choice
       and (other == name or @choice_of(other) == no_choice)
+  }
+}
+
+// Nobody is told "Moving" or "Prickling" in vain, and nobody moves unasked, unless it's by a slap.
+spec fn Party.had_orders_followed_in(self, played: Race) -> Bool {
+  @phase is :racing(current) and every i, tingle in current.tingles {
+    is_bot(tingle.name) or did_as_ordered(played, current, i, @choice_of(tingle.name).order)
+  }
+}
+
+// If the beat brings anyone to the hip, the race ends, and each of its winners gains one win.
+spec fn Party.has_moved_on(self, was: Party, played: Race) -> Bool {
+  if played.tingles.all(tingle => tingle.at.level < hip) {
+    @phase is :racing(race)
+      and identical(race, played)
+      and @races_run == was.races_run
+      and identical(@scoreboard, was.scoreboard)
+  } else {
+    @phase == :gathering(5)
+      and @races_run == was.races_run + 1
+      and @scoreboard.has_credited(was.scoreboard, played.winners())
   }
 }
 
@@ -130,6 +132,8 @@ fn Party.start_race(edit self) -> List<Text> {
 fn Party.play_beat(edit self) -> News {
   spec was = old self
   proved require @phase is :racing(_)
+  claim every Race.play_beat(played, _) returned _ { was.had_orders_followed_in(played) }
+  claim every Race.play_beat(played, _) returned _ { @has_moved_on(was, played) }
   claim every Race.play_beat(played, _) returned slap {
     bulletin.tells_of(result.lines, played, slap)
   }
@@ -184,6 +188,10 @@ fn Party.play_beat(edit self) -> News {
 fn Party.end_occasion(edit self, take lines: List<Text>, winners: [Tingle]) -> News {
   proved require @phase is :gathering(_) and winners.all_distinct(winner => winner.name)
   proved require every winner in winners { @people.has(winner.name) or is_bot(winner.name) }
+  claim identical(self, Party { ..old self, scoreboard: @scoreboard, races_run: @races_run })
+  claim @races_run == old @races_run + 1 and @scoreboard.has_credited(old @scoreboard, winners)
+  claim is_who_gained(result.winners, @scoreboard, old @scoreboard)
+  claim every line in old lines { result.lines.has(line) }
 
   names = @scoreboard.credit(winners)
   closing = [occasion.for_race(@races_run).ending, bulletin.score_line(@scoreboard.wins)]

@@ -25,11 +25,7 @@ pub fn Choices.new() -> Choices { Choices {} }
 
 pub fn Choices.made_by(self, name: Str) -> read Choice { @by_name.get(name) else no_choice }
 
-pub fn Choices.order_of(self, name: Str) -> Order? {
-  claim result == @made_by(name).order
-
-  @made_by(name).order
-}
+pub fn Choices.order_of(self, name: Str) -> Order? { @made_by(name).order }
 
 pub fn Choices.set(edit self, name: Str, take choice: Choice) { @by_name[name] = choice }
 

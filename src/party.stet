@@ -47,27 +47,21 @@ pub type Party {
   // No race goes on once someone is at the hip.
   claim if @phase is :racing(race) { race.tingles.all(tingle => tingle.at.level < hip) }
 
-  // An order is only kept for someone who is racing, and only if it can be carried out.
+  // A choice is only kept for someone who is racing, and only if it can be carried out.
   claim every name: Text {
-    if @choices.order_of(name) is some(order) {
-      @people.has(name) and @phase is :racing(race) and can_carry_out(race, name, order)
-    }
-  }
-
-  // The same goes for a jab.
-  claim every name: Text {
-    if @choices.made_by(name).jab_victim is some(victim) {
-      @people.has(name) and @phase is :racing(race) and can_jab(race, name, victim)
-    }
-  }
-
-  // An aim is only kept with its order.
-  claim every name: Text {
-    @choices.made_by(name).aims_at is none or @choices.order_of(name) is not none
+    @choices.made_by(name) == no_choice
+      or (@people.has(name)
+        and @phase is :racing(race)
+        and is_possible(race, name, @choices.made_by(name)))
   }
 
   // A leaver's wins are gone, so whoever takes their name starts from nothing.
   claim every name, _ in @scoreboard.wins { @people.has(name) or is_bot(name) }
+
+spec fn is_possible(race: Race, name: Str, choice: Choice) -> Bool {
+  (if choice.order is some(order) { can_carry_out(race, name, order) })
+    and if choice.jab_victim is some(victim) { can_jab(race, name, victim) }
+}
 
 spec fn can_carry_out(race: Race, name: Str, order: Order) -> Bool {
   any tingle in race.tingles {
@@ -140,11 +134,16 @@ pub fn Party.join(edit self, name: Str) -> Text {
   @people.push(name)
   introduction = occasion.for_race(@races_run).introduction().join("\n")
   :racing(race) = edit @phase else return introduction
+  spec was = race
   race.enter(name)
   prove is_field_of(race, @people)
   field.fill_places(edit race)
   prove is_field_of(race, @people)
   @choices.call_off_jabs(victim => not race.has_entrant(victim))  // It may have made way.
+  prove every other: Text { is_possible(race, other, @choices.made_by(other)) } by {
+    stays_possible(was, race, other, @choices.made_by(other))
+  }
+
   @roll_call.note_who_made_way(race)
   outlook = bulletin.outlook(race, race.entrant(name)).join("\n")
   "{introduction}\nThe race is on! Catch up along the others' paths.\n"
@@ -200,32 +199,20 @@ pub fn Party.leave(edit self, name: Str) {
     field.fill_places(edit race)
     prove is_field_of(race, @people)
     prove every tingle in earlier.tingles { tingle.name == name or race.tingles.has(tingle) }
-    prove every other: Text {
-      if @choices.order_of(other) is some(order) { can_carry_out(race, other, order) }
-    } by {
-      if @choices.order_of(other) is some(order) { order_stands(earlier, race, other, order) }
-    }
-
-    prove every jabber: Text {
-      if @choices.made_by(jabber).jab_victim is some(victim) { can_jab(race, jabber, victim) }
-    } by {
-      if @choices.made_by(jabber).jab_victim is some(victim) {
-        jab_stands(earlier, race, jabber, victim, name)
-      }
+    prove every other: Text { is_possible(race, other, @choices.made_by(other)) } by {
+      stays_possible(earlier, race, other, @choices.made_by(other))
     }
 
     prove race.has_kept_jabs_of(earlier) by { kept_twice(earlier, between, race) }
   }
 }
 
-proof fn order_stands(before: Race, after: Race, name: Str, order: Order) {
-  require can_carry_out(before, name, order) and after.has_same_leg_as(before)
-  require every tingle in before.tingles { tingle.name != name or after.tingles.has(tingle) }
-  claim can_carry_out(after, name, order)
-}
+// Joining and leaving spoil no choice whose tingle, and whose jab's victim, have both stayed.
+proof fn stays_possible(before: Race, after: Race, name: Str, choice: Choice) {
+  require is_possible(before, name, choice) and after.has_same_leg_as(before)
+  require choice == no_choice or every tingle in before.tingles {
+    after.tingles.has(tingle) or (tingle.name != name and choice.jab_victim != tingle.name)
+  }
 
-proof fn jab_stands(before: Race, after: Race, jabber: Str, victim: Str, leaver: Str) {
-  require can_jab(before, jabber, victim) and jabber != leaver and victim != leaver
-  require every tingle in before.tingles { tingle.name == leaver or after.tingles.has(tingle) }
-  claim can_jab(after, jabber, victim)
+  claim is_possible(after, name, choice)
 }

@@ -32,10 +32,10 @@ pub fn typing_shows_no_choice(
     and (typist != viewer or identical(line, other_line))
   claim result
 
-  prove if typist == viewer and one.party.people.has(typist) {
-    one.party.answer_to(typist, line) == other.party.answer_to(typist, line)
-  } by {
-    answers_show_no_choice(one.party, other.party, typist, line)
+  // The lemma only covers answers that come back, so this works both of them out.
+  if typist == viewer and one.party.people.has(typist) {
+    answers = (one.party.answer_to(typist, line), other.party.answer_to(typist, line))
+    prove answers.0 == answers.1 by { answers_show_no_choice(one.party, other.party, typist, line) }
   }
 
   one.obey(edit tx, typist, line)
