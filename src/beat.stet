@@ -75,7 +75,6 @@ pub fn Party.end_beat(edit self) -> News {
 
 // No other person has an order or a jab for the coming beat, and nor will any computer tingle.
 spec fn Party.has_idle_rivals(self, race: Race, name: Str) -> Bool {
-  opaque
   every other: Text {
     turn_of_bots(race, @rng).choices.made_by(other) == no_choice
       and (other == name or @choice_of(other) == no_choice)
@@ -142,10 +141,10 @@ fn Party.play_beat(edit self) -> News {
 
   // If no rival acts, the hand ends up where the forecast for a player's order and jab puts it.
   claim every Race.play_beat(played, _) returned _ {
-    was.phase is :racing(current) and every name in was.people {
-      if was.has_idle_rivals(current, name) {
-        (played.warning else played.drift())
-          == current.forecast(current.victim_at(was.choice_of(name)), was.choices.order_of(name))
+    was.phase is :racing(current) and every actor in current.tingles {
+      choice = was.choice_of(actor.name)
+      if was.has_idle_rivals(current, actor.name) {
+        played.is_as_forecast(current, current.victim_at(choice), choice.order)
       }
     }
   }
@@ -155,27 +154,24 @@ fn Party.play_beat(edit self) -> News {
   @rng = bots.rng
   choices = with_bots(replace(edit @choices, Choices.new()), bots.choices)
   aims_and_jabs = bulletin.aim_news(race, choices) + bulletin.jab_news(race, choices)
-  prove every name in was.people {
-    if was.has_idle_rivals(race, name) {
-      race.acts_alone(race.entrant(name), choices)
-        and race.jabbed_by(race.entrant(name), choices)?.at == race.victim_at(was.choice_of(name))
-        and choices.order_of(name) == was.choices.order_of(name)
+
+  // Race.play_beat only vouches for the forecast of a tingle that acts alone. This shows that a
+  // person whose rivals are idle does, with the order and the jab that their forecast went by.
+  prove every actor in race.tingles {
+    choice = was.choice_of(actor.name)
+    if was.has_idle_rivals(race, actor.name) {
+      race.acts_alone(actor, choices)
+        and race.jabbed_by(actor, choices)?.at == race.victim_at(choice)
+        and choices.order_of(actor.name) == choice.order
     }
   }
 
-  spec earlier = race
   slap = race.play_beat(choices)
-  prove every name in was.people {
-    if was.has_idle_rivals(earlier, name) {
-      (race.warning else race.drift())
-        == earlier.forecast(earlier.victim_at(was.choice_of(name)), was.choices.order_of(name))
-    }
-  } by {
-    spec actor = earlier.entrant(name)
-    prove earlier.tingles.has(actor) and actor.name == name
-  }
 
-  prove is_field_of(race, @people)  // Stating this here keeps the proof quick.
+  // These are stated here, where only the race has changed. By the end of the function, there's too
+  // much else for the prover to search.
+  prove was.had_orders_followed_in(race)
+  prove is_field_of(race, @people)
 
   lines = bulletin.beat_lines(race, slap, aims_and_jabs)
   winners = race.winners()

@@ -113,7 +113,8 @@ fn prickle_beyond(routes: Routes, next: Patch, edit rng: random.Rng) -> Choice? 
 
 // How many beats it takes to get from each patch to the hip. Obstacles are left out.
 type Routes { race: read Race, beats: Map<Patch, Int> }
-  // This is far more than any route takes, and is only here to rule out an overflow.
+  // This is far more than any route takes, and is only here to rule out an overflow. `Routes.new`
+  // says where it comes from.
   claim every _, beats in @beats { 0 <= beats <= 4800 }
 
 spec fn is_clear(race: Race, patch: Patch) -> Bool {
@@ -153,6 +154,11 @@ fn Routes.new(race: Race) -> Routes {
 
   var routes = Routes { race, beats: Map() }
   patches = leg.all_patches().filter(patch => race.obstacle_at(patch) is none)
+
+  // The limits below only rule out an overflow. Each patch that's visited can raise the longest
+  // route by one step, which is 3 beats at most. All that the proof knows of a row is that it has
+  // no more than the leg's 40 patches. So a pass adds at most 120, a level's four passes 480, and
+  // the ten levels 4800.
   for level in reverse 0..=hip {
     invariant identical(routes.race, race)
     invariant routes.has_found(level, 0) and routes.is_within(480 * (9 - level))

@@ -37,6 +37,9 @@ pub fn line_up(people: [Text], setting: Occasion, edit rng: random.Rng) -> Race 
   bots = rng.sample(Bot.all, max(places - people.size, 0))
   titles: List<Text> = bots.map(bot => bot.title)
   var names = people + titles
+
+  // A name can only enter once. These all differ, and the steps show that they still do when
+  // shuffled.
   spec unshuffled = names
   prove names.all_distinct(name => name)
   rng.shuffle(edit names)

@@ -134,14 +134,17 @@ pub fn Party.join(edit self, name: Str) -> Text {
   @people.push(name)
   introduction = occasion.for_race(@races_run).introduction().join("\n")
   :racing(race) = edit @phase else return introduction
-  spec was = race
+  spec earlier = race
   race.enter(name)
+
+  // The steps from here on carry the party's claims across each change, which keeps the proof
+  // quick.
   prove is_field_of(race, @people)
   field.fill_places(edit race)
   prove is_field_of(race, @people)
-  @choices.call_off_jabs(victim => not race.has_entrant(victim))  // It may have made way.
+  @choices.call_off_jabs(victim => not race.has_entrant(victim))
   prove every other: Text { is_possible(race, other, @choices.made_by(other)) } by {
-    stays_possible(was, race, other, @choices.made_by(other))
+    stays_possible(earlier, race, other, @choices.made_by(other))
   }
 
   @roll_call.note_who_made_way(race)
@@ -194,7 +197,7 @@ pub fn Party.leave(edit self, name: Str) {
     race.withdraw(name)
     spec between = race
 
-    // These steps keep the proof quick.
+    // As in `join`, these steps carry the claims across each change, which keeps the proof quick.
     prove is_field_of(race, @people)
     field.fill_places(edit race)
     prove is_field_of(race, @people)

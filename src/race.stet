@@ -122,7 +122,6 @@ pub spec fn Race.has_same_leg_as(self, other: Race) -> Bool {
 
 // The jabs that could score in `earlier` still can, just if both of their tingles are still racing.
 pub spec fn Race.has_kept_jabs_of(self, earlier: Race) -> Bool {
-  opaque
   every jab: Jab {
     @jabs_since_aim.has(jab) == (earlier.jabs_since_aim.has(jab) and is_among(@tingles, jab))
       and @jabs_behind_warning.has(jab)
@@ -241,6 +240,12 @@ pub fn Race.forecast(self, victim_at: Patch?, order: Order?) -> Patch? {
   @drift(pulls)
 }
 
+// The hand is raised over the patch that was forecast in `earlier`, or is drifting toward it.
+pub spec fn Race.is_as_forecast(self, earlier: Race, victim_at: Patch?, order: Order?) -> Bool {
+  opaque  // The party's proofs only pass this on, and would get lost in the hand's arithmetic.
+  (@warning else @drift()) == earlier.forecast(victim_at, order)
+}
+
 spec fn prickles_for(victim_at: Patch?) -> [Patch] {
   if victim_at is some(patch) { List.filled(10, patch) } else { [] }
 }
@@ -350,11 +355,11 @@ pub fn Race.play_beat(edit self, choices: Choices) -> Slap? {
   // If no tingle acts but one, the hand ends up where that one's forecast said.
   claim every actor in before.tingles {
     if before.acts_alone(actor, choices) {
-      (@warning else @drift())
-        == before.forecast(before.jabbed_by(actor, choices)?.at, choices.order_of(actor.name))
+      @is_as_forecast(before, before.jabbed_by(actor, choices)?.at, choices.order_of(actor.name))
     }
   }
 
+  // For that, all that pulls the hand in such a beat is that one tingle's jab and prickle.
   prove every i, actor in before.tingles {
     if before.acts_alone(actor, choices) {
       strikes_of(before, choices) == prickles_for(before.jabbed_by(actor, choices)?.at)
@@ -430,7 +435,6 @@ fn Race.add_jab_pulls(edit self, choices: Choices) {
     victim: (try @jabbed_by(tingle, choices)).name,
   })
 
-  prove struck == before.tingles.filter_map(tingle => strike_of(before, tingle, choices))
   @prickles.extend(struck.flat_map(patch => List.filled(prickles_per_jab, patch)))
   @jabs_since_aim.extend(made)
 }
@@ -461,7 +465,7 @@ fn Race.carry_out(edit self, choices: Choices) {
 
   prickled = @tingles.filter_map(tingle => @prickled_by(tingle, choices.order_of(tingle.name)))
   @tingles = @tingles.map(tingle => @after_choice(tingle, choices))
-  prove prickled == fresh
+  prove prickled == fresh  // The code and the claims work out the same list, each in its own way.
   @awake.extend(prickled)
   @prickles.extend(prickled)
 }

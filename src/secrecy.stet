@@ -12,12 +12,6 @@ spec fn look_alike(one: Room, other: Room, viewer: Str) -> Bool {
     and identical(one.outboxes.get(viewer), other.outboxes.get(viewer))
 }
 
-proof fn answers_show_no_choice(one: Party, other: Party, name: Str, typed: Command?) {
-  require one.differs_only_in_choices_from(other) and one.people.has(name)
-  require one.choice_of(name) == other.choice_of(name)
-  claim one.answer_to(name, typed) == other.answer_to(name, typed)
-}
-
 // The viewer types the same in both rooms, but a rival may type anything in each.
 pub fn typing_shows_no_choice(
   edit one: Room,
@@ -32,10 +26,11 @@ pub fn typing_shows_no_choice(
     and (typist != viewer or identical(line, other_line))
   claim result
 
-  // The lemma only covers answers that come back, so this works both of them out.
+  // The viewer gets the same answer in both. A proof knows nothing of a call that may not return,
+  // so this makes the two calls.
   if typist == viewer and one.party.people.has(typist) {
     answers = (one.party.answer_to(typist, line), other.party.answer_to(typist, line))
-    prove answers.0 == answers.1 by { answers_show_no_choice(one.party, other.party, typist, line) }
+    prove answers.0 == answers.1
   }
 
   one.obey(edit tx, typist, line)
@@ -55,18 +50,6 @@ pub fn joining_shows_no_choice(
 
   has_joined_one = one.join(edit tx, name)
   has_joined_other = other.join(edit tx, name)
-  prove has_joined_one == has_joined_other
-  prove one.party.differs_only_in_choices_from(other.party)
-  prove if has_joined_one { one.outboxes.has(name) and other.outboxes.has(name) }
-  prove if has_joined_one {
-    one.outboxes.get(name)?.is_last == other.outboxes.get(name)?.is_last
-  }
-
-  prove if has_joined_one {
-    one.outboxes.get(name)?.text == other.outboxes.get(name)?.text
-  }
-
-  prove identical(one.outboxes.get(viewer), other.outboxes.get(viewer))
   proof_only(has_joined_one == has_joined_other and look_alike(one, other, viewer))
 }
 
