@@ -63,13 +63,15 @@ None.
   tingle scores even if it's slapped too, and its hits last for the race.
 - If either tingle leaves the race before the beat ends, the jab is off and isn't spent, and nobody
   is told. If one leaves later, the jab still pulls the hand, but scores nothing.
-- A computer tingle jabs only at "Slap in 2", and picks the highest rival who isn't on its own patch.
+- A computer tingle jabs only at "Slap in 2", and picks the highest rival who isn't on its own
+  patch.
 
 ### Forecasts and `prickle NAME`
 - A forecast is the hand's usual average of the earlier beats' prickles and jabs since it last took
   aim, and of the player's own prickle and jab as they stand, with the jab where its victim is now.
-  Nothing counts that was replaced, taken back or called off, or that a rival has typed in this beat.
-  It may name a blocked patch, and isn't corrected afterwards, but jabbing again gives a fresh one.
+  Nothing counts that was replaced, taken back or called off, or that a rival has typed in this
+  beat. It may name a blocked patch, and isn't corrected afterwards, but jabbing again gives a fresh
+  one.
 - `prickle NAME` picks the patch within reach whose forecast is fewest steps from where that rival
   stands, whomever the player is jabbing. A tie goes to the patch nearest the rival, and then to one
   that's awake. It's refused just if the forecast with no prickle at all is nearer still. The patch
@@ -93,8 +95,8 @@ None.
   where they and the hand are. That goes for a computer tingle that fills a leaver's place too.
 - The hindmost computer tingle makes way for a newcomer, and so leaves the race. After any lines on
   people joining and leaving, the bulletin says "Fizz makes way." or "Pins and Fizz make way.", in
-  the order Pins, Needles, Fizz. It names each one that was in this race at the last bulletin and has
-  made way since, once, even if it's already back.
+  the order Pins, Needles, Fizz. It names each one that was in this race at the last bulletin and
+  has made way since, once, even if it's already back.
 - A player's wins are forgotten when they leave. When the last one leaves, the race is dropped, and
   the occasions start again from the wedding.
 

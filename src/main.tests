@@ -252,6 +252,38 @@ test "a computer tingle is said to have made way, even if the newcomer has alrea
 
 // ---- Orders -------------------------------------------------------------------------------------
 
+test "a first race begins as README.md shows" {
+  with_server(() => {
+    expect receive("Mina") == """
+      RACE UP THE SLEEPING LEG
+      Somebody has been sitting on their leg, and you are a tingle in its toes.
+      What's your name?
+
+      """
+    welcome = send_until("Mina", "Mina\n", "You (0)")
+    expect welcome.starts_with("Welcome, Mina.\n") and welcome.contains("""
+      THE WEDDING SPEECH (a slap every 4 beats)
+      The best man has reached the groom's schooldays. There are nine more pages.
+      Blocked: inside of ankle, outside of calf, front of knee, back of mid thigh.
+      Mina joins in the toes.
+      Race in 5...
+      Race in 4...
+      Race in 3...
+      Race in 2...
+      Race in 1...
+
+      GO!
+      """)
+    expect welcome.ends_with(" toe. Open: left, right. Slap in 4. Jabs: 1.\n")
+
+    prickled = send_until("Mina", "prickle up\n", "You (1)")
+    patch = prickled.strip_prefix("> Prickling ")?.cut('.').0 else panic("it was refused")
+    expect prickled.ends_with(" toe. Open: up, left, right. Slap in 3. Jabs: 1.\n")
+    moved = send_until("Mina", "up\n", "You (1)")
+    expect moved.starts_with("> Moving to {patch}.\n") and moved.contains("\nYou (1) {patch}. ")
+  })
+}
+
 test "a player prickles a path and then climbs it, one order a beat" {
   with_server(() => {
     start_race(["Mina"])
